@@ -1,0 +1,65 @@
+// Who is calling, and which tables they may reach. A statement takes each table from one of these
+// functions, which asks for a caller of the right role, so a handler can't forget the check.
+
+import json { Json }
+import keys
+import sql { Row }
+import server/auth
+import server/http { SignedIn, Staff }
+import server/tables
+import server/verbs
+
+// ## Callers
+
+// In order of rank, since the library knows a role by its number.
+pub type Role = council | recorder | admin
+pub Role is Json
+pub Role is Row
+
+// A handler's first parameter is one of these. Each also admits the roles above it.
+pub type Reader = SignedIn<Text>
+pub type Recorder = verbs.HasRole<Text, 1>
+pub type Admin = Staff<Text>
+
+expect Int(Role.recorder) == 1
+
+// The first migration adds this account.
+const admin_id: Str = "1"
+
+data TokenOwner is Row { id: Int, role: Role }
+
+// The admin's token is a setting. Every other is stored, as its hash.
+pub fn sign_in(request: http.SignInRequest, admin_token: keys.Key) -> auth.SignIn<Text> {
+  proof = auth.verify_key("ADMIN_TOKEN", request.bearer(), admin_token) catch e {
+    return auth.key_unavailable(e)
+  }
+
+  if proof is not none {
+    return auth.by_proof_lookup(proof, _ => :found(copy admin_id, Int(Role.admin)))
+  }
+
+  auth.by_hash(request.bearer(), hash => {
+    owner = Accounts.whole().find_by_token<TokenOwner>("token_hash", hash) else return :unknown
+    :found("{owner.id}", Int(owner.role))
+  })
+}
+
+// ## Tables
+// The log is the whole village's, so only an account has an owner.
+
+pub type Accounts {}
+
+Accounts is tables.OfMember {
+  name = "account"
+  member_column = "id"
+}
+
+pub fn accounts(admin: Admin) -> sql.Writable<Accounts, sql.Everyone> {
+  Accounts.whole().for_staff(admin)
+}
+
+pub type Grounds {}
+Grounds is tables.Shared { name = "ground" }
+
+pub fn grounds(_: Recorder) -> sql.Writable<Grounds, sql.Everyone> { Grounds.rows() }
+pub fn grounds_to_read(_: Reader) -> sql.Rows<Grounds> { Grounds.rows().read_only() }
