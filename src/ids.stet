@@ -1,0 +1,3 @@
+// A report names several things by number. Each has its own type, so that they can't be mixed up.
+
+pub type FishId = distinct Int
