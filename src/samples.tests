@@ -1,6 +1,8 @@
-// A few fish, for the tests that need no server.
+// A few fish and reports, for the tests that need no server.
+import time { Date }
 import ./catches { Catch, Fish, Line }
-import ./ids { FishId }
+import ./counting { Report }
+import ./ids { FishId, FisherId, GroundId, ReportId }
 
 pub table Name | id: Int {
   fish         | 1
@@ -32,4 +34,22 @@ pub fn figures_of(lines: [Line]) -> List<(Int, Name)> {
   lines
     .sorted_by(line => line.fish.id)
     .map(line => (Int(line.count), Name.all[Int(line.fish.id) - 1]))
+}
+
+pub fn date(text: Str) -> Date { Date.read(text) else panic("that's a date") }
+
+// Each fisher makes one report, unless a test changes `fisher_id`.
+pub fn share(id: Int, figures: [(Int, Name)]) -> Report {
+  Report {
+    id: ReportId(id),
+    fisher_id: FisherId(id),
+    ground_id: GroundId(1),
+    day: date("2027-02-10"),
+    scope: :share,
+    lines: catch_of(figures),
+  }
+}
+
+pub fn boat_total(id: Int, figures: [(Int, Name)]) -> Report {
+  Report { ..share(id, figures), scope: :boat_total }
 }

@@ -1,0 +1,152 @@
+// Counts one trip from its reports. The count depends on nothing else, which is why separating a
+// merged trip brings the earlier counts back.
+import time { Date }
+import ./catches { Catch, Line, total }
+import ./ids { FisherId, GroundId, ReportId }
+
+pub type Scope = boat_total | share
+
+// What a report says that bears on the count.
+pub data Report {
+  id: ReportId,
+  fisher_id: FisherId,
+  ground_id: GroundId,
+  day: Date,
+  scope: Scope,
+  lines: Catch,
+}
+
+pub type Problem =
+  | shares_exceed_total
+  | boat_totals_differ
+  | own_shares_differ  // One fisher has given different figures for their share.
+  | grounds_differ
+  | days_differ
+
+// `difference` is a number of fish, if the disagreement is about the catch.
+pub data Disagreement { problem: Problem, report_ids: List<ReportId>, difference: Int? = none }
+
+pub data Tally {
+  day: Date,
+  ground_id: GroundId,
+  lines: Catch,
+  counted_ids: List<ReportId>,  // The reports whose figures add up to `lines`.
+  disagreements: List<Disagreement>,
+}
+
+// A catch that was worked out from some of a trip's reports.
+data Figure {
+  lines: Catch = [],
+  counted_ids: List<ReportId> = [],
+  disagreements: List<Disagreement> = [],
+}
+
+pub fn tally(reports: [Report]) -> Tally {
+  require not reports.is_empty()
+
+  boat_totals = reports.filter(report => report.scope == :boat_total)
+  shares = pool(reports.filter(report => report.scope == :share))
+  figure = if boat_totals.is_empty() { shares } else { absorb(settle(boat_totals), shares) }
+  lead = if boat_totals.is_empty() { largest(reports) } else { largest(boat_totals) }
+
+  Tally {
+    day: lead.day,
+    ground_id: lead.ground_id,
+    lines: figure.lines,
+    counted_ids: figure.counted_ids,
+    disagreements: figure.disagreements + disagreements_on_outing(reports, lead),
+  }
+}
+
+// A tie goes to the report that was entered first.
+fn largest(reports: [Report]) -> Report {
+  require not reports.is_empty()
+
+  reports.min_by(report => (-total(report.lines), report.id)) else panic("there's a report")
+}
+
+// Makes one figure of reports that all tell of the same fish.
+fn settle(reports: [Report]) -> Figure {
+  require not reports.is_empty()
+
+  counted = largest(reports)
+  var all_told = Catch()
+  for report in reports { all_told = catches.union(all_told, report.lines) }
+
+  // They agree if none of them lacks a fish that another tells of.
+  var difference = 0
+  for report in reports {
+    difference = max(difference, total(all_told) - total(report.lines))
+  }
+
+  if difference == 0 { return Figure { lines: all_told, counted_ids: [counted.id] } }
+
+  problem: Problem = if counted.scope == :share { :own_shares_differ } else { :boat_totals_differ }
+  Figure {
+    lines: counted.lines,
+    counted_ids: [counted.id],
+    disagreements: [Disagreement { problem, report_ids: ids_of(reports), difference }],
+  }
+}
+
+// Adds up the crew's shares, taking each fisher's once.
+fn pool(shares: [Report]) -> Figure {
+  var pooled = Figure {}
+  for fisher_id in crew_of(shares) {
+    own = settle(shares.filter(share => share.fisher_id == fisher_id))
+    catches.add(edit pooled.lines, own.lines)
+    pooled.counted_ids += own.counted_ids
+    pooled.disagreements += own.disagreements
+  }
+
+  pooled
+}
+
+// Shares that fit in the boat's total can only name its fish more exactly. Shares that don't fit
+// leave it as it is, and are flagged.
+fn absorb(boat: Figure, shares: Figure) -> Figure {
+  both = catches.union(boat.lines, shares.lines)
+  excess = total(both) - total(boat.lines)
+  disagreements = boat.disagreements + shares.disagreements
+  if excess == 0 {
+    return Figure { lines: both, counted_ids: boat.counted_ids, disagreements }
+  }
+
+  flag = Disagreement {
+    problem: :shares_exceed_total,
+    report_ids: boat.counted_ids + shares.counted_ids,
+    difference: excess,
+  }
+
+  Figure { lines: boat.lines, counted_ids: boat.counted_ids, disagreements: disagreements + [flag] }
+}
+
+fn disagreements_on_outing(reports: [Report], lead: Report) -> List<Disagreement> {
+  var found = List<Disagreement>()
+  if reports.any(report => report.ground_id != lead.ground_id) {
+    found.push(Disagreement { problem: :grounds_differ, report_ids: ids_of(reports) })
+  }
+
+  if reports.any(report => report.day != lead.day) {
+    found.push(Disagreement { problem: :days_differ, report_ids: ids_of(reports) })
+  }
+
+  found
+}
+
+fn crew_of(reports: [Report]) -> List<FisherId> {
+  var crew = List<FisherId>()
+  for report in reports { crew.push_unique(report.fisher_id) }
+  crew
+}
+
+fn ids_of(reports: [Report]) -> List<ReportId> { reports.map(report => report.id) }
+
+// What became of a report's figures. Those that are `contained` are inside a counted report's.
+pub type Treatment = counted | contained | disputed
+
+pub fn Tally.treatment_of(self, id: ReportId) -> Treatment {
+  if @counted_ids.has(id) { return :counted }
+  is_disputed = @disagreements.any(each => each.difference is not none and each.report_ids.has(id))
+  if is_disputed { :disputed } else { :contained }
+}

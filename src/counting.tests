@@ -1,0 +1,111 @@
+import ./samples { Name, boat_total, date, figures_of, share }
+
+fn Tally.problems(self) -> List<(Problem, Int?)> {
+  @disagreements.map(each => (each.problem, each.difference))
+}
+
+fn Tally.treatments(self, ids: [Int]) -> List<Treatment> {
+  ids.map(id => @treatment_of(ReportId(id)))
+}
+
+test "shares are contained in the boat total, and name its fish more exactly" {
+  trip = tally([
+    share(1, [(5, :parrotfish)]),
+    boat_total(2, [(20, :reef_fish), (6, :skipjack)]),
+    share(3, [(4, :snapper), (2, :tuna)]),
+  ])
+
+  expect figures_of(trip.lines)
+    == [(6, :skipjack), (11, :reef_fish), (5, :parrotfish), (4, :snapper)]
+  expect trip.treatments([1, 2, 3]) == [:contained, :counted, :contained]
+  expect trip.disagreements.is_empty()
+}
+
+test "with no boat total, equal shares of different fishers add up" {
+  trip = tally([share(1, [(5, :tuna)]), share(2, [(5, :tuna)])])
+  expect figures_of(trip.lines) == [(10, :tuna)] and trip.disagreements.is_empty()
+  expect trip.treatments([1, 2]) == [:counted, :counted]
+}
+
+test "shares may come to the boat total, but one fish more is flagged" {
+  (boat, first) = (boat_total(1, [(10, :tuna)]), share(2, [(6, :skipjack)]))
+  expect tally([boat, first, share(3, [(4, :tuna)])]).disagreements.is_empty()
+
+  trip = tally([boat, first, share(3, [(5, :tuna)])])
+  expect figures_of(trip.lines) == [(10, :tuna)] and trip.problems() == [(:shares_exceed_total, 1)]
+  expect trip.treatments([1, 2, 3]) == [:counted, :disputed, :disputed]
+}
+
+test "a share of fish that the boat total has no room for is flagged" {
+  trip = tally([boat_total(1, [(10, :tuna)]), share(2, [(3, :snapper)])])
+  expect figures_of(trip.lines) == [(10, :tuna)] and trip.problems() == [(:shares_exceed_total, 3)]
+}
+
+test "a boat total of nothing is still the boat total" {
+  trip = tally([boat_total(1, []), share(2, [(3, :snapper)])])
+  expect trip.lines.is_empty() and trip.problems() == [(:shares_exceed_total, 3)]
+}
+
+test "boat totals that differ only in how exact they are agree" {
+  trip = tally([boat_total(1, [(9, :fish)]), boat_total(2, [(4, :tuna), (5, :snapper)])])
+  expect figures_of(trip.lines) == [(4, :tuna), (5, :snapper)] and trip.disagreements.is_empty()
+  expect trip.treatments([1, 2]) == [:counted, :contained]
+}
+
+test "of boat totals that differ, the larger is counted, or else the first" {
+  larger = tally([boat_total(1, [(10, :tuna)]), boat_total(2, [(12, :tuna)])])
+  expect figures_of(larger.lines) == [(12, :tuna)]
+    and larger.problems() == [(:boat_totals_differ, 2)]
+
+  tied = tally([boat_total(2, [(10, :tuna)]), boat_total(1, [(10, :snapper)])])
+  expect figures_of(tied.lines) == [(10, :snapper)]
+    and tied.problems() == [(:boat_totals_differ, 10)]
+}
+
+test "a share that's told twice is counted once" {
+  count = each(5, 7)
+  again = Report { ..share(3, [(count, :tuna)]), fisher_id: FisherId(1) }
+  trip = tally([share(1, [(5, :tuna)]), share(2, [(1, :tuna)]), again])
+  expect figures_of(trip.lines) == [(count + 1, :tuna)]
+  expect trip.problems() == if count == 5 { [] } else { [(:own_shares_differ, 2)] }
+}
+
+test "a fisher may give both the boat total and their own share" {
+  trip = tally([
+    boat_total(1, [(10, :tuna)]),
+    Report { ..share(2, [(3, :tuna)]), fisher_id: FisherId(1) },
+  ])
+  expect figures_of(trip.lines) == [(10, :tuna)] and trip.disagreements.is_empty()
+}
+
+test "the boat total says where and when, or else the largest share does" {
+  other = Report { ..share(1, [(3, :tuna)]), ground_id: GroundId(2), day: date("2027-01-31") }
+  trip = tally([other, boat_total(2, [(3, :tuna)])])
+  expect trip.ground_id == GroundId(1) and trip.day == date("2027-02-10")
+  expect trip.problems() == [(:grounds_differ, none), (:days_differ, none)]
+  expect trip.treatments([1, 2]) == [:contained, :counted]
+  expect tally([share(0, [(2, :tuna)]), other]).ground_id == GroundId(2)
+}
+
+type Small = Int where 1 <= it <= 3
+data Told { fisher: Small, scope: Scope, figures: List<(Small, Name)> }
+
+test "the order of the reports doesn't matter" (first: Told, others: List<Told>) {
+  var reports = List<Report>()
+  for id, told in [first] + others {
+    figures = told.figures.first_items(3).map(((count, name)) => (Int(count), name))
+    reports.push(Report {
+      ..share(id, figures),
+      fisher_id: FisherId(told.fisher),
+      scope: told.scope,
+    })
+  }
+
+  (forward, backward) = (tally(reports), tally(reports.reversed()))
+  expect figures_of(forward.lines) == figures_of(backward.lines)
+  expect Set.of(forward.problems()) == Set.of(backward.problems())
+  expect reports.all(report => forward.treatment_of(report.id) == backward.treatment_of(report.id))
+
+  counted = reports.filter(report => forward.treatment_of(report.id) == :counted)
+  expect counted.sum(report => total(report.lines)) == total(forward.lines)
+}
