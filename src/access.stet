@@ -63,3 +63,19 @@ Grounds is tables.Shared { name = "ground" }
 
 pub fn grounds(_: Recorder) -> sql.Writable<Grounds, sql.Everyone> { Grounds.rows() }
 pub fn grounds_to_read(_: Reader) -> sql.Rows<Grounds> { Grounds.rows().read_only() }
+
+pub type FishNames {}
+FishNames is tables.Shared { name = "fish" }
+
+pub fn fish(_: Recorder) -> sql.Writable<FishNames, sql.Everyone> { FishNames.rows() }
+pub fn fish_to_read(_: Reader) -> sql.Rows<FishNames> { FishNames.rows().read_only() }
+
+pub type Boats {}
+Boats is tables.Shared { name = "boat" }
+
+pub fn boats(_: Recorder) -> sql.Writable<Boats, sql.Everyone> { Boats.rows() }
+
+pub type Fishers {}
+Fishers is tables.Shared { name = "fisher" }
+
+pub fn fishers(_: Recorder) -> sql.Writable<Fishers, sql.Everyone> { Fishers.rows() }

@@ -1,5 +1,6 @@
 // The tables, and the rules that the database keeps whichever route or program writes to it.
 import server/db
+import server/db_rules
 import server/idempotency_sql
 
 pub type Migrations {}
@@ -31,5 +32,32 @@ pub Migrations is db.Schema {
           name_key text not null unique)
         """,
     ),
+    db.step(
+      "create_boat_and_fisher",
+      """
+        create table boat (
+          id bigserial primary key,
+          name text not null,
+          name_key text not null unique);
+        create table fisher (
+          id bigserial primary key,
+          name text not null,
+          name_key text not null unique)
+        """,
+    ),
+    // `groups` has every group that the fish is in, broadest first. Row 1 is `catches.any_fish`.
+    db.step(
+      "create_fish",
+      """
+        create table fish (
+          id bigserial primary key,
+          name text not null,
+          name_key text not null unique,
+          groups bigint[] not null);
+        insert into fish (name, name_key, groups) values ('fish', 'fish', array[]::bigint[])
+        """,
+    ),
+    // Moving a fish to another group would change the counts of past trips.
+    db_rules.on_update("fish_keeps_its_groups", "fish", "new.groups = old.groups"),
   ]
 }

@@ -9,10 +9,18 @@ import server/http { Created }
 import server/owned
 import server/verbs { Verbs }
 import ./access { Reader, Recorder }
+import ./catches
+import ./ids { FishId }
 
 pub fn add_routes(edit router: http.Router<Text>) {
   router.read("GET /grounds", list_grounds)
   router.change("POST /grounds", add_ground)
+  router.read("GET /boats", list_boats)
+  router.change("POST /boats", add_boat)
+  router.read("GET /fishers", list_fishers)
+  router.change("POST /fishers", add_fisher)
+  router.read("GET /fish", list_fish)
+  router.change("POST /fish", add_fish)
 }
 
 type Paging = owned.Wanted<500>
@@ -34,6 +42,22 @@ fn add_ground(recorder: Recorder, edit tx: Tx, new: NewEntry) -> Created<Added> 
   add_entry(edit tx, access.grounds(recorder), new.name)
 }
 
+fn list_boats(recorder: Recorder, paging: Paging) -> Page<Entry> {
+  db.page<Entry>(access.boats(recorder), "id", paging.page())
+}
+
+fn add_boat(recorder: Recorder, edit tx: Tx, new: NewEntry) -> Created<Added> {
+  add_entry(edit tx, access.boats(recorder), new.name)
+}
+
+fn list_fishers(recorder: Recorder, paging: Paging) -> Page<Entry> {
+  db.page<Entry>(access.fishers(recorder), "id", paging.page())
+}
+
+fn add_fisher(recorder: Recorder, edit tx: Tx, new: NewEntry) -> Created<Added> {
+  add_entry(edit tx, access.fishers(recorder), new.name)
+}
+
 fn add_entry<T: sql.Named>(
   edit tx: Tx,
   register: sql.Writable<T, sql.Everyone>,
@@ -41,6 +65,32 @@ fn add_entry<T: sql.Named>(
 ) -> Created<Added> {
   added = tx.execute_one<Added>("""
     insert into {register} (name, name_key) values ({unicode.trim(name)}, {unicode.name_key(name)})
+    on conflict (name_key) do nothing returning *
+    """)
+  Created(added else fail name_taken())
+}
+
+const max_groups = 8
+
+data NewFish is Json { name: Name, group_id: FishId = catches.any_fish.id }
+data FishEntry is Json, Row { id: FishId, name: Text, groups: List<FishId> }
+
+fn list_fish(reader: Reader, paging: Paging) -> Page<FishEntry> {
+  db.page<FishEntry>(access.fish_to_read(reader), "id", paging.page())
+}
+
+fn add_fish(recorder: Recorder, edit tx: Tx, new: NewFish) -> Created<Added> {
+  fish = access.fish(recorder)
+  group = error.check_field("group_id", tx.find<FishEntry>(fish, new.group_id), "isn't registered")
+  error.check(
+    group.groups.size < max_groups,
+    "Groups can't be nested that deeply.",
+    code: "too_deep",
+  )
+
+  added = tx.execute_one<Added>("""
+    insert into {fish} (name, name_key, groups)
+    values ({unicode.trim(new.name)}, {unicode.name_key(new.name)}, {group.groups + [group.id]}::bigint[])
     on conflict (name_key) do nothing returning *
     """)
   Created(added else fail name_taken())
