@@ -23,6 +23,10 @@ pub type Admin = Staff<Text>
 
 expect Int(Role.recorder) == 1
 
+pub fn account_id(recorder: Recorder) -> Int {
+  recorder.caller.id.to_int() else panic("a caller's id is their account's")
+}
+
 // The first migration adds this account.
 const admin_id: Str = "1"
 
@@ -79,3 +83,15 @@ pub type Fishers {}
 Fishers is tables.Shared { name = "fisher" }
 
 pub fn fishers(_: Recorder) -> sql.Writable<Fishers, sql.Everyone> { Fishers.rows() }
+
+pub type Reports {}
+Reports is tables.Shared { name = "report" }
+
+pub fn reports(_: Recorder) -> sql.Writable<Reports, sql.Everyone> { Reports.rows() }
+pub fn reports_to_read(_: Reader) -> sql.Rows<Reports> { Reports.rows().read_only() }
+
+pub type ReportLines {}
+ReportLines is tables.Shared { name = "report_line" }
+
+pub fn report_lines(_: Recorder) -> sql.Writable<ReportLines, sql.Everyone> { ReportLines.rows() }
+pub fn report_lines_to_read(_: Reader) -> sql.Rows<ReportLines> { ReportLines.rows().read_only() }

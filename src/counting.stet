@@ -1,10 +1,13 @@
 // Counts one trip from its reports. The count depends on nothing else, which is why separating a
 // merged trip brings the earlier counts back.
+import json { Json }
+import sql { Row }
 import time { Date }
 import ./catches { Catch, Line, total }
 import ./ids { FisherId, GroundId, ReportId }
 
 pub type Scope = boat_total | share
+pub Scope is Json, Row
 
 // What a report says that bears on the count.
 pub data Report {

@@ -59,5 +59,37 @@ pub Migrations is db.Schema {
     ),
     // Moving a fish to another group would change the counts of past trips.
     db_rules.on_update("fish_keeps_its_groups", "fish", "new.groups = old.groups"),
+    db.step(
+      "create_report",
+      """
+        create table report (
+          id bigserial primary key,
+          fisher_id bigint not null references fisher,
+          boat_id bigint not null references boat,
+          ground_id bigint not null references ground,
+          day date not null,
+          scope text not null check (scope in ('boat_total', 'share')),
+          total bigint not null,
+          note text not null,
+          recorded_by bigint not null references account,
+          recorded_at timestamptz not null default now());
+        create index report_by_day on report (day);
+        create table report_line (
+          report_id bigint not null references report,
+          position bigint not null,
+          fish_id bigint not null references fish,
+          count bigint not null check (count > 0),
+          primary key (report_id, position))
+        """,
+    ),
+    db_rules.on_update("report_is_unchanged", "report", "false"),
+    db_rules.on_delete("report_is_kept", "report", "false"),
+    db_rules.on_update("report_line_is_unchanged", "report_line", "false"),
+    // A report's total can't change, so this stops a line from being added or removed later.
+    db_rules.always(
+      "report_has_its_lines",
+      "report",
+      "total = (select coalesce(sum(count), 0) from report_line where report_id = report.id)",
+    ),
   ]
 }

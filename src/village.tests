@@ -6,7 +6,9 @@ import server/db { Schema }
 import server/scenarios { TestClient, as_user }
 import server/test_db
 import ./database
+import ./counting { Scope }
 import ./main
+import ./samples { Name }
 
 const admin_token: Str = "the admin's token for tests"
 
@@ -27,4 +29,56 @@ pub fn add_account(name: Str, role: Str) -> TestClient {
   body = json.object().text("name", name).text("role", role).finish()
   id = admin().post("/accounts", body).int_at("id")
   with_token(name, admin().post("/accounts/{id}/token", "").text_at("token"))
+}
+
+// Registers the sample fish, and three each of boats, grounds and fishers. Returns a recorder.
+pub fn set_up() -> TestClient {
+  recorder = add_account("mere", "recorder")
+  for name in Name.all {
+    group = samples.group_of(name) else continue
+    body = json.object().put("name", name.name).put("group_id", group.id).finish()
+    expect recorder.post("/fish", body).int_at("id") == name.id
+  }
+
+  for register in ["boats", "grounds", "fishers"] {
+    for id in 1..=3 {
+      body = json.object().put("name", "{register} {id}").finish()
+      expect recorder.post("/{register}", body).int_at("id") == id
+    }
+  }
+
+  recorder
+}
+
+// What a fisher tells the recorder.
+pub data Told {
+  fisher: Int,
+  scope: Scope,
+  figures: List<(Int, Name)>,
+  boat: Int = 1,
+  ground: Int = 1,
+  day: Text = "2027-02-10",
+  note: Text = "",
+}
+
+pub fn share(fisher: Int, take figures: List<(Int, Name)>) -> Told {
+  Told { fisher, scope: :share, figures }
+}
+
+pub fn boat_total(fisher: Int, take figures: List<(Int, Name)>) -> Told {
+  Told { fisher, scope: :boat_total, figures }
+}
+
+data SentLine is json.Json { fish_id: Int, count: Int }
+
+pub fn Told.body(self) -> Text {
+  json.object()
+    .put("fisher_id", @fisher)
+    .put("boat_id", @boat)
+    .put("ground_id", @ground)
+    .put("day", @day)
+    .put("scope", @scope.name)
+    .put("catch", @figures.map(((count, name)) => SentLine { fish_id: name.id, count }))
+    .put("note", @note)
+    .finish()
 }
