@@ -95,3 +95,15 @@ ReportLines is tables.Shared { name = "report_line" }
 
 pub fn report_lines(_: Recorder) -> sql.Writable<ReportLines, sql.Everyone> { ReportLines.rows() }
 pub fn report_lines_to_read(_: Reader) -> sql.Rows<ReportLines> { ReportLines.rows().read_only() }
+
+pub type Trips {}
+Trips is tables.Shared { name = "trip" }
+
+pub fn trips(_: Recorder) -> sql.Writable<Trips, sql.Everyone> { Trips.rows() }
+
+// Which reports are in which trips.
+pub type Members {}
+Members is tables.Shared { name = "member" }
+
+pub fn members(_: Recorder) -> sql.Writable<Members, sql.Everyone> { Members.rows() }
+pub fn members_to_read(_: Reader) -> sql.Rows<Members> { Members.rows().read_only() }

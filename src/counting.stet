@@ -28,6 +28,7 @@ pub type Problem =
 
 // `difference` is a number of fish, if the disagreement is about the catch.
 pub data Disagreement { problem: Problem, report_ids: List<ReportId>, difference: Int? = none }
+pub Disagreement is Json
 
 pub data Tally {
   day: Date,
@@ -147,6 +148,7 @@ fn ids_of(reports: [Report]) -> List<ReportId> { reports.map(report => report.id
 
 // What became of a report's figures. Those that are `contained` are inside a counted report's.
 pub type Treatment = counted | contained | disputed
+pub Treatment is Json
 
 pub fn Tally.treatment_of(self, id: ReportId) -> Treatment {
   if @counted_ids.has(id) { return :counted }

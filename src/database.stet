@@ -91,5 +91,46 @@ pub Migrations is db.Schema {
       "report",
       "total = (select coalesce(sum(count), 0) from report_line where report_id = report.id)",
     ),
+    // Counts aren't stored. `is_flagged` is, so that the recorder can page through flagged trips.
+    db.step(
+      "create_trip",
+      """
+        create table trip (
+          id bigserial primary key,
+          boat_id bigint not null references boat,
+          size bigint not null check (size > 0),
+          is_flagged boolean not null,
+          state text not null default 'current'
+            check (state in ('current', 'merged', 'separated', 'withdrawn')),
+          merged_into bigint references trip,
+          added_by bigint not null references account,
+          added_at timestamptz not null default now(),
+          check ((state = 'merged') = (merged_into is not null)));
+        create index trip_by_boat on trip (boat_id, id);
+        create index trip_by_merge on trip (merged_into);
+        create index flagged_trip on trip (id) where is_flagged;
+        create table member (
+          trip_id bigint not null references trip,
+          report_id bigint not null references report,
+          primary key (trip_id, report_id));
+        create index member_by_report on member (report_id)
+        """,
+    ),
+    db_rules.on_update("member_is_unchanged", "member", "false"),
+    db_rules.on_delete("member_is_kept", "member", "false"),
+    db_rules.on_update("trip_keeps_its_size", "trip", "new.size = old.size"),
+    db_rules.always(
+      "trip_has_its_reports",
+      "trip",
+      "size = (select count(*) from member where trip_id = trip.id)",
+    ),
+    db_rules.always(
+      "report_is_in_one_trip",
+      "report",
+      """
+        1 = (select count(*) from member join trip on trip.id = member.trip_id
+          where member.report_id = report.id and trip.state in ('current', 'withdrawn'))
+        """,
+    ),
   ]
 }

@@ -27,10 +27,30 @@ test "a report can't be changed or deleted" {
     }
 
     expect_refusal("report_is_unchanged", "update report set scope = 'boat_total'")
-    expect_refusal("report_is_kept", "delete from report where id = 2")
+    expect_refusal(
+      "report_is_kept",
+      "with gone as (delete from member where report_id = 2) delete from report where id = 2",
+    )
     expect_refusal("report_line_is_unchanged", "update report_line set fish_id = 1")
     expect_refusal("report_has_its_lines", "delete from report_line")
     expect_refusal("report_has_its_lines", "insert into report_line values (2, 0, 1, 5)")
     expect_refusal("fish_keeps_its_groups", "update fish set groups = array[1] where id = 3")
+  })
+}
+
+test "a trip keeps its reports, and a report is always in one trip" {
+  with_server(() => {
+    recorder = set_up()
+    for fisher in 1..=2 { _ = village.enter(recorder, share(fisher, [(3, :tuna)])) }
+    expect_refusal("member_is_unchanged", "update member set trip_id = 3 - trip_id")
+    expect_refusal(
+      "member_is_kept",
+      "with gone as (delete from member returning *) insert into member select 3 - trip_id, report_id from gone",
+    )
+    expect_refusal("report_is_in_one_trip", "update trip set state = 'separated' where id = 1")
+    expect_refusal(
+      "trip_has_its_reports",
+      "insert into trip (boat_id, size, is_flagged, added_by) values (1, 1, false, 1)",
+    )
   })
 }

@@ -16,3 +16,6 @@ pub GroundId is Json, Row
 
 pub type ReportId = distinct Int
 pub ReportId is Json, Row
+
+pub type TripId = distinct Int
+pub TripId is Json, Row

@@ -13,11 +13,13 @@ import ./accounts
 import ./database
 import ./registers
 import ./reports
+import ./trips
 
 fn add_routes(edit router: http.Router<Text>) {
   accounts.add_routes(edit router)
   registers.add_routes(edit router)
   reports.add_routes(edit router)
+  trips.add_routes(edit router)
   router.health("/healthz", () => true)
 }
 

@@ -11,7 +11,8 @@ import server/verbs { Verbs }
 import ./access { Reader, Recorder }
 import ./catches { Catch, Count, Fish, Line }
 import ./counting { Scope }
-import ./ids { BoatId, FishId, FisherId, GroundId, ReportId }
+import ./ids { BoatId, FishId, FisherId, GroundId, ReportId, TripId }
+import ./trips
 
 pub fn add_routes(edit router: http.Router<Text>) {
   router.change("POST /reports", add_report)
@@ -38,7 +39,7 @@ data NewReport {
 NewReport is Json { lines as "catch" }
 
 data NewLine is Row { report_id: ReportId, position: Int, fish_id: FishId, count: Int }
-data Added is Json { id: ReportId }
+data Added is Json { id: ReportId, trip_id: TripId }
 
 fn add_report(recorder: Recorder, edit tx: Tx, new: NewReport) -> Created<Added> {
   error.check(has_begun(new.day, Clock.now()), "That day hasn't come yet.", code: "future_day")
@@ -68,7 +69,7 @@ fn add_report(recorder: Recorder, edit tx: Tx, new: NewReport) -> Created<Added>
   })
 
   _ = tx.insert_all(access.report_lines(recorder), lines)
-  Created(Added { id })
+  Created(Added { id, trip_id: trips.add(edit tx, recorder, new.boat_id, [id]).id })
 }
 
 // The service doesn't know the atoll's time zone, so it goes by the earliest, which is UTC+14.
@@ -102,6 +103,11 @@ pub data Heading is Json, Row {
 }
 
 pub data Original { heading: Heading, lines: Catch }
+
+pub fn Original.to_count(self) -> counting.Report {
+  Heading { id, fisher_id, ground_id, day, scope, .. } = @heading
+  counting.Report { id, fisher_id, ground_id, day, scope, lines: @lines }
+}
 
 data StoredLine is Row { report_id: ReportId, fish_id: FishId, groups: List<FishId>, count: Count }
 

@@ -82,3 +82,8 @@ pub fn Told.body(self) -> Text {
     .put("note", @note)
     .finish()
 }
+
+// Enters a report, and returns the id of its trip.
+pub fn enter(recorder: TestClient, told: Told) -> Int {
+  recorder.post("/reports", told.body()).int_at("trip_id")
+}

@@ -1,0 +1,135 @@
+// A trip is a set of reports that tell of one outing. That set never changes, and so nor does the
+// trip's count. Each report starts in a trip of its own.
+import error
+import format { Flat }
+import json { Json }
+import sql { Row }
+import time { Date }
+import server/db { Page, Tx }
+import server/http
+import server/owned
+import server/row
+import server/verbs { Verbs }
+import ./access { Reader, Recorder }
+import ./catches
+import ./counting { Disagreement, Tally, Treatment }
+import ./ids { BoatId, GroundId, ReportId, TripId }
+import ./reports { LineView, Original, ReportView }
+
+pub fn add_routes(edit router: http.Router<Text>) {
+  router.query("GET /trips", list_trips)
+  router.query("GET /trips/:id", show_trip)
+}
+
+// Only a current trip is counted.
+pub type State = current | merged | separated | withdrawn
+pub State is Json, Row
+
+pub data Trip is Json, Row { id: TripId, boat_id: BoatId, state: State, merged_into: TripId? }
+
+data Member is Row { trip_id: TripId, report_id: ReportId }
+
+pub fn add(edit tx: Tx, recorder: Recorder, boat_id: BoatId, report_ids: [ReportId]) -> Trip {
+  originals = reports.load(edit tx, recorder.caller, report_ids).values()
+  is_flagged = not tally(originals).disagreements.is_empty()
+  trip = row.required(tx.execute_one<Trip>("""
+    insert into {access.trips(recorder)} (boat_id, size, is_flagged, added_by)
+    values ({boat_id}, {report_ids.size}, {is_flagged}, {access.account_id(recorder)})
+    returning *
+    """))
+
+  members = report_ids.map(report_id => Member { trip_id: trip.id, report_id })
+  _ = tx.insert_all(access.members(recorder), members)
+  trip
+}
+
+pub fn find(edit tx: Tx, recorder: Recorder, id: TripId) -> Trip {
+  error.found(tx.find<Trip>(access.trips(recorder), id))
+}
+
+// Returns the reports of each of these trips, in the order they were entered.
+pub fn reports_of(edit tx: Tx, reader: Reader, trip_ids: [TripId]) -> List<List<Original>> {
+  members = tx.all<Member>("""
+    select * from {access.members_to_read(reader)} where trip_id = any({trip_ids}) order by report_id
+    """)
+
+  originals = reports.load(edit tx, reader, members.map(member => member.report_id))
+  by_trip = members.group_by(member => member.trip_id)
+  trip_ids.map(id => {
+    own = by_trip.get(id) else panic("a trip has a report")
+    own.map(
+      member => copy (originals.get(member.report_id) else panic("a report is never deleted"))
+    )
+  })
+}
+
+pub fn tally(originals: [Original]) -> Tally {
+  counting.tally(originals.map(original => original.to_count()))
+}
+
+// ## Showing
+
+pub data TreatedReport is Json { report: Flat<ReportView>, treatment: Treatment }
+
+pub data TripView {
+  trip: Flat<Trip>,
+  day: Date,
+  ground_id: GroundId,
+  count: Int,
+  lines: List<LineView>,
+  disagreements: List<Disagreement>,
+  reports: List<TreatedReport>,
+}
+
+pub TripView is Json { lines as "catch" }
+
+fn Trip.view(self, originals: [Original]) -> TripView {
+  counted = tally(originals)
+  TripView {
+    trip: Flat(self),
+    day: counted.day,
+    ground_id: counted.ground_id,
+    count: catches.total(counted.lines),
+    lines: reports.view_of(counted.lines.sorted_by(line => line.fish.id)),
+    disagreements: counted.disagreements,
+    reports: originals.map(original => TreatedReport {
+      report: Flat(original.view()),
+      treatment: counted.treatment_of(original.heading.id),
+    }),
+  }
+}
+
+fn show_trip(recorder: Recorder, edit tx: Tx, id: TripId) -> TripView {
+  trip = find(edit tx, recorder, id)
+  trip.view(reports_of(edit tx, recorder.caller, [id])[0])
+}
+
+data Filter is http.Query {
+  state: State = :current,
+  flagged: Bool? = none,
+  boat_id: Int? = none,
+  report_id: Int? = none,
+}
+
+fn list_trips(
+  recorder: Recorder,
+  edit tx: Tx,
+  filter: Filter,
+  paging: owned.Wanted<50>,
+) -> Page<TripView> {
+  var rows = access.trips(recorder).where("state = {filter.state}")
+  if filter.flagged is some(flagged) { rows = rows.where("is_flagged = {flagged}") }
+  if filter.boat_id is some(boat_id) { rows = rows.where("boat_id = {boat_id}") }
+  if filter.report_id is some(report_id) {
+    rows = rows.where(
+      "id in (select trip_id from {access.members(recorder)} where report_id = {report_id})"
+    )
+  }
+
+  page = tx.page<Trip>(rows, "id desc", paging.page())
+  originals = reports_of(edit tx, recorder.caller, page.items.map(trip => trip.id))
+  Page {
+    items: List.filled_by(originals.size, at => page.items[at].view(originals[at])),
+    next: page.next,
+  }
+}

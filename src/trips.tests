@@ -1,0 +1,43 @@
+import keys
+import server/scenarios
+import ./village { Told, enter, set_up, share, with_server }
+
+with scenarios
+with Keys, keys.KeyChecks = village.fake_keys()
+
+test "a new report is counted as a trip of its own" {
+  with_server(() => {
+    recorder = set_up()
+    trip =
+      recorder.get("/trips/{enter(recorder, share(1, [(4, :snapper), (1, :tuna), (2, :snapper)]))}")
+    expect trip.text_at("state") == "current" and trip.int_at("count") == 7
+    expect trip.json_at("catch") == `[{"fish_id":2,"count":1},{"fish_id":6,"count":6}]`
+    expect trip.int_at("reports.0.catch.size") == 3
+      and trip.text_at("reports.0.treatment") == "counted"
+    expect recorder.get("/trips/2").status() == 404
+  })
+}
+
+test "trips are listed newest first, and can be filtered" {
+  with_server(() => {
+    recorder = set_up()
+    for boat in [1, 2, 1] {
+      _ = enter(recorder, Told { ..share(1, [(boat, :tuna)]), boat })
+    }
+
+    first = recorder.get("/trips?limit=2")
+    expect first.int_at("items.0.id") == 3 and first.int_at("items.1.count") == 2
+    expect recorder.get("/trips?after={first.text_at("next")}").int_at("items.0.id") == 1
+
+    for (query, size) in [
+      ("", 3),
+      ("boat_id=1", 2),
+      ("report_id=2", 1),
+      ("flagged=true", 0),
+      ("flagged=false", 3),
+      ("state=merged", 0),
+    ] {
+      expect recorder.get("/trips?{query}").int_at("items.size") == size
+    }
+  })
+}
