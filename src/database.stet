@@ -132,5 +132,9 @@ pub Migrations is db.Schema {
           where member.report_id = report.id and trip.state in ('current', 'withdrawn'))
         """,
     ),
+    db.step(
+      "record_who_ends_a_trip",
+      "alter table trip add ended_by bigint references account, add ended_at timestamptz",
+    ),
   ]
 }

@@ -11,6 +11,7 @@ import server/http
 import ./access { Role }
 import ./accounts
 import ./database
+import ./merging
 import ./registers
 import ./reports
 import ./trips
@@ -20,6 +21,7 @@ fn add_routes(edit router: http.Router<Text>) {
   registers.add_routes(edit router)
   reports.add_routes(edit router)
   trips.add_routes(edit router)
+  merging.add_routes(edit router)
   router.health("/healthz", () => true)
 }
 

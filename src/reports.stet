@@ -7,6 +7,7 @@ import time { Date }
 import server/db { Tx }
 import server/http { Created }
 import server/row
+import server/row_ids
 import server/verbs { Verbs }
 import ./access { Reader, Recorder }
 import ./catches { Catch, Count, Fish, Line }
@@ -101,6 +102,9 @@ pub data Heading is Json, Row {
   recorded_by: Int,
   recorded_at: Moment,
 }
+
+// A report is never deleted, so its note is always safe to repeat in the reply to a retry.
+pub Heading is row_ids.Searchable { skip note }
 
 pub data Original { heading: Heading, lines: Catch }
 

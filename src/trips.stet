@@ -43,8 +43,18 @@ pub fn add(edit tx: Tx, recorder: Recorder, boat_id: BoatId, report_ids: [Report
   trip
 }
 
-pub fn find(edit tx: Tx, recorder: Recorder, id: TripId) -> Trip {
+fn find(edit tx: Tx, recorder: Recorder, id: TripId) -> Trip {
   error.found(tx.find<Trip>(access.trips(recorder), id))
+}
+
+// Refuses a trip that has changed since the recorder saw it, as when someone else has merged it.
+pub fn find_current(edit tx: Tx, recorder: Recorder, id: TripId) -> Trip {
+  trip = find(edit tx, recorder, id)
+  if trip.state != :current {
+    fail error.conflict("Trip {id} has been {trip.state}.", code: "not_current")
+  }
+
+  trip
 }
 
 // Returns the reports of each of these trips, in the order they were entered.
@@ -99,7 +109,7 @@ fn Trip.view(self, originals: [Original]) -> TripView {
   }
 }
 
-fn show_trip(recorder: Recorder, edit tx: Tx, id: TripId) -> TripView {
+pub fn show_trip(recorder: Recorder, edit tx: Tx, id: TripId) -> TripView {
   trip = find(edit tx, recorder, id)
   trip.view(reports_of(edit tx, recorder.caller, [id])[0])
 }

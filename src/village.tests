@@ -3,7 +3,7 @@
 import json
 import keys { FakeKeys }
 import server/db { Schema }
-import server/scenarios { TestClient, as_user }
+import server/scenarios { Reply, TestClient, as_user }
 import server/test_db
 import ./database
 import ./counting { Scope }
@@ -86,4 +86,12 @@ pub fn Told.body(self) -> Text {
 // Enters a report, and returns the id of its trip.
 pub fn enter(recorder: TestClient, told: Told) -> Int {
   recorder.post("/reports", told.body()).int_at("trip_id")
+}
+
+pub fn merge(recorder: TestClient, trip_ids: [Int]) -> Reply {
+  recorder.post("/merges", json.object().put("trip_ids", trip_ids).finish())
+}
+
+pub fn separate(recorder: TestClient, trip_id: Int) -> Reply {
+  recorder.post("/trips/{trip_id}/separate", "")
 }
