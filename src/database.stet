@@ -136,5 +136,12 @@ pub Migrations is db.Schema {
       "record_who_ends_a_trip",
       "alter table trip add ended_by bigint references account, add ended_at timestamptz",
     ),
+    db.step(
+      "record_why_a_trip_is_withdrawn",
+      """
+        alter table trip add withdrawn_because text,
+          add check ((state = 'withdrawn') = (withdrawn_because is not null))
+        """,
+    ),
   ]
 }

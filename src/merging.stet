@@ -12,6 +12,7 @@ import ./trips { TripView }
 pub fn add_routes(edit router: http.Router<Text>) {
   router.change("POST /merges", merge)
   router.change("POST /trips/:id/separate", separate)
+  router.change("POST /trips/:id/withdraw", withdraw)
 }
 
 const max_reports = 40
@@ -33,9 +34,7 @@ fn merge(recorder: Recorder, edit tx: Tx, new: NewMerge) -> Created<TripView> {
     fail error.conflict("These are trips of different boats.", code: "different_boats")
   }
 
-  report_ids = tx.all<ReportId>(
-    "select report_id from {access.members(recorder)} where trip_id = any({part_ids})"
-  )
+  report_ids = report_ids_of(edit tx, recorder, part_ids)
   if report_ids.size > max_reports {
     fail error.conflict(
       "A trip can't have more than {max_reports} reports.",
@@ -68,9 +67,31 @@ fn separate(recorder: Recorder, edit tx: Tx, id: TripId) -> Restored {
   Restored { trip_ids: part_ids.sorted() }
 }
 
-fn end_trip(edit tx: Tx, recorder: Recorder, id: TripId, state: trips.State) {
+type Reason = Text where 1 <= it.char_count() <= 500
+data Withdrawal is Json { reason: Reason }
+
+// Takes a mistaken report out of the counts, and keeps it. A merged trip has to be separated first,
+// so that nobody else's report goes with it.
+fn withdraw(recorder: Recorder, edit tx: Tx, id: TripId, withdrawal: Withdrawal) {
+  trip = trips.find_current(edit tx, recorder, id)
+  if report_ids_of(edit tx, recorder, [trip.id]).size > 1 {
+    fail error.conflict("That trip has several reports, so separate it first.", code: "merged")
+  }
+
+  end_trip(edit tx, recorder, trip.id, :withdrawn, withdrawal.reason)
+}
+
+fn report_ids_of(edit tx: Tx, recorder: Recorder, trip_ids: [TripId]) -> List<ReportId> {
+  tx.all<ReportId>(
+    "select report_id from {access.members(recorder)} where trip_id = any({trip_ids})"
+  )
+}
+
+fn end_trip(edit tx: Tx, recorder: Recorder, id: TripId, state: trips.State, reason: Str? = none) {
   tx.must_change("""
     update {access.trips(recorder)}
-    set state = {state}, ended_by = {access.account_id(recorder)}, ended_at = now() where id = {id}
+    set state = {state}, withdrawn_because = {reason},
+      ended_by = {access.account_id(recorder)}, ended_at = now()
+    where id = {id}
     """)
 }

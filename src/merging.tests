@@ -129,3 +129,21 @@ test "a merge is made whole and once, whatever fails" {
     expect listed.int_at("items.size") == 1 and listed.int_at("items.0.count") == 6
   })
 }
+
+test "a withdrawn report is kept, but its trip is no longer current" {
+  with_server(() => {
+    recorder = set_up()
+    parts = [1, 2].map(fisher => enter(recorder, share(fisher, [(3, :tuna)])))
+    original = recorder.get("/reports/1").body
+    merged = village.merge(recorder, parts).int_at("id")
+    expect village.withdraw(recorder, merged).text_at("code") == "merged"
+    expect village.withdraw(recorder, parts[0]).text_at("code") == "not_current"
+
+    _ = village.separate(recorder, merged)
+    expect village.withdraw(recorder, parts[0]).status() == 204
+    expect recorder.get("/trips").int_at("items.size") == 1
+    expect recorder.get("/trips?state=withdrawn").text_at("items.0.withdrawn_because") == "misheard"
+    expect recorder.get("/reports/1").body == original
+    expect village.merge(recorder, parts).text_at("code") == "not_current"
+  })
+}

@@ -9,6 +9,7 @@ import server/db { Page, Tx }
 import server/http
 import server/owned
 import server/row
+import server/row_ids
 import server/verbs { Verbs }
 import ./access { Reader, Recorder }
 import ./catches
@@ -25,7 +26,16 @@ pub fn add_routes(edit router: http.Router<Text>) {
 pub type State = current | merged | separated | withdrawn
 pub State is Json, Row
 
-pub data Trip is Json, Row { id: TripId, boat_id: BoatId, state: State, merged_into: TripId? }
+pub data Trip is Json, Row {
+  id: TripId,
+  boat_id: BoatId,
+  state: State,
+  merged_into: TripId?,
+  withdrawn_because: Text?,
+}
+
+// Like a report, a trip is never deleted.
+pub Trip is row_ids.Searchable { skip withdrawn_because }
 
 data Member is Row { trip_id: TripId, report_id: ReportId }
 

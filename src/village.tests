@@ -95,3 +95,7 @@ pub fn merge(recorder: TestClient, trip_ids: [Int]) -> Reply {
 pub fn separate(recorder: TestClient, trip_id: Int) -> Reply {
   recorder.post("/trips/{trip_id}/separate", "")
 }
+
+pub fn withdraw(recorder: TestClient, trip_id: Int) -> Reply {
+  recorder.post("/trips/{trip_id}/withdraw", `{"reason":"misheard"}`)
+}
