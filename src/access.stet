@@ -100,6 +100,7 @@ pub type Trips {}
 Trips is tables.Shared { name = "trip" }
 
 pub fn trips(_: Recorder) -> sql.Writable<Trips, sql.Everyone> { Trips.rows() }
+pub fn trips_to_read(_: Reader) -> sql.Rows<Trips> { Trips.rows().read_only() }
 
 // Which reports are in which trips.
 pub type Members {}
@@ -107,3 +108,9 @@ Members is tables.Shared { name = "member" }
 
 pub fn members(_: Recorder) -> sql.Writable<Members, sql.Everyone> { Members.rows() }
 pub fn members_to_read(_: Reader) -> sql.Rows<Members> { Members.rows().read_only() }
+
+pub type Dismissals {}
+Dismissals is tables.Shared { name = "dismissal" }
+
+pub fn dismissals(_: Recorder) -> sql.Writable<Dismissals, sql.Everyone> { Dismissals.rows() }
+pub fn dismissals_to_read(_: Reader) -> sql.Rows<Dismissals> { Dismissals.rows().read_only() }

@@ -143,5 +143,16 @@ pub Migrations is db.Schema {
           add check ((state = 'withdrawn') = (withdrawn_because is not null))
         """,
     ),
+    // A pair of reports that tell of different outings. It has a row for each direction.
+    db.step(
+      "create_dismissal",
+      """
+        create table dismissal (
+          report_id bigint not null references report,
+          other_report_id bigint not null references report,
+          primary key (report_id, other_report_id));
+        create index report_by_boat on report (boat_id, day)
+        """,
+    ),
   ]
 }

@@ -14,6 +14,7 @@ import ./database
 import ./merging
 import ./registers
 import ./reports
+import ./suggestions
 import ./trips
 
 fn add_routes(edit router: http.Router<Text>) {
@@ -22,6 +23,7 @@ fn add_routes(edit router: http.Router<Text>) {
   reports.add_routes(edit router)
   trips.add_routes(edit router)
   merging.add_routes(edit router)
+  suggestions.add_routes(edit router)
   router.health("/healthz", () => true)
 }
 

@@ -99,3 +99,7 @@ pub fn separate(recorder: TestClient, trip_id: Int) -> Reply {
 pub fn withdraw(recorder: TestClient, trip_id: Int) -> Reply {
   recorder.post("/trips/{trip_id}/withdraw", `{"reason":"misheard"}`)
 }
+
+pub fn dismiss(recorder: TestClient, trip_ids: [Int]) -> Reply {
+  recorder.post("/dismissals", json.object().put("trip_ids", trip_ids).finish())
+}

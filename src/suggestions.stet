@@ -1,0 +1,115 @@
+// Pairs of trips that may be one outing. A boat can go out twice in a day, so nothing is merged
+// until a recorder confirms it.
+import json { Json }
+import sql { Row }
+import time { YearMonth }
+import server/db { Page, Tx }
+import server/http
+import server/owned
+import server/row
+import server/verbs { Verbs }
+import ./access { Reader, Recorder }
+import ./catches { total }
+import ./counting { Disagreement }
+import ./ids { ReportId, TripId }
+import ./trips
+
+pub fn add_routes(edit router: http.Router<Text>) {
+  router.query("GET /suggestions", list_suggestions)
+  router.change("POST /dismissals", dismiss)
+}
+
+// Likeliest first. A night's fishing may be told under either of its dates, hence `next_day`.
+type Likeness = same_day_and_ground | same_day | next_day
+
+// `rank` is the position of the pair's Likeness.
+data Pair is Row { rank: Int, first_id: TripId, second_id: TripId }
+
+data Outing is Row { trip_id: TripId, boat_id: Int, ground_id: Int, day: time.Date }
+
+// With a month, it has only the pairs that match by a report from that month.
+fn pairs(reader: Reader, month: YearMonth?) -> sql.Rows<Pair> {
+  members = access.members_to_read(reader)
+  outings: sql.Rows<Outing> = """
+    select trip_id, report.boat_id, ground_id, day
+    from {access.reports_to_read(reader)}
+      join {members} on report_id = report.id
+      join {access.trips_to_read(reader)} on trip.id = trip_id
+    where state = 'current'
+    """
+
+  (from, to) = (month?.first_day(), month?.last_day())
+  """
+    select a.trip_id as first_id, b.trip_id as second_id,
+      min(case when a.day <> b.day then 2 when a.ground_id <> b.ground_id then 1 else 0 end) as rank
+    from {outings} a join {outings} b
+      on b.boat_id = a.boat_id and b.day between a.day - 1 and a.day + 1
+    where a.trip_id < b.trip_id
+      and (a.day = b.day or a.ground_id = b.ground_id)
+      and ({from}::date is null or a.day between {from} and {to} or b.day between {from} and {to})
+      and not exists (
+        select 1 from {access.dismissals_to_read(reader)}
+          join {members} one on one.report_id = dismissal.report_id
+          join {members} other on other.report_id = dismissal.other_report_id
+        where one.trip_id = a.trip_id and other.trip_id = b.trip_id)
+    group by a.trip_id, b.trip_id
+    """
+}
+
+data Suggestion is Json {
+  trip_ids: List<TripId>,
+  likeness: Likeness,
+  count_apart: Int,
+  count_if_merged: Int,
+  disagreements_if_merged: List<Disagreement>,
+}
+
+data Filter is http.Query { month: YearMonth? = none }
+
+fn list_suggestions(
+  recorder: Recorder,
+  edit tx: Tx,
+  filter: Filter,
+  paging: owned.Wanted<25>,
+) -> Page<Suggestion> {
+  page =
+    tx.page<Pair>(pairs(recorder.caller, filter.month), "rank, first_id, second_id", paging.page())
+  Page { items: page.items.map(pair => preview(edit tx, recorder, pair)), next: page.next }
+}
+
+fn preview(edit tx: Tx, recorder: Recorder, pair: Pair) -> Suggestion {
+  trip_ids: List<TripId> = [pair.first_id, pair.second_id]
+  parts = trips.reports_of(edit tx, recorder.caller, trip_ids)
+  merged = trips.tally(parts[0] + parts[1])
+  Suggestion {
+    trip_ids,
+    likeness: Likeness.all[pair.rank],
+    count_apart: parts.sum(part => total(trips.tally(part).lines)),
+    count_if_merged: total(merged.lines),
+    disagreements_if_merged: merged.disagreements,
+  }
+}
+
+type TwoTrips = List<TripId> where it.size == 2 and it[0] != it[1], "must be two different trips"
+data Dismissal is Json { trip_ids: TwoTrips }
+
+// Records that two trips were different outings. That's kept by a report of each, so that it still
+// holds after either trip is merged with a third.
+fn dismiss(recorder: Recorder, edit tx: Tx, dismissal: Dismissal) {
+  one = first_report(edit tx, recorder, dismissal.trip_ids[0])
+  other = first_report(edit tx, recorder, dismissal.trip_ids[1])
+  for (from, to) in [(one, other), (other, one)] {
+    tx.execute("""
+      insert into {access.dismissals(recorder)} (report_id, other_report_id) values ({from}, {to})
+      on conflict do nothing
+      """)
+  }
+}
+
+fn first_report(edit tx: Tx, recorder: Recorder, id: TripId) -> ReportId {
+  trip = trips.find_current(edit tx, recorder, id)
+  row.required(tx.one<ReportId>("""
+    select report_id from {access.members(recorder)} where trip_id = {trip.id}
+    order by report_id limit 1
+    """))
+}

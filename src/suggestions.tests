@@ -1,0 +1,72 @@
+import keys
+import server/scenarios { TestClient }
+import ./village { Told, boat_total, enter, set_up, share, with_server }
+
+with scenarios
+with Keys, keys.KeyChecks = village.fake_keys()
+
+fn suggested(recorder: TestClient, query: Str = "") -> List<Text> {
+  reply = recorder.get("/suggestions?{query}")
+  List.filled_by(reply.int_at("items.size"), at => {
+    "{reply.json_at("items.{at}.trip_ids")} {reply.text_at("items.{at}.likeness")}"
+  })
+}
+
+test "trips of one boat are suggested by their days and grounds, likeliest first" {
+  with_server(() => {
+    (recorder, told) = (set_up(), share(1, [(3, :tuna)]))
+    _ = enter(recorder, Told { ..told, day: "2027-01-31" })
+    _ = enter(recorder, Told { ..told, day: "2027-02-01" })
+    _ = enter(recorder, Told { ..told, day: "2027-02-01", ground: 2 })
+    _ = enter(recorder, Told { ..told, day: "2027-02-01", ground: 2 })
+    _ = enter(recorder, Told { ..told, day: "2027-02-01", boat: 2 })
+    _ = enter(recorder, Told { ..told, day: "2027-02-03" })
+
+    all = suggested(recorder)
+    expect all
+      == ["[3,4] same_day_and_ground", "[2,3] same_day", "[2,4] same_day", "[1,2] next_day"]
+    expect suggested(recorder, "month=2027-02") == all
+    expect suggested(recorder, "month=2027-01") == ["[1,2] next_day"]
+    expect suggested(recorder, "after={recorder.get("/suggestions?limit=2").text_at("next")}")
+      == all[2..]
+  })
+}
+
+test "a suggestion shows what merging would do, and doesn't do it" {
+  with_server(() => {
+    recorder = set_up()
+    _ = enter(recorder, boat_total(1, [(10, :tuna)]))
+    _ = enter(recorder, share(2, [(12, :skipjack)]))
+
+    reply = recorder.get("/suggestions")
+    expect reply.int_at("items.0.count_apart") == 22
+      and reply.int_at("items.0.count_if_merged") == 10
+    expect reply.int_at("items.0.disagreements_if_merged.0.difference") == 2
+    expect recorder.get("/trips").int_at("items.size") == 2
+  })
+}
+
+test "a late report is suggested once for a merged trip, until it's withdrawn" {
+  with_server(() => {
+    recorder = set_up()
+    _ = village.merge(recorder, [1, 2].map(fisher => enter(recorder, share(fisher, []))))
+    late = enter(recorder, share(3, []))
+    expect suggested(recorder) == ["[3,4] same_day_and_ground"]
+    _ = village.withdraw(recorder, late)
+    expect suggested(recorder).is_empty()
+  })
+}
+
+test "a dismissal outlasts a merge with a third trip, but doesn't forbid merging" {
+  with_server(() => {
+    recorder = set_up()
+    for fisher in 1..=3 { _ = enter(recorder, share(fisher, [])) }
+    expect village.dismiss(recorder, [1, 1]).status() == 400
+    for _ in 0..2 { expect village.dismiss(recorder, [3, 1]).status() == 204 }
+    expect suggested(recorder) == ["[1,2] same_day_and_ground", "[2,3] same_day_and_ground"]
+
+    merged = village.merge(recorder, [1, 2]).int_at("id")
+    expect suggested(recorder).is_empty()
+    expect village.merge(recorder, [merged, 3]).status() == 201
+  })
+}
