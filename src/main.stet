@@ -15,6 +15,7 @@ import ./merging
 import ./registers
 import ./reports
 import ./suggestions
+import ./totals
 import ./trips
 
 fn add_routes(edit router: http.Router<Text>) {
@@ -24,6 +25,7 @@ fn add_routes(edit router: http.Router<Text>) {
   trips.add_routes(edit router)
   merging.add_routes(edit router)
   suggestions.add_routes(edit router)
+  totals.add_routes(edit router)
   router.health("/healthz", () => true)
 }
 

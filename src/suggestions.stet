@@ -25,19 +25,10 @@ type Likeness = same_day_and_ground | same_day | next_day
 // `rank` is the position of the pair's Likeness.
 data Pair is Row { rank: Int, first_id: TripId, second_id: TripId }
 
-data Outing is Row { trip_id: TripId, boat_id: Int, ground_id: Int, day: time.Date }
-
 // With a month, it has only the pairs that match by a report from that month.
 fn pairs(reader: Reader, month: YearMonth?) -> sql.Rows<Pair> {
   members = access.members_to_read(reader)
-  outings: sql.Rows<Outing> = """
-    select trip_id, report.boat_id, ground_id, day
-    from {access.reports_to_read(reader)}
-      join {members} on report_id = report.id
-      join {access.trips_to_read(reader)} on trip.id = trip_id
-    where state = 'current'
-    """
-
+  outings = trips.outings(reader)
   (from, to) = (month?.first_day(), month?.last_day())
   """
     select a.trip_id as first_id, b.trip_id as second_id,
@@ -54,6 +45,10 @@ fn pairs(reader: Reader, month: YearMonth?) -> sql.Rows<Pair> {
         where one.trip_id = a.trip_id and other.trip_id = b.trip_id)
     group by a.trip_id, b.trip_id
     """
+}
+
+pub fn count_in(edit tx: Tx, reader: Reader, month: YearMonth) -> Int {
+  row.required(tx.one<Int>("select count(*) from {pairs(reader, month)} pair"))
 }
 
 data Suggestion is Json {

@@ -67,6 +67,20 @@ pub fn find_current(edit tx: Tx, recorder: Recorder, id: TripId) -> Trip {
   trip
 }
 
+// When and where a report says that its trip went.
+pub data Outing is Row { trip_id: TripId, boat_id: BoatId, ground_id: GroundId, day: Date }
+
+// Has a row for each report of each current trip.
+pub fn outings(reader: Reader) -> sql.Rows<Outing> {
+  """
+    select trip_id, report.boat_id, ground_id, day
+    from {access.reports_to_read(reader)}
+      join {access.members_to_read(reader)} on report_id = report.id
+      join {access.trips_to_read(reader)} on trip.id = trip_id
+    where state = 'current'
+    """
+}
+
 // Returns the reports of each of these trips, in the order they were entered.
 pub fn reports_of(edit tx: Tx, reader: Reader, trip_ids: [TripId]) -> List<List<Original>> {
   members = tx.all<Member>("""

@@ -1,0 +1,95 @@
+// The council's monthly totals. They name no fisher and no boat.
+import json { Json }
+import sql { Row }
+import time { YearMonth }
+import server/db { Tx }
+import server/http
+import server/verbs { Verbs }
+import ./access { Reader }
+import ./catches
+import ./ids { GroundId, TripId }
+import ./monthly { CountedTrip, GroundTotal, Mark }
+import ./reports { LineView, Original }
+import ./suggestions
+import ./trips
+
+pub fn add_routes(edit router: http.Router<Text>) {
+  router.query("GET /totals/:month", show_totals)
+}
+
+data GroundView {
+  ground_id: GroundId,
+  name: Text,
+  trips: Int,
+  count: Int,
+  lines: List<LineView>,
+  has_disagreements: Bool,
+  disputed: List<Mark>,
+  counted_elsewhere: List<TripId>,
+}
+
+GroundView is Json { lines as "catch" }
+
+// While a month has `open_suggestions`, some of its fish may still be counted twice.
+data MonthView is Json {
+  month: YearMonth,
+  count: Int,
+  open_suggestions: Int,
+  grounds: List<GroundView>,
+}
+
+data GroundName is Row { id: GroundId, name: Text }
+
+fn show_totals(reader: Reader, edit tx: Tx, month: YearMonth) -> MonthView {
+  totals = monthly.totals(month, count_trips(edit tx, reader, month))
+  by_ground = Map.of(totals, ground => (ground.ground_id, ground))
+  names = tx.all<GroundName>("""
+    select * from {access.grounds_to_read(reader)} where id = any({by_ground.keys()}) order by id
+    """)
+
+  grounds =
+    names.map(ground => view(by_ground.get(ground.id) else panic("it was asked for"), ground.name))
+  MonthView {
+    month,
+    count: grounds.sum(ground => ground.count),
+    open_suggestions: suggestions.count_in(edit tx, reader, month),
+    grounds,
+  }
+}
+
+// Counts each current trip that has a report from this month.
+fn count_trips(edit tx: Tx, reader: Reader, month: YearMonth) -> List<CountedTrip> {
+  trip_ids = tx.all<TripId>("""
+    select distinct trip_id from {trips.outings(reader)} outing
+    where day between {month.first_day()} and {month.last_day()} order by trip_id
+    """)
+
+  // Batches keep a busy month's reports from all being in memory at once.
+  var counted = List<CountedTrip>()
+  for batch in trip_ids.chunks(100) {
+    for at, originals in trips.reports_of(edit tx, reader, batch) {
+      counted.push(count_trip(batch[at], originals))
+    }
+  }
+
+  counted
+}
+
+fn count_trip(id: TripId, originals: [Original]) -> CountedTrip {
+  told =
+    originals.map(original => monthly.cell_of(original.heading.day, original.heading.ground_id))
+  CountedTrip { id, tally: trips.tally(originals), told }
+}
+
+fn view(ground: GroundTotal, name: Str) -> GroundView {
+  GroundView {
+    ground_id: ground.ground_id,
+    name,
+    trips: ground.trips,
+    count: catches.total(ground.lines),
+    lines: reports.view_of(ground.lines.sorted_by(line => line.fish.id)),
+    has_disagreements: not (ground.disputed.is_empty() and ground.counted_elsewhere.is_empty()),
+    disputed: ground.disputed,
+    counted_elsewhere: ground.counted_elsewhere,
+  }
+}

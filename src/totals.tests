@@ -1,0 +1,61 @@
+import keys
+import server/scenarios
+import ./village { Told, add_account, boat_total, enter, set_up, share, with_server }
+
+with scenarios
+with Keys, keys.KeyChecks = village.fake_keys()
+
+test "a month has its first and last days, and a total for each ground" {
+  with_server(() => {
+    (recorder, council) = (set_up(), add_account("elder", "council"))
+    _ = enter(recorder, Told { ..share(1, [(100, :tuna)]), day: "2024-01-31" })
+    _ = enter(recorder, Told { ..share(1, [(1, :tuna)]), day: "2024-02-01", ground: 2 })
+    _ = enter(recorder, Told { ..share(1, [(2, :tuna)]), day: "2024-02-10" })
+    _ = enter(recorder, Told { ..share(1, [(8, :snapper), (4, :tuna)]), day: "2024-02-29" })
+    _ = enter(recorder, Told { ..share(1, [(100, :tuna)]), day: "2025-02-10" })
+
+    totals = council.get("/totals/2024-02")
+    expect totals.int_at("count") == 15 and totals.int_at("grounds.size") == 2
+    expect totals.text_at("grounds.0.name") == "grounds 1" and totals.int_at("grounds.0.trips") == 2
+    expect totals.json_at("grounds.0.catch") == `[{"fish_id":2,"count":6},{"fish_id":6,"count":8}]`
+    expect totals.json_at("grounds.0.has_disagreements") == "false"
+    expect council.get("/totals/2024-03").json_at("grounds") == "[]"
+    expect council.get("/totals/2024-13").status() == 404
+  })
+}
+
+test "a merge counts the fish once and marks a disagreement, and separating restores the totals" {
+  with_server(() => {
+    recorder = set_up()
+    parts =
+      [boat_total(1, [(10, :tuna)]), share(2, [(12, :tuna)])].map(told => enter(recorder, told))
+    apart = recorder.get("/totals/2027-02")
+    expect apart.int_at("count") == 22 and apart.int_at("open_suggestions") == 1
+
+    merged = village.merge(recorder, parts).int_at("id")
+    together = recorder.get("/totals/2027-02")
+    expect together.int_at("count") == 10 and together.int_at("open_suggestions") == 0
+    expect together.json_at("grounds.0.has_disagreements") == "true"
+    expect together.int_at("grounds.0.disputed.0.trip_id") == merged
+    expect together.int_at("grounds.0.disputed.0.disagreements.0.difference") == 2
+
+    _ = village.separate(recorder, merged)
+    expect recorder.get("/totals/2027-02").body == apart.body
+  })
+}
+
+test "a trip that's told in two months is counted in one, and marked in both" {
+  with_server(() => {
+    recorder = set_up()
+    evening = enter(recorder, Told { ..share(2, [(4, :tuna)]), day: "2026-12-31", ground: 2 })
+    morning = enter(recorder, Told { ..boat_total(1, [(10, :tuna)]), day: "2027-01-01" })
+    merged = village.merge(recorder, [evening, morning]).int_at("id")
+
+    (december, january) = (recorder.get("/totals/2026-12"), recorder.get("/totals/2027-01"))
+    expect december.int_at("count") == 0 and december.int_at("grounds.0.ground_id") == 2
+    expect december.json_at("grounds.0.counted_elsewhere") == "[{merged}]"
+    expect december.json_at("grounds.0.has_disagreements") == "true"
+    expect january.int_at("count") == 10 and january.int_at("grounds.size") == 1
+    expect january.int_at("grounds.0.disputed.0.disagreements.size") == 2
+  })
+}
