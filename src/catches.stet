@@ -8,10 +8,6 @@ pub data Fish { id: FishId, groups: List<FishId> }
 // The broadest group, which has all the others in it.
 pub const any_fish = Fish { id: FishId(1), groups: [] }
 
-pub fn Fish.is_in(self, group: Fish) -> Bool {
-  group.id == any_fish.id or group.id == @id or @groups.has(group.id)
-}
-
 pub type Count = Int where it >= 1
 pub data Line { fish: Fish, count: Count }
 
@@ -20,32 +16,59 @@ pub type Catch = List<Line>
 
 pub fn total(lines: [Line]) -> Int { lines.sum(line => line.count) }
 
-// How many of the fish are said to be in `group`.
-pub fn count_in(lines: [Line], group: Fish) -> Int {
-  lines.sum(line => if line.fish.is_in(group) { line.count } else { 0 })
+// How many fish go by each name, counting each fish under all of its groups too.
+type Census { counts: Map<FishId, Int> = Map() }
+
+fn Census.add(edit self, line: Line) {
+  @counts.get_or_insert(line.fish.id, 0) += line.count
+  for group in line.fish.groups { @counts.get_or_insert(group, 0) += line.count }
 }
 
-// Returns the smallest catch that `a` and `b` could each be a part of. A fish that both tell of is
-// in it once, under the more exact name.
-pub fn union(a: [Line], b: [Line]) -> Catch {
-  named = a.map(line => line.fish) + b.map(line => line.fish) + [any_fish]
+fn Census.count_of(self, fish: Fish) -> Int { @counts.get(fish.id) else 0 }
 
+// Some catch has this many of a fish, whether under that name or more exact ones.
+data Minimum { fish: Fish, count: Int }
+
+fn minimums_of(lines: [Line]) -> List<Minimum> {
+  var census = Census {}
+  for line in lines { census.add(line) }
+  lines.map(line => Minimum { fish: line.fish, count: census.count_of(line.fish) })
+}
+
+// Returns the smallest catch that each of `parts` could be a part of. A fish that several tell of
+// is in it once, under its most exact name.
+pub fn union(parts: [Catch]) -> Catch {
   // Narrow names come first, so that a group only gets the fish that they haven't accounted for.
-  var lines = Catch()
-  for fish in named.sorted_by(fish => -fish.groups.size) {
-    missing = max(count_in(a, fish), count_in(b, fish)) - count_in(lines, fish)
-    if missing > 0 { lines.push(Line { fish, count: missing }) }
+  minimums = parts.flat_map(part => minimums_of(part)).sorted_by(each => -each.fish.groups.size)
+
+  var lines = Catch(), census = Census {}
+  for minimum in minimums {
+    missing = minimum.count - census.count_of(minimum.fish)
+    if missing <= 0 or minimum.fish == any_fish { continue }
+    line = Line { fish: minimum.fish, count: missing }
+    census.add(line)
+    lines.push(line)
+  }
+
+  // The broadest group's minimum is a part's whole total.
+  for part in parts {
+    missing = total(part) - total(lines)
+    if missing > 0 { lines.push(Line { fish: any_fish, count: missing }) }
   }
 
   lines
 }
 
-// Adds fish that `lines` doesn't have yet, keeping one line for each name.
-pub fn add(edit lines: Catch, more: [Line]) {
-  for line in more {
-    match lines.find_where(known => known.fish == line.fish) {
-      some(at) => lines[at].count += line.count
-      none => lines.push(line)
+// Returns the same catch with one line for each name, in order of id.
+pub fn by_name(lines: [Line]) -> Catch {
+  var combined = Catch()
+  for line in lines.sorted_by(line => line.fish.id) {
+    if edit combined.last() is some(last) and last.fish.id == line.fish.id {
+      last.count += line.count
+    } else {
+      combined.push(line)
     }
   }
+
+  combined
 }

@@ -1,7 +1,7 @@
 import ./samples { Name, catch_of, figures_of, group_of }
 
 fn union_of(a: [(Int, Name)], b: [(Int, Name)]) -> List<(Int, Name)> {
-  figures_of(union(catch_of(a), catch_of(b)))
+  figures_of(by_name(union([catch_of(a), catch_of(b)])))
 }
 
 test "a species is found inside its group" {
@@ -25,9 +25,8 @@ test "unrelated fish are kept apart" {
   expect union_of([], []).is_empty()
 }
 
-test "adding keeps one line for each name" {
-  var lines = catch_of([(2, :tuna), (1, :snapper)])
-  add(edit lines, catch_of([(3, :tuna), (4, :skipjack)]))
+test "lines of the same name are combined" {
+  lines = by_name(catch_of([(2, :tuna), (1, :snapper), (3, :tuna), (4, :skipjack)]))
   expect figures_of(lines) == [(5, :tuna), (4, :skipjack), (1, :snapper)]
 }
 
@@ -59,8 +58,13 @@ fn counted(basket: Basket) -> Catch {
 }
 
 test "a union has as few fish as pairing them one by one can leave" (a: Basket, b: Basket) {
-  both = union(counted(a), counted(b))
+  both = union([counted(a), counted(b)])
   expect total(both) == a.size + b.size - most_pairs(a, b)
-  expect figures_of(both) == figures_of(union(counted(b), counted(a)))
-  expect figures_of(both) == figures_of(union(both, counted(a)))
+  expect by_name(both) == by_name(union([counted(b), counted(a)]))
+  expect by_name(both) == by_name(union([both, counted(a)]))
+}
+
+test "a union of three is the same as one made two at a time" (a: Basket, b: Basket, c: Basket) {
+  in_steps = union([union([counted(a), counted(b)]), counted(c)])
+  expect by_name(union([counted(a), counted(b), counted(c)])) == by_name(in_steps)
 }

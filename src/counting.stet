@@ -56,7 +56,7 @@ pub fn tally(reports: [Report]) -> Tally {
   Tally {
     day: lead.day,
     ground_id: lead.ground_id,
-    lines: figure.lines,
+    lines: catches.by_name(figure.lines),
     counted_ids: figure.counted_ids,
     disagreements: figure.disagreements + disagreements_on_outing(reports, lead),
   }
@@ -74,8 +74,7 @@ fn settle(reports: [Report]) -> Figure {
   require not reports.is_empty()
 
   counted = largest(reports)
-  var all_told = Catch()
-  for report in reports { all_told = catches.union(all_told, report.lines) }
+  all_told = catches.union(reports.map(report => report.lines))
 
   // They agree if none of them lacks a fish that another tells of.
   var difference = 0
@@ -98,7 +97,7 @@ fn pool(shares: [Report]) -> Figure {
   var pooled = Figure {}
   for fisher_id in crew_of(shares) {
     own = settle(shares.filter(share => share.fisher_id == fisher_id))
-    catches.add(edit pooled.lines, own.lines)
+    pooled.lines += own.lines
     pooled.counted_ids += own.counted_ids
     pooled.disagreements += own.disagreements
   }
@@ -109,7 +108,7 @@ fn pool(shares: [Report]) -> Figure {
 // Shares that fit in the boat's total can only name its fish more exactly. Shares that don't fit
 // leave it as it is, and are flagged.
 fn absorb(boat: Figure, shares: Figure) -> Figure {
-  both = catches.union(boat.lines, shares.lines)
+  both = catches.union([boat.lines, shares.lines])
   excess = total(both) - total(boat.lines)
   disagreements = boat.disagreements + shares.disagreements
   if excess == 0 {

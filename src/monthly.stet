@@ -55,13 +55,14 @@ fn total_of(cell: Cell, trips: [CountedTrip]) -> GroundTotal {
     }
   }
 
+  ground.lines = catches.by_name(ground.lines)
   ground
 }
 
 fn GroundTotal.add(edit self, trip: CountedTrip) {
   Tally { lines, disagreements, .. } = trip.tally
   @trips += 1
-  catches.add(edit @lines, lines)
+  @lines += lines
   if not disagreements.is_empty() {
     @disputed.push(Mark { trip_id: trip.id, count: total(lines), disagreements })
   }

@@ -29,11 +29,8 @@ pub fn catch_of(figures: [(Int, Name)]) -> Catch {
   figures.map(((count, name)) => Line { fish: fish_named(name), count })
 }
 
-// Returns a catch's lines in the order of Name.
 pub fn figures_of(lines: [Line]) -> List<(Int, Name)> {
-  lines
-    .sorted_by(line => line.fish.id)
-    .map(line => (Int(line.count), Name.all[Int(line.fish.id) - 1]))
+  lines.map(line => (Int(line.count), Name.all[Int(line.fish.id) - 1]))
 }
 
 pub fn date(text: Str) -> Date { Date.read(text) else panic("that's a date") }

@@ -87,7 +87,7 @@ fn view(ground: GroundTotal, name: Str) -> GroundView {
     name,
     trips: ground.trips,
     count: catches.total(ground.lines),
-    lines: reports.view_of(ground.lines.sorted_by(line => line.fish.id)),
+    lines: reports.view_of(ground.lines),
     has_disagreements: not (ground.disputed.is_empty() and ground.counted_elsewhere.is_empty()),
     disputed: ground.disputed,
     counted_elsewhere: ground.counted_elsewhere,

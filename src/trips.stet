@@ -124,7 +124,7 @@ fn Trip.view(self, originals: [Original]) -> TripView {
     day: counted.day,
     ground_id: counted.ground_id,
     count: catches.total(counted.lines),
-    lines: reports.view_of(counted.lines.sorted_by(line => line.fish.id)),
+    lines: reports.view_of(counted.lines),
     disagreements: counted.disagreements,
     reports: originals.map(original => TreatedReport {
       report: Flat(original.view()),
