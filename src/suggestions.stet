@@ -27,14 +27,20 @@ data Pair is Row { rank: Int, first_id: TripId, second_id: TripId }
 
 // With a month, it has only the pairs that match by a report from that month.
 fn pairs(reader: Reader, month: YearMonth?) -> sql.Rows<Pair> {
+  (from, to) = (month?.first_day(), month?.last_day())
   members = access.members_to_read(reader)
   outings = trips.outings(reader)
-  (from, to) = (month?.first_day(), month?.last_day())
+    .where("{from}::date is null or day between {from}::date - 1 and {to}::date + 1")
+
+  // Joining distinct outings on `=` keeps this quick for large trips and for a boat's long history.
   """
     select a.trip_id as first_id, b.trip_id as second_id,
       min(case when a.day <> b.day then 2 when a.ground_id <> b.ground_id then 1 else 0 end) as rank
-    from {outings} a join {outings} b
-      on b.boat_id = a.boat_id and b.day between a.day - 1 and a.day + 1
+    from (
+        select distinct trip_id, boat_id, ground_id, day, day + gap as near_day
+        from {outings} outing, (values (-1), (0), (1)) gaps (gap)) a
+      join (select distinct trip_id, boat_id, ground_id, day from {outings} outing) b
+        on b.boat_id = a.boat_id and b.day = a.near_day
     where a.trip_id < b.trip_id
       and (a.day = b.day or a.ground_id = b.ground_id)
       and ({from}::date is null or a.day between {from} and {to} or b.day between {from} and {to})
