@@ -18,7 +18,8 @@ import ./ids { BoatId, GroundId, ReportId, TripId }
 import ./reports { LineView, Original, ReportView }
 
 pub fn add_routes(edit router: http.Router<Text>) {
-  router.query("GET /trips", list_trips)
+  // A full page of the largest trips comes close to the usual limit.
+  router.with(http.Options { cpu: 2s }, group => group.query("GET /trips", list_trips))
   router.query("GET /trips/:id", show_trip)
 }
 

@@ -1,0 +1,109 @@
+#!/usr/bin/env python3
+"""Runs the built server on the largest trips that its limits allow, and on a busy month."""
+import json
+import os
+import subprocess
+import time
+import urllib.request
+from concurrent.futures import ThreadPoolExecutor
+
+TOKEN = "the-admin-token-for-this-script"
+MAX_REPORTS, MAX_LINES, MAX_COUNT, MAX_GROUPS = 40, 50, 1_000_000, 8
+LARGE_TRIPS = int(os.environ.get("LARGE_TRIPS", 3))
+BUSY_BOATS = int(os.environ.get("BUSY_BOATS", 20))
+
+
+def call(path, body=None):
+    request = urllib.request.Request(
+        os.environ["URL"] + path,
+        data=None if body is None else json.dumps(body).encode(),
+        headers={"authorization": f"Bearer {TOKEN}", "content-type": "application/json"},
+    )
+    with urllib.request.urlopen(request, timeout=60) as reply:
+        return json.loads(reply.read())
+
+
+def get(path):
+    began = time.monotonic()
+    reply = call(path)
+    print(f"GET {path}: {time.monotonic() - began:.2f} s", flush=True)
+    return reply
+
+
+def add(path, **fields):
+    return call(path, fields)["id"]
+
+
+def enter(**report):
+    return call("/reports", report)["trip_id"]
+
+
+def wait_until_ready():
+    for _ in range(600):
+        try:
+            return call("/grounds")
+        except OSError:
+            time.sleep(0.1)
+    raise SystemExit("the server didn't start")
+
+
+def check_largest_trips(crew, ground):
+    """Every line of a trip names a different fish, in the deepest group."""
+    group = 1
+    for depth in range(1, MAX_GROUPS):
+        group = add("/fish", name=f"group {depth}", group_id=group)
+    fish = [add("/fish", name=f"fish {n}", group_id=group) for n in range(MAX_REPORTS * MAX_LINES)]
+    boat = add("/boats", name="é" * 100)
+
+    expected = 0
+    for trip in range(LARGE_TRIPS):
+        boat_totals = [MAX_REPORTS, 1, 0][trip % 3]
+        parts = [
+            enter(
+                fisher_id=crew[n], boat_id=boat, ground_id=ground, day="2020-01-15", note="é" * 500,
+                scope="boat_total" if n < boat_totals else "share",
+                catch=[{"fish_id": each, "count": MAX_COUNT} for each in fish[n::MAX_REPORTS]],
+            )
+            for n in range(MAX_REPORTS)
+        ]
+        merged = add("/merges", trip_ids=parts)
+        expected += MAX_LINES * MAX_COUNT * (1 if boat_totals else MAX_REPORTS)
+
+    assert get("/totals/2020-01")["count"] == expected
+    assert len(get("/trips")["items"]) == min(LARGE_TRIPS, 50)
+    assert get("/suggestions")["items"][0]["likeness"] == "same_day_and_ground"
+    assert call(f"/trips/{merged}/separate", {})["trip_ids"] == parts
+
+
+def check_busy_month(crew, ground):
+    """Four recorders at once enter a trip for each boat on each day, with a total and two shares."""
+    def enter_boat(number):
+        boat = add("/boats", name=f"boat {number}")
+        for day in range(1, 31):
+            add("/merges", trip_ids=[
+                enter(
+                    fisher_id=fisher, boat_id=boat, ground_id=ground, day=f"2020-04-{day:02}",
+                    scope=scope, catch=[{"fish_id": 1, "count": count}],
+                )
+                for fisher, (scope, count) in zip(crew, [("boat_total", 10), ("share", 4), ("share", 6)])
+            ])
+
+    with ThreadPoolExecutor(4) as recorders:
+        list(recorders.map(enter_boat, range(BUSY_BOATS)))
+
+    totals = get("/totals/2020-04")
+    assert totals["count"] == BUSY_BOATS * 30 * 10
+    assert not totals["grounds"][0]["has_disagreements"]
+    assert get("/suggestions?month=2020-04")["items"][0]["likeness"] == "next_day"
+
+
+server = subprocess.Popen([os.environ["PROGRAM"]], env={**os.environ, "ADMIN_TOKEN": TOKEN})
+try:
+    wait_until_ready()
+    crew = [add("/fishers", name=f"fisher {n}") for n in range(MAX_REPORTS)]
+    ground = add("/grounds", name="Lagoon")
+    check_largest_trips(crew, ground)
+    check_busy_month(crew, ground)
+finally:
+    server.terminate()
+    server.wait()
