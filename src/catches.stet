@@ -14,7 +14,17 @@ pub data Line { fish: Fish, count: Count }
 // The lines of a catch are about different fish, so "3 skipjack, 4 tuna" is 7 tuna.
 pub type Catch = List<Line>
 
-pub fn total(lines: [Line]) -> Int { lines.sum(line => line.count) }
+pub spec fn size_of(lines: [Line]) -> Int {
+  claim result >= 0
+
+  lines.sum(line => line.count)
+}
+
+pub fn total(lines: [Line]) -> Int {
+  claim result == size_of(lines)
+
+  lines.sum(line => line.count)
+}
 
 // How many fish go by each name, counting each fish under all of its groups too.
 type Census { counts: Map<FishId, Int> = Map() }
@@ -38,6 +48,8 @@ fn minimums_of(lines: [Line]) -> List<Minimum> {
 // Returns the smallest catch that each of `parts` could be a part of. A fish that several tell of
 // is in it once, under its most exact name.
 pub fn union(parts: [Catch]) -> Catch {
+  claim every part in parts { size_of(part) <= size_of(result) }
+
   // Narrow names come first, so that a group only gets the fish that they haven't accounted for.
   minimums = parts.flat_map(part => minimums_of(part)).sorted_by(each => -each.fish.groups.size)
 
@@ -61,6 +73,8 @@ pub fn union(parts: [Catch]) -> Catch {
 
 // Returns the same catch with one line for each name, in order of id.
 pub fn by_name(lines: [Line]) -> Catch {
+  claim size_of(result) == size_of(lines)
+
   var combined = Catch()
   for line in lines.sorted_by(line => line.fish.id) {
     if edit combined.last() is some(last) and last.fish.id == line.fish.id {

@@ -3,7 +3,7 @@
 import json { Json }
 import sql { Row }
 import time { Date }
-import ./catches { Catch, Line, total }
+import ./catches { Catch, Line, size_of, total }
 import ./ids { FisherId, GroundId, ReportId }
 
 pub type Scope = boat_total | share
@@ -45,11 +45,70 @@ data Figure {
   disagreements: List<Disagreement> = [],
 }
 
+// The most that `fisher_id` has given as their own share.
+spec fn share_of(reports: [Report], fisher_id: FisherId) -> Int {
+  claim result >= 0
+  claim every report in reports {
+    if report.scope == :share and report.fisher_id == fisher_id { size_of(report.lines) <= result }
+  }
+
+  claim result == 0 or any report in reports {
+    report.scope == :share and report.fisher_id == fisher_id and size_of(report.lines) == result
+  }
+
+  last = reports.last() else return 0
+  earlier = share_of(reports[..reports.size - 1], fisher_id)
+  if last.scope == :share and last.fisher_id == fisher_id {
+    max(earlier, size_of(last.lines))
+  } else {
+    earlier
+  }
+}
+
+spec fn sum_of_shares(reports: [Report], crew: [FisherId]) -> Int {
+  crew.sum(fisher_id => share_of(reports, fisher_id))
+}
+
+spec fn flags(disagreements: [Disagreement], problem: Problem) -> Bool {
+  any disagreement in disagreements { disagreement.problem == problem }
+}
+
 pub fn tally(reports: [Report]) -> Tally {
   require not reports.is_empty()
 
+  // Whatever the shares say, the count is the largest of the boat totals.
+  spec has_boat_total = any report in reports { report.scope == :boat_total }
+  claim if has_boat_total {
+    any report in reports {
+      report.scope == :boat_total and size_of(report.lines) == size_of(result.lines)
+    }
+  }
+
+  claim every report in reports {
+    if report.scope == :boat_total { size_of(report.lines) <= size_of(result.lines) }
+  }
+
+  // Without one, each fisher's share is counted once.
+  claim if not has_boat_total {
+    size_of(result.lines) == sum_of_shares(reports, sharers_in(reports))
+  }
+
+  // Fish that the crew took home are never left out of the count in silence.
+  claim if sum_of_shares(reports, sharers_in(reports)) > size_of(result.lines) {
+    flags(result.disagreements, :shares_exceed_total)
+  }
+
+  // Nor is anyone overruled in silence about the day, the ground or the size of the boat's catch.
+  claim if result.disagreements.is_empty() {
+    every report in reports {
+      report.day == result.day
+        and report.ground_id == result.ground_id
+        and (report.scope == :share or size_of(report.lines) == size_of(result.lines))
+    }
+  }
+
   boat_totals = reports.filter(report => report.scope == :boat_total)
-  shares = pool(reports.filter(report => report.scope == :share))
+  shares = pool(reports)
   figure = if boat_totals.is_empty() { shares } else { absorb(settle(boat_totals), shares) }
   lead = if boat_totals.is_empty() { largest(reports) } else { largest(boat_totals) }
 
@@ -65,6 +124,8 @@ pub fn tally(reports: [Report]) -> Tally {
 // A tie goes to the report that was entered first.
 fn largest(reports: [Report]) -> Report {
   require not reports.is_empty()
+  claim any report in reports { identical(report, result) }
+  claim every report in reports { size_of(report.lines) <= size_of(result.lines) }
 
   reports.min_by(report => (-total(report.lines), report.id)) else panic("there's a report")
 }
@@ -72,16 +133,18 @@ fn largest(reports: [Report]) -> Report {
 // Makes one figure of reports that all tell of the same fish.
 fn settle(reports: [Report]) -> Figure {
   require not reports.is_empty()
+  claim any report in reports { size_of(report.lines) == size_of(result.lines) }
+  claim every report in reports { size_of(report.lines) <= size_of(result.lines) }
+  claim if result.disagreements.is_empty() {
+    every report in reports { size_of(report.lines) == size_of(result.lines) }
+  }
 
   counted = largest(reports)
   all_told = catches.union(reports.map(report => report.lines))
 
   // They agree if none of them lacks a fish that another tells of.
-  var difference = 0
-  for report in reports {
-    difference = max(difference, total(all_told) - total(report.lines))
-  }
-
+  smallest = reports.min_by(report => total(report.lines)) else panic("there's a report")
+  difference = total(all_told) - total(smallest.lines)
   if difference == 0 { return Figure { lines: all_told, counted_ids: [counted.id] } }
 
   problem: Problem = if counted.scope == :share { :own_shares_differ } else { :boat_totals_differ }
@@ -93,10 +156,15 @@ fn settle(reports: [Report]) -> Figure {
 }
 
 // Adds up the crew's shares, taking each fisher's once.
-fn pool(shares: [Report]) -> Figure {
+fn pool(reports: [Report]) -> Figure {
+  claim size_of(result.lines) == sum_of_shares(reports, sharers_in(reports))
+
   var pooled = Figure {}
-  for fisher_id in crew_of(shares) {
-    own = settle(shares.filter(share => share.fisher_id == fisher_id))
+  crew = sharers_in(reports)
+  for at, fisher_id in crew {
+    invariant size_of(pooled.lines) == sum_of_shares(reports, crew[..at])
+
+    own = settle(reports.filter(report => report.scope == :share and report.fisher_id == fisher_id))
     pooled.lines += own.lines
     pooled.counted_ids += own.counted_ids
     pooled.disagreements += own.disagreements
@@ -108,6 +176,11 @@ fn pool(shares: [Report]) -> Figure {
 // Shares that fit in the boat's total can only name its fish more exactly. Shares that don't fit
 // leave it as it is, and are flagged.
 fn absorb(boat: Figure, shares: Figure) -> Figure {
+  claim size_of(result.lines) == size_of(boat.lines)
+  claim if size_of(shares.lines) > size_of(boat.lines) {
+    flags(result.disagreements, :shares_exceed_total)
+  }
+
   both = catches.union([boat.lines, shares.lines])
   excess = total(both) - total(boat.lines)
   disagreements = boat.disagreements + shares.disagreements
@@ -137,9 +210,21 @@ fn disagreements_on_outing(reports: [Report], lead: Report) -> List<Disagreement
   found
 }
 
-fn crew_of(reports: [Report]) -> List<FisherId> {
+fn sharers_in(reports: [Report]) -> List<FisherId> {
+  claim every report in reports {
+    if report.scope == :share { result.has(report.fisher_id) }
+  }
+
+  claim every fisher_id in result { result.count(other => other == fisher_id) == 1 }
+  claim every fisher_id in result {
+    any report in reports { report.scope == :share and report.fisher_id == fisher_id }
+  }
+
   var crew = List<FisherId>()
-  for report in reports { crew.push_unique(report.fisher_id) }
+  for report in reports {
+    if report.scope == :share { crew.push_unique(report.fisher_id) }
+  }
+
   crew
 }
 
