@@ -1,7 +1,7 @@
 // Adds up a month's trips by fishing ground.
 import json { Json }
 import time { Date, YearMonth }
-import ./catches { Catch, total }
+import ./catches { Catch, size_of, total }
 import ./counting { Disagreement, Tally }
 import ./ids { GroundId, TripId }
 
@@ -29,25 +29,69 @@ pub data GroundTotal {
   counted_elsewhere: List<TripId> = [],
 }
 
+spec fn belongs(trip: CountedTrip, month: YearMonth, ground_id: GroundId) -> Bool {
+  trip.tally.ground_id == ground_id
+    and trip.tally.day.year == month.year
+    and trip.tally.day.month == month.month
+}
+
+// The ground has each of its trips once and no others, and marks those whose reports disagree.
+spec fn is_right(ground: GroundTotal, month: YearMonth, trips: [CountedTrip]) -> Bool {
+  size_of(ground.lines) == trips.sum(trip => if belongs(trip, month, ground.ground_id) {
+    size_of(trip.tally.lines)
+  } else {
+    0
+  })
+    and ground.trips == trips.count(trip => belongs(trip, month, ground.ground_id))
+    and every trip in trips {
+      if belongs(trip, month, ground.ground_id) and trip.tally.disagreements.size > 0 {
+        any mark in ground.disputed { mark.trip_id == trip.id }
+      }
+    }
+}
+
 // Returns a total for each ground that a report names in this month.
 pub fn totals(month: YearMonth, trips: [CountedTrip]) -> List<GroundTotal> {
+  claim every ground in result { is_right(ground, month, trips) }
+
+  // No trip of the month is left out, and no ground is listed twice.
+  claim every trip in trips {
+    if belongs(trip, month, trip.tally.ground_id) {
+      any ground in result { ground.ground_id == trip.tally.ground_id }
+    }
+  }
+
+  claim every i in 0..result.size {
+    every j in 0..i { result[i].ground_id != result[j].ground_id }
+  }
+
   grounds_in(month, trips).map(ground_id => total_of(Cell { month, ground_id }, trips))
 }
 
 fn grounds_in(month: YearMonth, trips: [CountedTrip]) -> List<GroundId> {
+  claim every trip in trips {
+    if belongs(trip, month, trip.tally.ground_id) { result.has(trip.tally.ground_id) }
+  }
+
+  claim every i in 0..result.size {
+    every j in 0..i { result[i] != result[j] }
+  }
+
   var grounds = List<GroundId>()
-  for trip in trips {
-    for cell in [trip.cell()] + trip.told {
-      if cell.month == month { grounds.push_unique(cell.ground_id) }
-    }
+  for cell in trips.map(trip => trip.cell()) + trips.flat_map(trip => trip.told) {
+    if cell.month == month { grounds.push_unique(cell.ground_id) }
   }
 
   grounds
 }
 
 fn total_of(cell: Cell, trips: [CountedTrip]) -> GroundTotal {
+  claim result.ground_id == cell.ground_id and is_right(result, cell.month, trips)
+
   var ground = GroundTotal { ground_id: cell.ground_id }
-  for trip in trips {
+  for at, trip in trips {
+    invariant ground.ground_id == cell.ground_id and is_right(ground, cell.month, trips[..at])
+
     if trip.cell() == cell {
       ground.add(trip)
     } else if trip.told.has(cell) {
