@@ -49,7 +49,8 @@ pub fn sign_in(request: http.SignInRequest, admin_token: keys.Key) -> auth.SignI
 }
 
 // ## Tables
-// The log is the whole village's, so only an account has an owner.
+// The log is the whole village's, so only an account has an owner. A Reader's totals are worked
+// out from the reports and trips, but a route that shows those themselves has to take a Recorder.
 
 pub type Accounts {}
 

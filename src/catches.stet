@@ -14,6 +14,7 @@ pub data Line { fish: Fish, count: Count }
 // The lines of a catch are about different fish, so "3 skipjack, 4 tuna" is 7 tuna.
 pub type Catch = List<Line>
 
+// The exact number of fish, for claims.
 pub spec fn size_of(lines: [Line]) -> Int {
   claim result >= 0
 

@@ -230,7 +230,7 @@ fn sharers_in(reports: [Report]) -> List<FisherId> {
 
 fn ids_of(reports: [Report]) -> List<ReportId> { reports.map(report => report.id) }
 
-// What became of a report's figures. Those that are `contained` are inside a counted report's.
+// What became of a report's figures. Those that are `contained` are inside another report's.
 pub type Treatment = counted | contained | disputed
 pub Treatment is Json
 

@@ -92,6 +92,7 @@ pub Migrations is db.Schema {
       "total = (select coalesce(sum(count), 0) from report_line where report_id = report.id)",
     ),
     // Counts aren't stored. `is_flagged` is, so that the recorder can page through flagged trips.
+    // A change to what counts as a disagreement has to work it out again.
     db.step(
       "create_trip",
       """

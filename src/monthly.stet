@@ -37,11 +37,11 @@ spec fn belongs(trip: CountedTrip, month: YearMonth, ground_id: GroundId) -> Boo
 
 // The ground has each of its trips once and no others, and marks those whose reports disagree.
 spec fn is_right(ground: GroundTotal, month: YearMonth, trips: [CountedTrip]) -> Bool {
-  size_of(ground.lines) == trips.sum(trip => if belongs(trip, month, ground.ground_id) {
-    size_of(trip.tally.lines)
-  } else {
-    0
+  count = trips.sum(trip => {
+    if belongs(trip, month, ground.ground_id) { size_of(trip.tally.lines) } else { 0 }
   })
+
+  size_of(ground.lines) == count
     and ground.trips == trips.count(trip => belongs(trip, month, ground.ground_id))
     and every trip in trips {
       if belongs(trip, month, ground.ground_id) and trip.tally.disagreements.size > 0 {
