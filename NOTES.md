@@ -16,3 +16,15 @@ The spec is silent on these. Each has the answer that the service gives today.
 5. My report belongs to exactly one trip, and only a recorder's confirmation merges it with others.
 6. Separating a merged trip brings back the earlier trips and their counts exactly.
 7. The council's totals count each trip once, in one month and on one ground, and mark it if its reports disagree.
+
+## Other rules
+- A merged trip takes its day and ground from the boat total that's counted, or else from its largest share. A tie goes to the report that was entered first.
+- Figures that disagree don't make a counted report's names more exact. It's counted as it was told.
+- A report that hasn't been merged is counted as a trip of its own, even if it's only a share.
+- A catch may be empty, and that still counts as a trip.
+- A report's day can't be in the future. The service knows no time zone, so it goes by the earliest, UTC+14.
+- Only trips of the same boat can be merged, but they needn't have been suggested.
+- A dismissal is kept by the first report of each trip, and follows those reports through merges and separations. It can't be undone, but it doesn't forbid a merge.
+- Separated trips are suggested again until they're dismissed.
+- A name is unique in its register, whatever its case or the spaces around it, so two fishers of the same name need something to tell them apart. Nothing is renamed or removed, and a fish never changes groups.
+- A trip has at most 40 reports, a report 50 lines, and a line 1 to 1,000,000 fish. A fish is in at most 8 nested groups. A name has at most 100 characters, and a note or a reason 500.

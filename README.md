@@ -1,3 +1,83 @@
 # One Boat, Several Reports
 
-A community catch log, as an HTTP service on Postgres. It merges crew members' reports of the same trip, so that fish are counted once.
+A community catch log, as an HTTP service on Postgres. Several people from one boat may report the same outing: one gives the whole boat's catch, another only their share, and a third just says "reef fish". The service suggests which reports match, and merges those that the recorder confirms, so that each fish is counted once. The council gets monthly totals by fishing ground, with disagreements marked.
+
+## Running it
+It needs Postgres 14 or later, and creates its tables in the database that `DATABASE_URL` names.
+
+    stet build
+    export ADMIN_TOKEN=$(openssl rand -hex 16)
+    kit/bin/with-database tmp/main &
+
+`with-database` starts a development database if `DATABASE_URL` isn't set. `HOST` and `PORT` default to 127.0.0.1 and 8080, and `HOSTS` lists the names that the server answers to. On an empty database, try this:
+
+    api() { curl -s "127.0.0.1:8080$1" -H "Authorization: Bearer $ADMIN_TOKEN" ${2:+--json "$2"}; echo; }
+    api /grounds '{"name": "North pass"}'
+    api /boats '{"name": "Vaka Ura"}'
+    api /fishers '{"name": "Teina"}'
+    api /fishers '{"name": "Mata"}'
+    api /fish '{"name": "reef fish"}'
+    api /fish '{"name": "parrotfish", "group_id": 2}'
+    api /reports '{"fisher_id": 1, "boat_id": 1, "ground_id": 1, "day": "2026-12-05",
+                   "scope": "boat_total", "catch": [{"fish_id": 2, "count": 20}]}'
+    api /reports '{"fisher_id": 2, "boat_id": 1, "ground_id": 1, "day": "2026-12-05",
+                   "scope": "share", "catch": [{"fish_id": 3, "count": 5}]}'
+    api /suggestions                      # 25 fish apart, and 20 if merged
+    api /merges '{"trip_ids": [1, 2]}'    # trip 3: 5 parrotfish, and 15 more reef fish
+    api /totals/2026-12                   # 20
+    api /trips/3/separate '{}'
+    api /totals/2026-12                   # 25 again
+
+## How a trip is counted
+A boat total is the trip's count, and the shares are contained in it. Without one, different fishers' shares are added up. If the same fish are told twice, as two boat totals or one fisher's share, the larger figure is counted.
+
+Fish are registered in nested groups, under fish 1, which is just "fish". A broad name in one report can contain exact names in another, but the lines of a single report are always different fish. Each report in a trip is shown as `counted`, `contained` or `disputed`.
+
+| Disagreement | Means | Its `difference` is |
+|-|-|-|
+| `shares_exceed_total` | The shares together don't fit in the boat total, in number or in kind | The fish that don't fit, which aren't counted |
+| `boat_totals_differ` | The boat totals can't all be the same catch | The fish that the smallest one lacks |
+| `own_shares_differ` | The same, for one fisher's reports of their share | The same |
+| `grounds_differ`, `days_differ` | The reports name different grounds or days | Left out |
+
+## Routes
+Send a bearer token. The roles are `council`, `recorder` and `admin`, and each may also do what those before it may.
+
+| Route | Role | What it does |
+|-|-|-|
+| `GET /totals/YYYY-MM` | council | Each ground's `count` and `catch`, its `disputed` trips, and trips that a report puts there but are `counted_elsewhere`. While there are `open_suggestions`, some fish may still be counted twice |
+| `GET /grounds`, `/fish` | council | Lists a register |
+| `GET /boats`, `/fishers` | recorder | Lists a register |
+| `POST /grounds`, `/boats`, `/fishers`, `/fish` | recorder | Registers `{name}`. A fish may have a `group_id` |
+| `POST /reports` | recorder | Enters a report as above, with an optional `note`. Returns its `id` and `trip_id` |
+| `GET /reports/:id` | recorder | The original report |
+| `GET /suggestions` | recorder | Pairs of one boat's trips, likeliest first: on the `same_day_and_ground`, on the `same_day`, or on one ground on the `next_day`. Each shows what a merge would count. Takes `month` |
+| `POST /merges` | recorder | Merges `{trip_ids}` into a new trip, and returns it |
+| `POST /dismissals` | recorder | Stops suggesting two `{trip_ids}` that were different outings |
+| `GET /trips` | recorder | Current trips, newest first. **`?flagged=true` lists those with disagreements.** Also takes `boat_id`, `report_id` and `state` |
+| `GET /trips/:id` | recorder | A trip's count, disagreements and reports. Its `state` is `current`, `merged`, `separated` or `withdrawn` |
+| `POST /trips/:id/separate` | recorder | Undoes the merge that made this trip, and returns the earlier `trip_ids` |
+| `POST /trips/:id/withdraw` | recorder | Stops counting a trip of one report, for a `{reason}`. To correct a report, separate it, withdraw it and enter a new one |
+| `POST /accounts` | admin | Adds `{name, role}` |
+| `POST /accounts/:id/token` | admin | Returns a new token, and ends the account's last one |
+| `GET /healthz` | anyone | Says whether the server is ready |
+
+A list has `items` and `next`, and takes `limit` and `after`. Send an `Idempotency-Key` header with a write, so that a retry can't do it twice. An error is `{error}`, with a `code` or a `field` where one helps.
+
+## What's proved, and what's tested
+**Proved,** for any reports of a trip:
+- If there's a boat total, the number of fish counted is that of the largest boat total, whatever the shares say.
+- If there's none, it's the sum of each fisher's largest share.
+- If that sum is more than the number counted, the trip is flagged as `shares_exceed_total`.
+- If the reports differ on the day, the ground or the size of the boat total, the trip has a disagreement.
+
+**Proved,** for the trips that were loaded for a month: each ground is listed once, with the fish of exactly those trips that are counted there in that month. None of the month's trips is left out, and each that has a disagreement is marked.
+
+**Checked by the database at every commit:** a report and its lines are never updated or deleted, a trip's reports and a fish's groups never change, and each report is in exactly one trip that's current or withdrawn.
+
+**Only tested:**
+- Which names contain which, and so the breakdown by fish and an excess that's only in kind. These are compared with a model that pairs fish one by one.
+- That reports which agree aren't flagged, the size of a `difference`, and which day and ground a disputed trip gets.
+- That separating restores the earlier trips and totals exactly. The totals are also compared with a plain model over random merges, separations and withdrawals.
+- Loading trips, writing replies, suggestions, roles, recorders who act at once, and retries after crashes.
+- The largest trips and a busy month, which test/largest.py sends to the built server.
