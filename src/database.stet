@@ -85,7 +85,7 @@ pub Migrations is db.Schema {
     db_rules.on_update("report_is_unchanged", "report", "false"),
     db_rules.on_delete("report_is_kept", "report", "false"),
     db_rules.on_update("report_line_is_unchanged", "report_line", "false"),
-    // A report's total can't change, so this stops a line from being added or removed later.
+    // A report's total can't change and its lines are kept, so this stops one from being added.
     db_rules.always(
       "report_has_its_lines",
       "report",
@@ -155,5 +155,17 @@ pub Migrations is db.Schema {
         create index report_by_boat on report (boat_id, day)
         """,
     ),
+    // A row that's deleted and inserted again gets past any rule on updates, and past foreign keys
+    // too. So a table that has a rule on updates needs one on deletes.
+    db_rules.on_delete("report_line_is_kept", "report_line", "false"),
+    // A report names things by id, so giving an id to another name would change what it says.
+    db_rules.on_update("fish_is_unchanged", "fish", "false"),
+    db_rules.on_delete("fish_is_kept", "fish", "false"),
+    db_rules.on_update("fisher_is_unchanged", "fisher", "false"),
+    db_rules.on_delete("fisher_is_kept", "fisher", "false"),
+    db_rules.on_update("boat_is_unchanged", "boat", "false"),
+    db_rules.on_delete("boat_is_kept", "boat", "false"),
+    db_rules.on_update("ground_is_unchanged", "ground", "false"),
+    db_rules.on_delete("ground_is_kept", "ground", "false"),
   ]
 }

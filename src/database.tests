@@ -8,12 +8,16 @@ import ./village { set_up, share, with_server }
 with scenarios
 with Keys, keys.KeyChecks = village.fake_keys()
 
-fn expect_refusal(rule: Str, statement: Sql) {
+fn write(statement: Sql) {
   with db.Pool = db.new_pool(), db.Db = test_db.of_scene() {
-    _ = db.execute(db.unchecked(statement)) catch e {
-      expect e.operator_message().contains(rule)
-      return
-    }
+    _ = db.execute(db.unchecked(statement))
+  }
+}
+
+fn expect_refusal(rule: Str, statement: Sql) {
+  write(statement) catch e {
+    expect e.operator_message().contains(rule)
+    return
   }
 
   panic("a write that breaks a rule was saved")
@@ -35,6 +39,42 @@ test "a report can't be changed or deleted" {
     expect_refusal("report_has_its_lines", "delete from report_line")
     expect_refusal("report_has_its_lines", "insert into report_line values (2, 0, 1, 5)")
     expect_refusal("fish_keeps_its_groups", "update fish set groups = array[1] where id = 3")
+  })
+}
+
+test "a report's lines can't be swapped for others with the same total" {
+  with_server(() => {
+    recorder = set_up()
+    _ = village.enter(recorder, share(1, [(3, :tuna)]))
+    expect_refusal(
+      "report_line_is_kept",
+      """
+        with gone as (delete from report_line returning *)
+        insert into report_line select report_id, position, 6, count from gone
+        """,
+    )
+    expect write("truncate report_line") fails _  // This refusal doesn't name its rule.
+    expect recorder.get("/reports/1").json_at("catch") == `[{"fish_id":2,"count":3}]`
+  })
+}
+
+test "what a report names can't be renamed or replaced" {
+  with_server(() => {
+    _ = village.enter(set_up(), share(1, [(3, :skipjack)]))
+    expect_refusal("fish_is_unchanged", "update fish set name = 'wahoo' where id = 3")
+    expect_refusal(
+      "fish_is_kept",
+      """
+        with gone as (delete from fish where id = 3 returning *)
+        insert into fish select id, name, name_key, array[1, 4] from gone
+        """,
+    )
+    expect_refusal("fisher_is_unchanged", "update fisher set name = 'other'")
+    expect_refusal("fisher_is_kept", "delete from fisher where id = 3")
+    expect_refusal("boat_is_unchanged", "update boat set name = 'other'")
+    expect_refusal("boat_is_kept", "delete from boat where id = 3")
+    expect_refusal("ground_is_unchanged", "update ground set name = 'other'")
+    expect_refusal("ground_is_kept", "delete from ground where id = 3")
   })
 }
 
