@@ -167,5 +167,39 @@ pub Migrations is db.Schema {
     db_rules.on_delete("boat_is_kept", "boat", "false"),
     db_rules.on_update("ground_is_unchanged", "ground", "false"),
     db_rules.on_delete("ground_is_kept", "ground", "false"),
+    // The flag is worked out once, from reports that can't change. A step that works it out again
+    // has to drop this rule first.
+    db_rules.on_update("trip_keeps_its_flag", "trip", "new.is_flagged = old.is_flagged"),
+    db_rules.on_update(
+      "trip_keeps_its_id_and_boat",
+      "trip",
+      "new.id = old.id and new.boat_id = old.boat_id",
+    ),
+    db_rules.on_delete("trip_is_kept", "trip", "false"),
+    // Nothing that these two read can change, so they needn't be `always`, which slows each write.
+    db_rules.on_insert(
+      "trip_is_of_one_boat",
+      "trip",
+      """
+        not exists (select 1 from member join report on report.id = member.report_id
+          where member.trip_id = new.id and report.boat_id <> new.boat_id)
+        """,
+    ),
+    // An excess that's only in kind is left to `counting.tally`.
+    db_rules.on_insert(
+      "excess_is_flagged",
+      "trip",
+      """
+        new.is_flagged or new.size = 1 or not coalesce(
+          (select max(report.total) from member join report on report.id = member.report_id
+            where member.trip_id = new.id and report.scope = 'boat_total')
+          < (select sum(shares.largest) from (
+            select max(report.total) as largest
+            from member join report on report.id = member.report_id
+            where member.trip_id = new.id and report.scope = 'share'
+            group by report.fisher_id) shares),
+          false)
+        """,
+    ),
   ]
 }

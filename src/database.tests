@@ -3,7 +3,7 @@ import keys
 import sql
 import server/scenarios
 import server/test_db
-import ./village { set_up, share, with_server }
+import ./village { boat_total, set_up, share, with_server }
 
 with scenarios
 with Keys, keys.KeyChecks = village.fake_keys()
@@ -92,5 +92,62 @@ test "a trip keeps its reports, and a report is always in one trip" {
       "trip_has_its_reports",
       "insert into trip (boat_id, size, is_flagged, added_by) values (1, 1, false, 1)",
     )
+  })
+}
+
+test "a trip's flag can't be cleared, and it can't move to another boat" {
+  with_server(() => {
+    recorder = set_up()
+    for told in [boat_total(1, [(10, :tuna)]), share(2, [(3, :snapper)])] {
+      _ = village.enter(recorder, told)
+    }
+
+    _ = village.merge(recorder, [1, 2])
+    expect_refusal("trip_keeps_its_flag", "update trip set is_flagged = false")
+    expect_refusal(
+      "trip_is_kept",
+      """
+        with gone as (delete from trip where id = 3 returning *)
+        insert into trip (id, boat_id, size, is_flagged, added_by)
+        select id, boat_id, size, false, added_by from gone
+        """,
+    )
+    expect_refusal("trip_keeps_its_id_and_boat", "update trip set boat_id = 2")
+    expect recorder.get("/trips?flagged=true&boat_id=1").int_at("items.0.id") == 3
+  })
+}
+
+const merge_all_unflagged: Sql = """
+  with whole as (
+      insert into trip (boat_id, size, is_flagged, added_by)
+      select 1, count(*), false, 1 from report returning id),
+    parts as (update trip set state = 'merged', merged_into = (select id from whole))
+  insert into member select whole.id, report.id from whole, report
+  """
+
+test "a trip whose shares outnumber its total can't be saved without its flag" {
+  last_share = each(4, 5)
+  with_server(() => {
+    recorder = set_up()
+    _ = village.enter(recorder, boat_total(1, [(10, :tuna)]))
+    for _ in 0..2 { _ = village.enter(recorder, share(2, [(6, :tuna)])) }
+    _ = village.enter(recorder, share(3, [(last_share, :tuna)]))
+
+    if last_share == 4 {
+      expect write(merge_all_unflagged) succeeds
+    } else {
+      expect_refusal("excess_is_flagged", merge_all_unflagged)
+    }
+  })
+}
+
+test "a trip can't have another boat's report" {
+  with_server(() => {
+    recorder = set_up()
+    for boat in 1..=2 {
+      _ = village.enter(recorder, village.Told { ..share(1, []), boat })
+    }
+
+    expect_refusal("trip_is_of_one_boat", merge_all_unflagged)
   })
 }
