@@ -14,7 +14,8 @@ import ./suggestions
 import ./trips
 
 pub fn add_routes(edit router: http.Router<Text>) {
-  router.query("GET /totals/:month", show_totals)
+  // One batch of the largest trips takes more than the usual limit.
+  router.with(http.Options { cpu: 2s }, group => group.query("GET /totals/:month", show_totals))
 }
 
 data GroundView {
