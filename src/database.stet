@@ -201,5 +201,54 @@ pub Migrations is db.Schema {
           false)
         """,
     ),
+    // The next five make separating the exact inverse of merging. A merged trip is made of whole
+    // earlier trips, which stay set aside until it's separated, and then all come back.
+    db_rules.on_insert(
+      "trip_is_made_of_its_parts",
+      "trip",
+      """
+        new.state = 'current' and (new.size = 1
+          or new.size = (select sum(part.size) from trip part where part.merged_into = new.id))
+        """,
+    ),
+    db_rules.on_update(
+      "trip_changes_state_in_order",
+      "trip",
+      """
+        (new.state = old.state and new.merged_into is not distinct from old.merged_into)
+          or (old.state = 'current' and new.state = 'merged')
+          or (old.state = 'merged' and new.state = 'current')
+          or (old.state = 'current' and new.state = 'separated' and new.size > 1)
+          or (old.state = 'current' and new.state = 'withdrawn' and new.size = 1)
+        """,
+    ),
+    db_rules.on_update(
+      "part_is_merged_whole",
+      "trip",
+      """
+        old.state = 'merged' or new.state <> 'merged' or (
+          (select whole.size from trip whole
+            where whole.id = new.merged_into and whole.state = 'current' and whole.size > new.size)
+          = (select sum(part.size) from trip part where part.merged_into = new.merged_into)
+          and new.size = (select count(*)
+            from member own join member shared on shared.report_id = own.report_id
+            where own.trip_id = new.id and shared.trip_id = new.merged_into))
+        """,
+    ),
+    db_rules.on_update(
+      "separating_frees_every_part",
+      "trip",
+      "new.state <> 'separated' or not exists (select 1 from trip part where part.merged_into = new.id)",
+    ),
+    // `kept` is the part as it is at the commit, so it can't be taken further apart on the way.
+    db_rules.on_update(
+      "part_comes_back_as_it_was",
+      "trip",
+      """
+        old.state <> 'merged' or new.state = 'merged' or (
+          'separated' = (select whole.state from trip whole where whole.id = old.merged_into)
+          and 'current' = (select kept.state from trip kept where kept.id = new.id))
+        """,
+    ),
   ]
 }

@@ -8,14 +8,17 @@ import ./village { boat_total, set_up, share, with_server }
 with scenarios
 with Keys, keys.KeyChecks = village.fake_keys()
 
-fn write(statement: Sql) {
+// Sends the statements in one transaction.
+fn write(statements: [Sql]) {
   with db.Pool = db.new_pool(), db.Db = test_db.of_scene() {
-    _ = db.execute(db.unchecked(statement))
+    db.transaction(tx => for statement in statements { tx.execute(db.unchecked(statement)) })
   }
 }
 
-fn expect_refusal(rule: Str, statement: Sql) {
-  write(statement) catch e {
+fn expect_refusal(rule: Str, statement: Sql) { expect_refusal_of_all(rule, [statement]) }
+
+fn expect_refusal_of_all(rule: Str, statements: [Sql]) {
+  write(statements) catch e {
     expect e.operator_message().contains(rule)
     return
   }
@@ -53,7 +56,7 @@ test "a report's lines can't be swapped for others with the same total" {
         insert into report_line select report_id, position, 6, count from gone
         """,
     )
-    expect write("truncate report_line") fails _  // This refusal doesn't name its rule.
+    expect write(["truncate report_line"]) fails _  // This refusal doesn't name its rule.
     expect recorder.get("/reports/1").json_at("catch") == `[{"fish_id":2,"count":3}]`
   })
 }
@@ -134,7 +137,7 @@ test "a trip whose shares outnumber its total can't be saved without its flag" {
     _ = village.enter(recorder, share(3, [(last_share, :tuna)]))
 
     if last_share == 4 {
-      expect write(merge_all_unflagged) succeeds
+      expect write([merge_all_unflagged]) succeeds
     } else {
       expect_refusal("excess_is_flagged", merge_all_unflagged)
     }
@@ -149,5 +152,74 @@ test "a trip can't have another boat's report" {
     }
 
     expect_refusal("trip_is_of_one_boat", merge_all_unflagged)
+  })
+}
+
+// Trip 5 is made of 1 and 2, and trip 6 of 5 and 3. Trip 4 is on its own.
+fn with_nested_merge(scene: fn()) {
+  with_server(() => {
+    recorder = set_up()
+    for _ in 1..=4 { _ = village.enter(recorder, share(1, [(3, :tuna)])) }
+    expect village.merge(recorder, [1, 2]).int_at("id") == 5
+    expect village.merge(recorder, [5, 3]).int_at("id") == 6
+    scene()
+  })
+}
+
+const end_6: Sql = "update trip set state = 'separated' where id = 6"
+const end_5: Sql = "update trip set state = 'separated', merged_into = null where id = 5"
+const free_3_and_5: Sql = "update trip set state = 'current', merged_into = null where id in (3, 5)"
+const free_1_to_3: Sql = "update trip set state = 'current', merged_into = null where id <= 3"
+
+// Each of these leaves every report in exactly one trip.
+test "separating has to bring back the very trips that were merged" {
+  with_nested_merge(() => {
+    expect_refusal_of_all("separating_frees_every_part", [end_6, free_1_to_3])
+    expect_refusal_of_all("part_comes_back_as_it_was", [free_3_and_5, end_6, free_1_to_3, end_5])
+    expect_refusal_of_all("trip_changes_state_in_order", [end_6, end_5, free_1_to_3])
+    expect write([free_3_and_5, end_6]) succeeds
+  })
+}
+
+test "a merged trip can't lose a part or gain one" {
+  with_nested_merge(() => {
+    expect_refusal("trip_changes_state_in_order", "update trip set merged_into = 6 where id = 1")
+    expect_refusal(
+      "trip_changes_state_in_order",
+      "update trip set state = 'separated', merged_into = null where id = 3",
+    )
+    expect_refusal_of_all("part_is_merged_whole", [
+      "insert into trip (id, boat_id, size, is_flagged, added_by) values (7, 1, 1, false, 1)",
+      "insert into member values (7, 1)",
+      "update trip set state = 'merged', merged_into = 6 where id = 7",
+    ])
+  })
+}
+
+test "a merge has to record its parts, so that it can be undone" {
+  with_nested_merge(() => {
+    add_7: Sql =
+      "insert into trip (id, boat_id, size, is_flagged, added_by) values (7, 1, 4, false, 1)"
+    fill_7: Sql = "insert into member select 7, id from report"
+    merge_6: Sql = "update trip set state = 'merged', merged_into = 7 where id = 6"
+    merge_4: Sql = "update trip set state = 'merged', merged_into = 7 where id = 4"
+    mislay_4: Sql = "update trip set state = 'merged', merged_into = 5 where id = 4"
+
+    expect_refusal_of_all("trip_is_made_of_its_parts", [add_7, fill_7, merge_6, mislay_4])
+    expect write([add_7, fill_7, merge_6, merge_4]) succeeds
+  })
+}
+
+test "only a single report can be withdrawn, and that's final" {
+  with_nested_merge(() => {
+    expect_refusal(
+      "trip_changes_state_in_order",
+      "update trip set state = 'withdrawn', withdrawn_because = 'no' where id = 6",
+    )
+    expect village.withdraw(village.admin(), 4).status() == 204
+    expect_refusal(
+      "trip_changes_state_in_order",
+      "update trip set state = 'current', withdrawn_because = null where id = 4",
+    )
   })
 }
