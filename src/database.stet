@@ -250,5 +250,15 @@ pub Migrations is db.Schema {
           and 'current' = (select kept.state from trip kept where kept.id = new.id))
         """,
     ),
+    // This is what `catches.is_tree` supposes.
+    db_rules.on_insert(
+      "fish_is_in_its_group",
+      "fish",
+      """
+        exists (select 1 from fish broader
+          where broader.id = new.groups[cardinality(new.groups)]
+            and new.groups = array_append(broader.groups, broader.id))
+        """,
+    ),
   ]
 }

@@ -81,6 +81,18 @@ test "what a report names can't be renamed or replaced" {
   })
 }
 
+test "a new fish is in one group, and in just the groups above that" {
+  with_server(() => {
+    _ = set_up()
+    rule = "fish_is_in_its_group"
+    expect_refusal(rule, "insert into fish values (7, 'a', 'a', array[]::bigint[])")
+    expect_refusal(rule, "insert into fish values (7, 'a', 'a', array[2])")
+    expect_refusal(rule, "insert into fish values (7, 'a', 'a', array[1, 2, 4])")
+    expect_refusal(rule, "insert into fish values (7, 'a', 'a', array[1, 7])")
+    expect write(["insert into fish values (7, 'a', 'a', array[1, 2])"]) succeeds
+  })
+}
+
 test "a trip keeps its reports, and a report is always in one trip" {
   with_server(() => {
     recorder = set_up()
