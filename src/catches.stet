@@ -216,6 +216,9 @@ fn top_up(edit lines: Catch, parts: [Catch]) {
 pub fn by_name(lines: [Line]) -> Catch {
   claim size_of(result) == size_of(lines)
   claim every kind: FishId { number_of(kind, result) == number_of(kind, lines) }
+  claim every register: List<Fish> {
+    if is_registered(lines, register) { is_registered(result, register) }
+  }
 
   var combined = Catch()
   sorted = lines.sorted_by(line => line.fish.id)

@@ -3,8 +3,10 @@
 import json { Json }
 import sql { Row }
 import time { Date }
-import ./catches { Catch, Line, size_of, total }
+import ./catches { Catch, Fish, Line, covers, is_registered, size_of, total }
 import ./ids { FisherId, GroundId, ReportId }
+
+part counting_terms, proofs/counting
 
 pub type Scope = boat_total | share
 pub Scope is Json, Row
@@ -107,18 +109,56 @@ pub fn tally(reports: [Report]) -> Tally {
     }
   }
 
+  // The day and the ground are those of the largest boat total, or else of the largest share.
+  claim leader(if has_boat_total { boat_totals_in(reports) } else { reports }) is some(report)
+    and report.day == result.day
+    and report.ground_id == result.ground_id
+
+  // These four are about kinds of fish. counting_terms.stet spells them out.
+  claim every register: List<Fish> {
+    if are_registered(reports, register) {
+      result.has_every_kind_told(reports, sharers_in(reports), register)
+        and result.flags_kinds_that_differ(reports, sharers_in(reports), register)
+        and result.invents_no_fish(reports, sharers_in(reports), register)
+        and result.flags_no_honest_crew(reports, sharers_in(reports), register)
+    }
+  }
+
   boat_totals = reports.filter(report => report.scope == :boat_total)
   shares = pool(reports)
   figure = if boat_totals.is_empty() { shares } else { absorb(settle(boat_totals), shares) }
   lead = if boat_totals.is_empty() { largest(reports) } else { largest(boat_totals) }
 
-  Tally {
+  spec counted = figure
+  trip = Tally {
     day: lead.day,
     ground_id: lead.ground_id,
     lines: catches.by_name(figure.lines),
     counted_ids: figure.counted_ids,
     disagreements: figure.disagreements + disagreements_on_outing(reports, lead),
   }
+
+  prove every register: List<Fish> {
+    if are_registered(reports, register) {
+      trip.is_right_in_kind(reports, sharers_in(reports), register)
+    }
+  } by {
+    if boat_totals.is_empty() {
+      counts_shares(trip, counted, reports, sharers_in(reports), register)
+    } else {
+      counts_boat(
+        trip,
+        counted,
+        settle(boat_totals),
+        pool(reports),
+        reports,
+        sharers_in(reports),
+        register,
+      )
+    }
+  }
+
+  trip
 }
 
 // A tie goes to the report that was entered first.
@@ -126,6 +166,7 @@ fn largest(reports: [Report]) -> Report {
   require not reports.is_empty()
   claim any report in reports { identical(report, result) }
   claim every report in reports { size_of(report.lines) <= size_of(result.lines) }
+  claim leader(reports) is some(report) and identical(report, result)
 
   reports.min_by(report => (-total(report.lines), report.id)) else panic("there's a report")
 }
@@ -137,6 +178,10 @@ fn settle(reports: [Report]) -> Figure {
   claim every report in reports { size_of(report.lines) <= size_of(result.lines) }
   claim if result.disagreements.is_empty() {
     every report in reports { size_of(report.lines) == size_of(result.lines) }
+  }
+
+  claim every register: List<Fish> {
+    if are_registered(reports, register) { result.settles(reports, register) }
   }
 
   counted = largest(reports)
@@ -158,16 +203,30 @@ fn settle(reports: [Report]) -> Figure {
 // Adds up the crew's shares, taking each fisher's once.
 fn pool(reports: [Report]) -> Figure {
   claim size_of(result.lines) == sum_of_shares(reports, sharers_in(reports))
+  claim every register: List<Fish> {
+    if are_registered(reports, register) { result.pools(reports, sharers_in(reports), register) }
+  }
 
   var pooled = Figure {}
   crew = sharers_in(reports)
   for at, fisher_id in crew {
     invariant size_of(pooled.lines) == sum_of_shares(reports, crew[..at])
+    invariant every register: List<Fish> {
+      if are_registered(reports, register) { pooled.pools(reports, crew[..at], register) }
+    }
 
+    spec before = pooled
     own = settle(reports.filter(report => report.scope == :share and report.fisher_id == fisher_id))
     pooled.lines += own.lines
     pooled.counted_ids += own.counted_ids
     pooled.disagreements += own.disagreements
+    prove every register: List<Fish> {
+      if are_registered(reports, register) {
+        pooled.pools(reports, crew[..at] + [fisher_id], register)
+      }
+    } by {
+      pools_one_more(before, own, pooled, reports, crew[..at], fisher_id, register)
+    }
   }
 
   pooled
@@ -179,6 +238,14 @@ fn absorb(boat: Figure, shares: Figure) -> Figure {
   claim size_of(result.lines) == size_of(boat.lines)
   claim if size_of(shares.lines) > size_of(boat.lines) {
     flags(result.disagreements, :shares_exceed_total)
+  }
+
+  claim every register: List<Fish> {
+    if catches.is_tree(register)
+        and is_registered(boat.lines, register)
+        and is_registered(shares.lines, register) {
+      result.absorbs(boat, shares, register)
+    }
   }
 
   both = catches.union([boat.lines, shares.lines])
