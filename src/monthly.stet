@@ -1,9 +1,9 @@
 // Adds up a month's trips by fishing ground.
 import json { Json }
 import time { Date, YearMonth }
-import ./catches { Catch, size_of, total }
+import ./catches { Catch, number_of, size_of, total }
 import ./counting { Disagreement, Tally }
-import ./ids { GroundId, TripId }
+import ./ids { FishId, GroundId, TripId }
 
 // A ground in a month, which is one line of the council's totals.
 pub data Cell { month: YearMonth, ground_id: GroundId }
@@ -50,9 +50,51 @@ spec fn is_right(ground: GroundTotal, month: YearMonth, trips: [CountedTrip]) ->
     }
 }
 
+spec fn has_right_kinds(ground: GroundTotal, month: YearMonth, trips: [CountedTrip]) -> Bool {
+  every kind: FishId {
+    number_of(kind, ground.lines) == trips.sum(trip => {
+      if belongs(trip, month, ground.ground_id) { number_of(kind, trip.tally.lines) } else { 0 }
+    })
+  }
+}
+
+// Each mark is a disputed trip of this ground's, with that trip's count and disagreements.
+spec fn has_true_marks(ground: GroundTotal, month: YearMonth, trips: [CountedTrip]) -> Bool {
+  every mark in ground.disputed {
+    mark.disagreements.size > 0 and any trip in trips {
+      belongs(trip, month, ground.ground_id)
+        and mark.trip_id == trip.id
+        and mark.count == size_of(trip.tally.lines)
+        and identical(mark.disagreements, trip.tally.disagreements)
+    }
+  }
+}
+
+spec fn names_those_elsewhere(ground: GroundTotal, month: YearMonth, trips: [CountedTrip]) -> Bool {
+  ground.counted_elsewhere
+    == trips
+      .filter(
+        trip => trip.told.has(Cell { month, ground_id: ground.ground_id })
+          and not belongs(trip, month, ground.ground_id)
+      )
+      .map(trip => trip.id)
+}
+
 // Returns a total for each ground that a report names in this month.
 pub fn totals(month: YearMonth, trips: [CountedTrip]) -> List<GroundTotal> {
   claim every ground in result { is_right(ground, month, trips) }
+  claim every ground in result { has_right_kinds(ground, month, trips) }
+  claim every ground in result { has_true_marks(ground, month, trips) }
+  claim every ground in result { names_those_elsewhere(ground, month, trips) }
+
+  // A ground that a report names is listed, even if that trip is counted elsewhere.
+  claim every trip in trips {
+    every cell in trip.told {
+      if cell.month == month {
+        any ground in result { ground.ground_id == cell.ground_id }
+      }
+    }
+  }
 
   // No trip of the month is left out, and no ground is listed twice.
   claim every trip in trips {
@@ -73,12 +115,31 @@ fn grounds_in(month: YearMonth, trips: [CountedTrip]) -> List<GroundId> {
     if belongs(trip, month, trip.tally.ground_id) { result.has(trip.tally.ground_id) }
   }
 
+  claim every trip in trips {
+    every cell in trip.told {
+      if cell.month == month { result.has(cell.ground_id) }
+    }
+  }
+
   claim every i in 0..result.size {
     every j in 0..i { result[i] != result[j] }
   }
 
   var grounds = List<GroundId>()
-  for cell in trips.map(trip => trip.cell()) + trips.flat_map(trip => trip.told) {
+  cells = trips.map(trip => trip.cell()) + trips.flat_map(trip => trip.told)
+  prove every trip in trips {
+    every cell in trip.told { trips.flat_map(each => each.told).has(cell) }
+  }
+
+  prove every trip in trips {
+    every cell in trip.told { cells.has(cell) }
+  }
+
+  for at, cell in cells {
+    invariant every seen in cells[..at] {
+      if seen.month == month { grounds.has(seen.ground_id) }
+    }
+
     if cell.month == month { grounds.push_unique(cell.ground_id) }
   }
 
@@ -87,10 +148,15 @@ fn grounds_in(month: YearMonth, trips: [CountedTrip]) -> List<GroundId> {
 
 fn total_of(cell: Cell, trips: [CountedTrip]) -> GroundTotal {
   claim result.ground_id == cell.ground_id and is_right(result, cell.month, trips)
+  claim has_right_kinds(result, cell.month, trips) and has_true_marks(result, cell.month, trips)
+  claim names_those_elsewhere(result, cell.month, trips)
 
   var ground = GroundTotal { ground_id: cell.ground_id }
   for at, trip in trips {
     invariant ground.ground_id == cell.ground_id and is_right(ground, cell.month, trips[..at])
+    invariant has_right_kinds(ground, cell.month, trips[..at])
+    invariant has_true_marks(ground, cell.month, trips[..at])
+    invariant names_those_elsewhere(ground, cell.month, trips[..at])
 
     if trip.cell() == cell {
       ground.add(trip)
