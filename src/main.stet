@@ -18,6 +18,11 @@ import ./suggestions
 import ./totals
 import ./trips
 
+// Only a new report or a recorder's merge makes a trip, and it always gets its flag from
+// `trips.add`.
+claim never uses trips.insert except [trips.add]
+claim never uses trips.add except [reports.add_report, merging.merge]
+
 fn add_routes(edit router: http.Router<Text>) {
   accounts.add_routes(edit router)
   registers.add_routes(edit router)

@@ -43,6 +43,9 @@ data NewLine is Row { report_id: ReportId, position: Int, fish_id: FishId, count
 data Added is Json { id: ReportId, trip_id: TripId }
 
 fn add_report(recorder: Recorder, edit tx: Tx, new: NewReport) -> Created<Added> {
+  // A new report is never merged with another.
+  claim before trips.add(_, _, _, report_ids) { report_ids.size == 1 }
+
   error.check(has_begun(new.day, Clock.now()), "That day hasn't come yet.", code: "future_day")
   check_registered(edit tx, access.fishers(recorder), "fisher_id", Int(new.fisher_id))
   check_registered(edit tx, access.boats(recorder), "boat_id", Int(new.boat_id))

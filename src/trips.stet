@@ -41,8 +41,24 @@ pub Trip is row_ids.Searchable { skip withdrawn_because }
 data Member is Row { trip_id: TripId, report_id: ReportId }
 
 pub fn add(edit tx: Tx, recorder: Recorder, boat_id: BoatId, report_ids: [ReportId]) -> Trip {
+  // The flag that's saved says whether the tally of those same reports has a disagreement.
+  claim before insert(_, _, _, saved_ids, is_flagged) {
+    any reports.load(_, _, loaded_ids) returned loaded {
+      loaded_ids == saved_ids and is_flagged == (tally(loaded.values()).disagreements.size > 0)
+    }
+  }
+
   originals = reports.load(edit tx, recorder.caller, report_ids).values()
-  is_flagged = not tally(originals).disagreements.is_empty()
+  insert(edit tx, recorder, boat_id, report_ids, not tally(originals).disagreements.is_empty())
+}
+
+fn insert(
+  edit tx: Tx,
+  recorder: Recorder,
+  boat_id: BoatId,
+  report_ids: [ReportId],
+  is_flagged: Bool,
+) -> Trip {
   trip = row.required(tx.execute_one<Trip>("""
     insert into {access.trips(recorder)} (boat_id, size, is_flagged, added_by)
     values ({boat_id}, {report_ids.size}, {is_flagged}, {access.account_id(recorder)})
