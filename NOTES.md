@@ -25,6 +25,7 @@ The spec is silent on these. Each has the answer that the service gives today.
 - A report's day can't be in the future. The service knows no time zone, so it goes by the earliest, UTC+14.
 - Only trips of the same boat can be merged, but they needn't have been suggested.
 - A dismissal is kept by the first report of each trip, and follows those reports through merges and separations. It can't be undone, but it doesn't forbid a merge.
+- A month's suggestions are the pairs in which either trip has a report from that month.
 - Separated trips are suggested again until they're dismissed.
 - A name is unique in its register, whatever its case or the spaces around it, so two fishers of the same name need something to tell them apart. Nothing is renamed or removed, and a fish never changes groups.
 - A trip has at most 40 reports, a report 50 lines, and a line 1 to 1,000,000 fish. A fish is in at most 8 nested groups. A name has at most 100 characters, and a note or a reason 500.

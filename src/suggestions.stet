@@ -2,7 +2,7 @@
 // until a recorder confirms it.
 import json { Json }
 import sql { Row }
-import time { YearMonth }
+import time { Date, YearMonth }
 import server/db { Page, Tx }
 import server/http
 import server/owned
@@ -25,25 +25,48 @@ type Likeness = same_day_and_ground | same_day | next_day
 // `rank` is the position of the pair's Likeness.
 data Pair is Row { rank: Int, first_id: TripId, second_id: TripId }
 
-// With a month, it has only the pairs that match by a report from that month.
-fn pairs(reader: Reader, month: YearMonth?) -> sql.Rows<Pair> {
+data Candidate is Row { outing: trips.Outing, is_wanted: Bool? }
+data Span is Row { first_day: Date, last_day: Date }
+
+// The days that a month's trips are told under. A merged trip may have reports from other months.
+fn span_of(edit tx: Tx, reader: Reader, month: YearMonth) -> Span {
+  row.required(tx.one<Span>("""
+    select least(min(report.day), {month.first_day()}) as first_day,
+      greatest(max(report.day), {month.last_day()}) as last_day
+    from {access.reports_to_read(reader)} join {access.members_to_read(reader)} on report_id = report.id
+    where member.trip_id in (
+      select outing.trip_id from {trips.outings(reader)} outing
+      where outing.day between {month.first_day()} and {month.last_day()})
+    """))
+}
+
+// With a month, it has only the pairs in which either trip has a report from that month. Those
+// include every pair whose merge could change that month's totals.
+fn pairs(edit tx: Tx, reader: Reader, month: YearMonth?) -> sql.Rows<Pair> {
   (from, to) = (month?.first_day(), month?.last_day())
+  span = month.map(each => span_of(edit tx, reader, each))
+  (earliest, latest) = (span?.first_day, span?.last_day)
   members = access.members_to_read(reader)
-  outings = trips.outings(reader)
-    .where("{from}::date is null or day between {from}::date - 1 and {to}::date + 1")
+  nearby = trips.outings(reader)
+    .where("{earliest}::date is null or day between {earliest}::date - 1 and {latest}::date + 1")
+  outings: sql.Rows<Candidate> = """
+    select trip_id, boat_id, ground_id, day,
+      bool_or({from}::date is null or day between {from} and {to})
+        over (partition by trip_id) as is_wanted
+    from {nearby} outing group by trip_id, boat_id, ground_id, day
+    """
 
   // Joining distinct outings on `=` keeps this quick for large trips and for a boat's long history.
   """
     select a.trip_id as first_id, b.trip_id as second_id,
       min(case when a.day <> b.day then 2 when a.ground_id <> b.ground_id then 1 else 0 end) as rank
     from (
-        select distinct trip_id, boat_id, ground_id, day, day + gap as near_day
+        select distinct outing.*, day + gap as near_day
         from {outings} outing, (values (-1), (0), (1)) gaps (gap)) a
-      join (select distinct trip_id, boat_id, ground_id, day from {outings} outing) b
-        on b.boat_id = a.boat_id and b.day = a.near_day
+      join {outings} b on b.boat_id = a.boat_id and b.day = a.near_day
     where a.trip_id < b.trip_id
       and (a.day = b.day or a.ground_id = b.ground_id)
-      and ({from}::date is null or a.day between {from} and {to} or b.day between {from} and {to})
+      and (a.is_wanted or b.is_wanted)
       and not exists (
         select 1 from {access.dismissals_to_read(reader)}
           join {members} one on one.report_id = dismissal.report_id
@@ -54,7 +77,8 @@ fn pairs(reader: Reader, month: YearMonth?) -> sql.Rows<Pair> {
 }
 
 pub fn count_in(edit tx: Tx, reader: Reader, month: YearMonth) -> Int {
-  row.required(tx.one<Int>("select count(*) from {pairs(reader, month)} pair"))
+  open = pairs(edit tx, reader, month)
+  row.required(tx.one<Int>("select count(*) from {open} pair"))
 }
 
 data Suggestion is Json {
@@ -73,8 +97,8 @@ fn list_suggestions(
   filter: Filter,
   paging: owned.Wanted<25>,
 ) -> Page<Suggestion> {
-  page =
-    tx.page<Pair>(pairs(recorder.caller, filter.month), "rank, first_id, second_id", paging.page())
+  open = pairs(edit tx, recorder.caller, filter.month)
+  page = tx.page<Pair>(open, "rank, first_id, second_id", paging.page())
   Page { items: page.items.map(pair => preview(edit tx, recorder, pair)), next: page.next }
 }
 

@@ -70,3 +70,23 @@ test "a dismissal outlasts a merge with a third trip, but doesn't forbid merging
     expect village.merge(recorder, [merged, 3]).status() == 201
   })
 }
+
+test "a month warns of a match for any of its trips, even one that's made by another month's report" {
+  with_server(() => {
+    recorder = set_up()
+    _ = enter(recorder, Told { ..share(1, [(6, :tuna)]), day: "2027-01-10" })
+    _ = enter(recorder, share(2, [(4, :tuna)]))
+    _ = enter(recorder, boat_total(3, [(10, :tuna)]))
+    _ = village.merge(recorder, [1, 2])
+
+    // The shares are counted in January, on top of their boat total in February.
+    for month in ["2027-01", "2027-02"] {
+      totals = recorder.get("/totals/{month}")
+      expect totals.int_at("count") == 10
+      expect totals.int_at("open_suggestions") == 1
+      expect suggested(recorder, "month={month}") == ["[3,4] same_day_and_ground"]
+    }
+
+    expect recorder.get("/totals/2026-12").int_at("open_suggestions") == 0
+  })
+}
