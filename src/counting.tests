@@ -1,3 +1,4 @@
+import ./plain_count { Flag, PlainReport, described }
 import ./samples { Name, boat_total, date, figures_of, share }
 
 fn Tally.problems(self) -> List<(Problem, Int?)> {
@@ -108,4 +109,36 @@ test "the order of the reports doesn't matter" (first: Told, others: List<Told>)
 
   counted = reports.filter(report => forward.treatment_of(report.id) == :counted)
   expect counted.sum(report => total(report.lines)) == total(forward.lines)
+}
+
+type Basket = List<Name> where it.size <= 4
+data Telling { fisher: Small, ground: Small, day: Small, is_total: Bool, fish: Basket }
+type Tellings = List<Telling> where 1 <= it.size <= 6
+
+fn report_of(plain: PlainReport) -> Report {
+  Report {
+    ..share(plain.id, plain.fish.map(name => (1, name))),
+    fisher_id: FisherId(plain.fisher),
+    ground_id: GroundId(plain.ground),
+    day: date(plain.day),
+    scope: if plain.is_total { :boat_total } else { :share },
+  }
+}
+
+test "a tally agrees with a plain model, down to each difference" (tellings: Tellings) {
+  plain = List.filled_by(tellings.size, id => {
+    Telling { fisher, ground, day, is_total, fish } = tellings[id]
+    PlainReport { id, fisher, ground, day: "2027-02-0{day}", is_total, fish }
+  })
+
+  (trip, expected) = (tally(plain.map(each => report_of(each))), plain_count.count(plain))
+  raised = trip.disagreements.map(each => Flag {
+    problem: each.problem.name,
+    report_ids: each.report_ids.map(id => Int(id)),
+    difference: each.difference,
+  })
+
+  expect figures_of(trip.lines) == plain_count.figures(expected.fish)
+  expect trip.counted_ids.map(id => Int(id)).sorted() == expected.counted_ids.sorted()
+  expect described(raised) == described(expected.flags)
 }
