@@ -1,0 +1,294 @@
+// Runs the service beside a plain model, and compares what they show after every action.
+import json { Json }
+import keys
+import server/scenarios { TestClient }
+import ./plain_count { Flag, PlainCount, PlainReport, described }
+import ./samples { Name }
+import ./village { Told, with_server }
+
+with scenarios
+with Keys, keys.KeyChecks = village.fake_keys()
+
+const days: List<Text> = ["2027-01-30", "2027-01-31", "2027-02-01", "2027-02-02"]
+const months: List<Text> = ["2027-01", "2027-02"]
+
+// ## The model
+
+// `shown` is what the service said of the trip when it was made.
+data ModelTrip {
+  id: Int,
+  boat: Int,
+  reports: List<PlainReport>,
+  parts: List<ModelTrip>,
+  shown: Text,
+}
+
+// `trips` has the current ones, and `dismissed` has pairs of reports.
+data Model { trips: List<ModelTrip> = [], dismissed: List<(Int, Int)> = [] }
+
+fn ModelTrip.count(self) -> PlainCount { plain_count.count(@reports) }
+fn ModelTrip.lead(self) -> PlainReport { plain_count.lead(@reports) }
+fn ModelTrip.is_disputed(self) -> Bool { not @count().flags.is_empty() }
+fn ModelTrip.report_ids(self) -> List<Int> { @reports.map(report => report.id).sorted() }
+
+fn is_at(report: PlainReport, month: Str, ground: Int) -> Bool {
+  report.day.starts_with(month) and report.ground == ground
+}
+
+const likenesses: List<Text> = ["same_day_and_ground", "same_day", "next_day"]
+
+fn rank_of(a: PlainReport, b: PlainReport) -> Int? {
+  gap = (try days.find(a.day)) - (try days.find(b.day))
+  if gap == 0 {
+    return if a.ground == b.ground { 0 } else { 1 }
+  }
+
+  if gap.abs() == 1 and a.ground == b.ground { 2 } else { none }
+}
+
+data Match { rank: Int, a: ModelTrip, b: ModelTrip }
+
+// An empty `month` stands for all of them.
+fn Model.matches(self, month: Str) -> List<Match> {
+  var found = List<Match>()
+  for a in @trips {
+    for b in @trips {
+      if a.id >= b.id or a.boat != b.boat { continue }
+      if not (a.reports + b.reports).any(report => report.day.starts_with(month)) { continue }
+      if @dismissed.any(((x, y)) => a.report_ids().has(x) and b.report_ids().has(y)) { continue }
+      ranks = a.reports.flat_map(one => b.reports.filter_map(other => rank_of(one, other)))
+      if ranks.min() is some(rank) { found.push(Match { rank, a, b }) }
+    }
+  }
+
+  found.sorted_by(each => (each.rank, each.a.id, each.b.id))
+}
+
+// ## Actions
+
+type OneOrTwo = Int where 1 <= it <= 2
+type OneToThree = Int where 1 <= it <= 3
+type Day = Int where 0 <= it <= 3
+type Figures = List<(OneToThree, Name)> where it.size <= 3
+data Telling { fisher: OneToThree, ground: OneOrTwo, day: Day, is_total: Bool, figures: Figures }
+
+// The numbers pick among the current trips.
+type Picks = List<u8> where 2 <= it.size <= 4
+
+type Action =
+  | enter(OneOrTwo, Telling)
+  | merge(Picks)
+  | separate(u8)
+  | withdraw(u8)
+  | dismiss(u8, u8)
+
+fn Model.pick(edit self, number: u8) -> ModelTrip { @trips.remove(Int(number) % @trips.size) }
+
+fn Model.enter(edit self, recorder: TestClient, boat: Int, telling: Telling) {
+  Telling { fisher, ground, is_total, .. } = telling
+  (day, figures) = (days[telling.day], telling.figures.map(((count, name)) => (Int(count), name)))
+  told = Told {
+    fisher,
+    scope: if is_total { :boat_total } else { :share },
+    figures,
+    boat,
+    ground,
+    day,
+  }
+
+  reply = recorder.post("/reports", told.body())
+
+  fish = figures.flat_map(((count, name)) => List.filled(count, name))
+  report = PlainReport { id: reply.int_at("id"), fisher, ground, day, is_total, fish }
+  id = reply.int_at("trip_id")
+  @trips.push(ModelTrip {
+    id,
+    boat,
+    reports: [report],
+    parts: [],
+    shown: recorder.get("/trips/{id}").body,
+  })
+}
+
+fn Model.merge(edit self, recorder: TestClient, picks: [u8]) {
+  parts = picks.first_items(@trips.size).map(number => @pick(number))
+  reply = village.merge(recorder, parts.map(part => part.id))
+  boat = parts[0].boat
+  if parts.any(part => part.boat != boat) {
+    expect reply.text_at("code") == "different_boats"
+    @trips += parts
+  } else {
+    reports = parts.flat_map(part => part.reports)
+    @trips.insert(0, ModelTrip { id: reply.int_at("id"), boat, reports, parts, shown: reply.body })
+  }
+}
+
+fn Model.act(edit self, recorder: TestClient, action: Action) {
+  match action {
+    :enter(boat, telling) => @enter(recorder, boat, telling)
+    :merge(picks) => if @trips.size >= 2 { @merge(recorder, picks) }
+    :separate(number) => if not @trips.is_empty() {
+      trip = @pick(number)
+      expect village.separate(recorder, trip.id).status()
+        == if trip.parts.is_empty() { 409 } else { 200 }
+      for earlier in trip.parts {
+        expect recorder.get("/trips/{earlier.id}").body == earlier.shown
+      }
+
+      if trip.parts.is_empty() { @trips.push(trip) } else { @trips += trip.parts }
+    }
+    :withdraw(number) => if not @trips.is_empty() {
+      trip = @pick(number)
+      expect village.withdraw(recorder, trip.id).status()
+        == if trip.parts.is_empty() { 204 } else { 409 }
+      if not trip.parts.is_empty() { @trips.push(trip) }
+    }
+    :dismiss(one, other) => if @trips.size >= 2 {
+      a = @pick(one)
+      b = @pick(other)
+      expect village.dismiss(recorder, [a.id, b.id]).status() == 204
+      (x, y) = (a.report_ids()[0], b.report_ids()[0])
+      @dismissed += [(x, y), (y, x)]
+      @trips = [a, b] + @trips
+    }
+  }
+}
+
+// ## Comparing
+
+data Listed<T> { items: List<T>, next: Text? }
+Listed<T: Json> is Json
+
+fn get_all<T: Json + Owned + Copy>(recorder: TestClient, query: Str) -> List<T> {
+  var items = List<T>(), after = ""
+  loop {
+    page = json.decode<Listed<T>>(recorder.get("{query}&limit=10&after={after}").body)
+    items += page.items
+    after = page.next else return items
+  }
+}
+
+data ShownLine is Json { fish_id: Int, count: Int }
+data ShownReport is Json { id: Int }
+
+data ShownTrip {
+  id: Int,
+  boat_id: Int,
+  day: Text,
+  ground_id: Int,
+  count: Int,
+  lines: List<ShownLine>,
+  disagreements: List<Flag>,
+  reports: List<ShownReport>,
+}
+
+ShownTrip is Json { lines as "catch" }
+
+fn lines_of(fish: [Name]) -> List<ShownLine> {
+  plain_count.figures(fish).map(((count, name)) => ShownLine { fish_id: name.id, count })
+}
+
+fn Model.expect_trips(self, recorder: TestClient, flagged: Bool) {
+  listed = get_all<ShownTrip>(recorder, "/trips?flagged={flagged}")
+  expected = @trips.filter(trip => trip.is_disputed() == flagged).sorted_by(trip => -trip.id)
+  expect listed.map(trip => trip.id) == expected.map(trip => trip.id)
+  for at, trip in expected {
+    (shown, counted) = (listed[at], trip.count())
+    expect shown.boat_id == trip.boat
+      and shown.day == trip.lead().day
+      and shown.ground_id == trip.lead().ground
+    expect shown.count == counted.fish.size and shown.lines == lines_of(counted.fish)
+    expect described(shown.disagreements) == described(counted.flags)
+    expect shown.reports.map(report => report.id) == trip.report_ids()
+  }
+}
+
+data ShownSuggestion is Json {
+  trip_ids: List<Int>,
+  likeness: Text,
+  count_apart: Int,
+  count_if_merged: Int,
+  disagreements_if_merged: List<Flag>,
+}
+
+fn Model.expect_suggestions(self, recorder: TestClient, month: Str) {
+  (listed, expected) =
+    (get_all<ShownSuggestion>(recorder, "/suggestions?month={month}"), @matches(month))
+  expect listed.map(each => "{each.trip_ids} {each.likeness}")
+    == expected.map(each => "{[each.a.id, each.b.id]} {likenesses[each.rank]}")
+
+  for at, shown in listed {
+    Match { a, b, .. } = expected[at]
+    merged = plain_count.count(a.reports + b.reports)
+    expect shown.count_apart == a.count().fish.size + b.count().fish.size
+    expect shown.count_if_merged == merged.fish.size
+    expect described(shown.disagreements_if_merged) == described(merged.flags)
+  }
+}
+
+data ShownMark is Json { trip_id: Int, count: Int, disagreements: List<Flag> }
+
+data ShownGround {
+  ground_id: Int,
+  trips: Int,
+  count: Int,
+  lines: List<ShownLine>,
+  has_disagreements: Bool,
+  disputed: List<ShownMark>,
+  counted_elsewhere: List<Int>,
+}
+
+ShownGround is Json { lines as "catch" }
+
+data ShownMonth is Json { count: Int, open_suggestions: Int, grounds: List<ShownGround> }
+
+fn Model.told_at(self, month: Str, ground: Int) -> List<ModelTrip> {
+  @trips
+    .filter(trip => trip.reports.any(report => is_at(report, month, ground)))
+    .sorted_by(trip => trip.id)
+}
+
+fn Model.expect_totals(self, council: TestClient, month: Str) {
+  totals = json.decode<ShownMonth>(council.get("/totals/{month}").body)
+  in_month = @trips.filter(trip => trip.lead().day.starts_with(month))
+  expect totals.count == in_month.sum(trip => trip.count().fish.size)
+  expect totals.open_suggestions == @matches(month).size
+  expect totals.grounds.map(ground => ground.ground_id)
+    == [1, 2].filter(ground => not @told_at(month, ground).is_empty())
+
+  for ground in totals.grounds {
+    told = @told_at(month, ground.ground_id)
+    here = told.filter(trip => is_at(trip.lead(), month, ground.ground_id))
+    fish = here.flat_map(trip => trip.count().fish)
+    expect ground.trips == here.size
+      and ground.count == fish.size
+      and ground.lines == lines_of(fish)
+    expect ground.has_disagreements == told.any(trip => trip.is_disputed())
+    expect ground.counted_elsewhere == told.filter(trip => not here.has(trip)).map(trip => trip.id)
+    expect ground.disputed.map(mark => (mark.trip_id, mark.count, described(mark.disagreements)))
+      == here
+        .filter(trip => trip.is_disputed())
+        .map(trip => (trip.id, Int(trip.count().fish.size), described(trip.count().flags)))
+  }
+}
+
+test "trips, suggestions and totals agree with a plain model" (
+  tellings: [Telling; 7],
+  actions: [Action; 10],
+) {
+  set_time_limit(5m)
+  with_server(() => {
+    (recorder, council) = (village.set_up(), village.add_account("elder", "council"))
+    var model = Model {}
+    for telling in tellings { model.enter(recorder, 1, telling) }
+
+    // Every run starts with a merge of a merge.
+    opening: List<Action> = [:merge([0, 0]), :merge([0, 0])]
+    for action in opening + actions {
+      model.act(recorder, action)
+      for flagged in [true, false] { model.expect_trips(recorder, flagged) }
+      for month in months + [""] { model.expect_suggestions(recorder, month) }
+      for month in months { model.expect_totals(council, month) }
+    }
+  })
+}
