@@ -9,7 +9,7 @@ import ./access { Reader }
 import ./catches
 import ./ids { GroundId, TripId }
 import ./monthly { CountedTrip, GroundTotal, Mark }
-import ./reports { LineView, Original }
+import ./reports { Heading, LineView, Original }
 import ./suggestions
 import ./trips
 
@@ -80,6 +80,24 @@ fn count_trip(id: TripId, originals: [Original]) -> CountedTrip {
   told =
     originals.map(original => monthly.cell_of(original.heading.day, original.heading.ground_id))
   CountedTrip { id, tally: trips.tally(originals), told }
+}
+
+// What a trip adds to the council's totals doesn't depend on its boat or its reports' notes.
+pub proof fn boats_and_notes_stay_hidden(id: TripId, a: [Original], b: [Original]) {
+  require a.size == b.size
+  require every at in 0..a.size {
+    identical(a[at].lines, b[at].lines) and identical(a[at].heading, Heading {
+      ..b[at].heading,
+      boat_id: a[at].heading.boat_id,
+      note: a[at].heading.note,
+    })
+  }
+
+  claim if count_trip(id, a) returns one and count_trip(id, b) returns other {
+    identical(one, other)
+  }
+
+  prove identical(a.map(original => original.to_count()), b.map(original => original.to_count()))
 }
 
 fn view(ground: GroundTotal, name: Str) -> GroundView {

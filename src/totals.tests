@@ -1,5 +1,6 @@
 import keys
-import server/scenarios
+import server/scenarios { Reply, TestClient, anonymous }
+import server/two_worlds
 import ./village { Told, add_account, boat_total, enter, set_up, share, with_server }
 
 with scenarios
@@ -57,5 +58,35 @@ test "a trip that's told in two months is counted in one, and marked in both" {
     expect december.json_at("grounds.0.has_disagreements") == "true"
     expect january.int_at("count") == 10 and january.int_at("grounds.size") == 1
     expect january.int_at("grounds.0.disputed.0.disagreements.size") == 2
+  })
+}
+
+// Makes a trip with every kind of disagreement, an open suggestion and a withdrawn report.
+fn enter_dispute(recorder: TestClient, skipper: Int, hand: Int, boat: Int, note: Str) -> Reply {
+  parts = [
+    boat_total(skipper, [(10, :tuna)]),
+    boat_total(hand, [(9, :tuna)]),
+    share(skipper, [(2, :snapper)]),
+    share(hand, [(12, :tuna)]),
+    Told { ..share(hand, [(1, :tuna)]), ground: 2, day: "2027-01-31" },
+    share(skipper, []),
+    share(hand, []),
+  ].map(told => enter(recorder, Told { ..told, boat, note }))
+
+  _ = village.withdraw(recorder, parts[6])
+  village.merge(recorder, parts[..5])
+}
+
+test "the council can't tell which fishers or boat made a catch, or what was noted" {
+  set_time_limit(5m)
+  two_worlds.run(with_server, worlds => {
+    (recorder, council) = (set_up(), add_account("elder", "council"))
+    _ = worlds.secretly_either(
+      owner: recorder,
+      outsiders: [council, anonymous()],
+      () => enter_dispute(recorder, skipper: 1, hand: 2, boat: 1, note: "by the pass"),
+      () => enter_dispute(recorder, skipper: 3, hand: 1, boat: 2, note: "unsure"),
+    )
+    worlds.also_get(["/totals/2027-01", "/totals/2027-02"])
   })
 }
