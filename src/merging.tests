@@ -147,3 +147,23 @@ test "a withdrawn report is kept, but its trip is no longer current" {
     expect village.merge(recorder, parts).text_at("code") == "not_current"
   })
 }
+
+test "when a trip is merged and withdrawn at once, only one happens, in any order of tasks" {
+  set_time_limit(5m)
+  with_server(() => {
+    recorder = set_up()
+    parts = [1, 2].map(fisher => enter(recorder, share(fisher, [(3, :tuna)])))
+    statuses = simulate(only: [], () => tasks.map_index(2, at => {
+      reply = if at == 0 {
+        village.merge(recorder, parts)
+      } else {
+        village.withdraw(recorder, parts[0])
+      }
+
+      reply.status()
+    }))
+
+    outcome = (statuses[0], statuses[1], recorder.get("/totals/2027-02").int_at("count"))
+    expect outcome == (201, 409, 6) or outcome == (409, 204, 3)
+  })
+}

@@ -12,6 +12,10 @@ test "a name is registered once, however it's typed" {
     expect admin().post(path, `{"name":"TŪRANGA"}`).text_at("code") == "name_taken"
     expect admin().post(path, `{"name":" "}`).status() == 400
     expect admin().get(path).json_at("items") == `[{"id":1,"name":"Tūranga"}]`
+    for (letters, status) in [(100, 201), (101, 400)] {
+      body = json.object().put("name", "é".repeat(letters)).finish()
+      expect admin().post(path, body).status() == status
+    }
   })
 }
 

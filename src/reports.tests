@@ -54,6 +54,7 @@ test "a count has to be in range, but a catch may be empty" {
 
 test "a day has to be real, and to have begun somewhere" {
   expect has_begun(samples.date("1970-01-02"), Moment.epoch() + 10h)
+  expect not has_begun(samples.date("1970-01-02"), Moment.epoch() + 10h - 1s)
   with_server(() => {
     recorder = set_up()
     for (day, status) in [
@@ -73,5 +74,19 @@ test "a retry doesn't add a report twice, even if a reply is lost" {
     _ = simulate(only: [:lost_reply], () => recorder.post("/reports", body))
     expect recorder.post("/reports", body).status() == 201
     expect test_db.rows("select id from report").size == 1
+  })
+}
+
+test "a report may have 50 lines and a note of 500 characters, and no more" {
+  with_server(() => {
+    recorder = set_up()
+    for (lines, letters, status) in [(50, 500, 201), (51, 500, 400), (50, 501, 400)] {
+      told = Told {
+        ..share(1, List.filled(lines, (1, samples.Name.tuna))),
+        note: "é".repeat(letters),
+      }
+
+      expect recorder.post("/reports", told.body()).status() == status
+    }
   })
 }
