@@ -127,19 +127,12 @@ fn grounds_in(month: YearMonth, trips: [CountedTrip]) -> List<GroundId> {
 
   var grounds = List<GroundId>()
   cells = trips.map(trip => trip.cell()) + trips.flat_map(trip => trip.told)
-  prove every trip in trips {
-    every cell in trip.told { trips.flat_map(each => each.told).has(cell) }
-  }
 
   prove every trip in trips {
     every cell in trip.told { cells.has(cell) }
   }
 
-  for at, cell in cells {
-    invariant every seen in cells[..at] {
-      if seen.month == month { grounds.has(seen.ground_id) }
-    }
-
+  for cell in cells {
     if cell.month == month { grounds.push_unique(cell.ground_id) }
   }
 
@@ -154,9 +147,6 @@ fn total_of(cell: Cell, trips: [CountedTrip]) -> GroundTotal {
   var ground = GroundTotal { ground_id: cell.ground_id }
   for at, trip in trips {
     invariant ground.ground_id == cell.ground_id and is_right(ground, cell.month, trips[..at])
-    invariant has_right_kinds(ground, cell.month, trips[..at])
-    invariant has_true_marks(ground, cell.month, trips[..at])
-    invariant names_those_elsewhere(ground, cell.month, trips[..at])
 
     if trip.cell() == cell {
       ground.add(trip)

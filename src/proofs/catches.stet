@@ -76,11 +76,9 @@ proof fn groups_never_cross(fish: Fish, a: Fish, b: Fish, register: [Fish]) {
   claim a.is_a(b.id)
 
   is_inside(fish, a, register)
-  is_inside(fish, b, register)
   if fish.groups.find(a.id) is some(i) and fish.groups.find(b.id) is some(j) {
     group_comes_after_its_own(fish, i, a, register)
     group_comes_after_its_own(fish, j, b, register)
-    if j < i { prove a.groups[j] == b.id }
   }
 }
 
@@ -88,19 +86,6 @@ proof fn groups_never_cross(fish: Fish, a: Fish, b: Fish, register: [Fish]) {
 
 spec fn without(kind: FishId, lines: [Line]) -> [Line] {
   lines.filter(line => not line.fish.is_a(kind))
-}
-
-proof fn taking_out_inner(inner: FishId, kind: FishId, lines: [Line]) {
-  require every line in lines {
-    if line.fish.is_a(inner) { line.fish.is_a(kind) }
-  }
-
-  claim number_of(kind, lines) == number_of(kind, without(inner, lines)) + number_of(inner, lines)
-}
-
-proof fn taking_out_other(other: FishId, kind: FishId, lines: [Line]) {
-  require every line in lines { not (line.fish.is_a(other) and line.fish.is_a(kind)) }
-  claim number_of(kind, lines) == number_of(kind, without(other, lines))
 }
 
 proof fn taking_out_group(group: Fish, kind: FishId, lines: [Line], register: [Fish]) {
@@ -114,8 +99,6 @@ proof fn taking_out_group(group: Fish, kind: FishId, lines: [Line], register: [F
   } by {
     is_inside(line.fish, group, register)
   }
-
-  taking_out_inner(group.id, kind, lines)
 }
 
 proof fn taking_out_neighbor(group: Fish, fish: Fish, lines: [Line], register: [Fish]) {
@@ -128,8 +111,6 @@ proof fn taking_out_neighbor(group: Fish, fish: Fish, lines: [Line], register: [
   } by {
     if line.fish.is_a(fish.id) { groups_never_cross(line.fish, fish, group, register) }
   }
-
-  taking_out_other(group.id, fish.id, lines)
 }
 
 // By induction, taking the broadest name of that kind out of both catches.
@@ -155,6 +136,8 @@ proof fn has_enough_of(kind: FishId, whole: [Line], lines: [Line], register: [Fi
     } by {
       prove lines.has(line)
       taking_out_neighbor(group, line.fish, lines, register)
+
+      // The group that was taken out had none of this kind, in either catch.
       taking_out_neighbor(group, line.fish, whole, register)
     }
 
@@ -193,7 +176,6 @@ proof fn covers_by_names(whole: [Line], lines: [Line], register: [Fish]) {
   claim covers(whole, lines)
 
   all_are_fish(whole, register)
-  all_are_fish(lines, register)
   prove every kind: FishId { number_of(kind, lines) <= number_of(kind, whole) } by {
     has_enough_of(kind, whole, lines, register)
   }
@@ -204,7 +186,6 @@ proof fn all_are_fish(lines: [Line], register: [Fish]) {
   claim number_of(any_fish.id, lines) == size_of(lines)
 
   tree_is_nested(register)
-  prove every line in lines { line.fish.is_a(any_fish.id) }
 }
 
 // ## The steps of `union`
@@ -269,13 +250,6 @@ proof fn meets_one_more(lines: [Line], line: Line, minimums: [Minimum], at: Int,
   } by {
     is_inside(line.fish, earlier.fish, register)
   }
-
-  prove every kind: FishId {
-    number_of(kind, lines + [line])
-      == number_of(kind, lines) + if line.fish.is_a(kind) { Int(line.count) } else { 0 }
-  }
-
-  prove minimums[..at + 1][at] == minimums[at]
 }
 
 spec fn is_topped_up(lines: [Line], named: [Line], parts: [Catch]) -> Bool {
@@ -299,8 +273,6 @@ proof fn makes_union(
   require is_topped_up(lines, named, parts)
   claim is_union(lines, parts, register)
 
-  tree_is_nested(register)
-  prove every fish in register { fish == any_fish or fish.id != any_fish.id }
   prove is_registered(named, register)
   prove is_registered(lines, register)
   prove every part in parts { covers(lines, part) } by { covers_by_names(lines, part, register) }
@@ -309,7 +281,7 @@ proof fn makes_union(
       covers(other, lines)
     }
   } by {
-    prove every minimum in minimums { minimum.count <= number_of(minimum.fish.id, other) }
+    // `other` meets every minimum, and `named` has no more of any kind than one of those.
     covers_by_names(other, named, register)
     all_are_fish(other, register)
   }

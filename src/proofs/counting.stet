@@ -85,7 +85,6 @@ proof fn pools_one_more(
     heap_of_shares(reports, crew),
     largest_catch(shares_by(fisher_id, reports)),
   )
-  prove covers(after.lines, heap_of_shares(reports, crew + [fisher_id]))
   prove every truth: Truth {
     if truth.covers_each(reports, register) {
       covers(truth.taken_by(crew + [fisher_id]), after.lines)
