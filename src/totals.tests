@@ -20,7 +20,10 @@ test "a month has its first and last days, and a total for each ground" {
     expect totals.text_at("grounds.0.name") == "grounds 1" and totals.int_at("grounds.0.trips") == 2
     expect totals.json_at("grounds.0.catch") == `[{"fish_id":2,"count":6},{"fish_id":6,"count":8}]`
     expect totals.json_at("grounds.0.has_disagreements") == "false"
-    expect council.get("/totals/2024-03").json_at("grounds") == "[]"
+    for empty in ["2024-03", "0001-01", "9999-12"] {
+      expect council.get("/totals/{empty}").json_at("grounds") == "[]"
+    }
+
     expect council.get("/totals/2024-13").status() == 404
   })
 }
