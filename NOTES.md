@@ -5,6 +5,7 @@ The spec is silent on these. Each has the answer that the service gives today.
 - **What is counted when shares exceed the boat total?** The boat total. The excess is flagged and shown to the council, but isn't counted.
 - **What if a share names a fish that the boat total has no room for,** such as 3 snapper beside a total of 10 tuna? A boat total is taken to be the whole catch, so those 3 are an excess too.
 - **Which of two boat totals is right?** The larger is counted, or the one entered first if they're equally large. Any difference is flagged. The same goes for a fisher who reports their share twice.
+- **How far apart can two reports of one outing be?** They're suggested only if they name one boat, and either the same day, or one ground a day apart. A share that's told under another boat or a more distant day is counted on top of its total, and nobody is warned.
 - **Are catches counted or weighed?** They're counted, in whole fish.
 - **Do fishers use the service themselves?** No. They tell a recorder, who enters the report. The council sees totals, and not who caught what.
 
@@ -16,6 +17,7 @@ The spec is silent on these. Each has the answer that the service gives today.
 5. My report belongs to exactly one trip, and only a recorder's confirmation merges it with others.
 6. Separating a merged trip brings back the earlier trips and their counts exactly.
 7. The council's totals count each trip once, in one month and on one ground, and mark it if its reports disagree.
+8. The council isn't shown which fisher or boat made a catch.
 
 ## Other rules
 - A merged trip takes its day and ground from the boat total that's counted, or else from its largest share. A tie goes to the report that was entered first.

@@ -65,19 +65,44 @@ Send a bearer token. The roles are `council`, `recorder` and `admin`, and each m
 A list has `items` and `next`, and takes `limit` and `after`. Send an `Idempotency-Key` header with a write, so that a retry can't do it twice. An error is `{error}`, with a `code` or a `field` where one helps.
 
 ## What's proved, and what's tested
-**Proved,** for any reports of a trip:
-- If there's a boat total, the number of fish counted is that of the largest boat total, whatever the shares say.
-- If there's none, it's the sum of each fisher's largest share.
-- If that sum is more than the number counted, the trip is flagged as `shares_exceed_total`.
-- If the reports differ on the day, the ground or the size of the boat total, the trip has a disagreement.
+The numbers are those of the rules in NOTES.md.
 
-**Proved,** for the trips that were loaded for a month: each ground is listed once, with the fish of exactly those trips that are counted there in that month. None of the month's trips is left out, and each that has a disagreement is marked.
+### Proved
+The proofs are about the reports and trips that were loaded, and about calls that return. They can't see what a SQL statement does, and stop before a reply is put together.
 
-**Checked by the database at every commit:** a report and its lines are never updated or deleted, a trip's reports and a fish's groups never change, and each report is in exactly one trip that's current or withdrawn.
+For any reports of a trip:
+- If there's a boat total, the number of fish counted is that of the largest boat total, whatever the shares say (1).
+- If there's none, it's the sum of each fisher's largest share (2).
+- If that sum is more than the number counted, the trip is flagged as `shares_exceed_total` (3).
+- If the reports differ on the day, the ground or the size of the boat total, the trip has a disagreement (7).
+- The day and ground are those of the largest boat total, or else of the largest share (7).
 
-**Only tested:**
-- Which names contain which, and so the breakdown by fish and an excess that's only in kind. These are compared with a model that pairs fish one by one.
-- That reports which agree aren't flagged, the size of a `difference`, and which day and ground a disputed trip gets.
-- That separating restores the earlier trips and totals exactly. The totals are also compared with a plain model over random merges, separations and withdrawals.
-- Loading trips, writing replies, suggestions, roles, recorders who act at once, and retries after crashes.
-- The largest trips and a busy month, which test/largest.py sends to the built server.
+Kind by kind, supposing that the registered fish form one tree, which the database checks:
+- The count has at least as many of each species and group as the largest boat total tells of.
+- It also has as many as the fishers' largest shares together tell of, or else there's a boat total and the trip is flagged as `shares_exceed_total`. So 3 snapper beside a total of 10 tuna are flagged (3).
+- If the boat totals can't all be the same fish, or one fisher's shares can't, the trip has a disagreement (7).
+- If nobody overstates, the count has no more of any kind than was really caught (1, 2).
+- If everyone gives the right number, day and ground, and a right name however broad, the trip has no disagreement.
+
+When a trip is made, the flag that's handed to its `insert` says whether its tally has a disagreement (3). Only entering a report and merging call that code, and entering gives it just one report (5).
+
+For a month (7):
+- Each ground that a report names in that month is listed once. It has the fish of exactly those trips that are counted there, kind by kind, and none of the month's trips is left out.
+- Its trips that have a disagreement are marked, and no others. `counted_elsewhere` has exactly the trips that are told there and counted somewhere else.
+- What a trip adds to the totals doesn't depend on its boat or its reports' notes (8).
+
+### Checked by the database at every commit
+These are checked at run time, and aren't proved. They hold for any route or program that writes, unless it drops or disables the triggers. The rules on new trips and fish weren't applied to rows that were stored before them.
+- A report and its lines are never updated, deleted or added to. Nor is a fisher, boat, ground or fish ever changed or deleted, and a new fish is in one group and those above it (4).
+- Each report is in exactly one trip that's current or withdrawn (5).
+- A trip is never deleted, and its reports, boat and flag never change. Its boat is the one that all its reports name (5, 6).
+- A trip whose shares outnumber its boat total can't be saved without its flag. The database doesn't work out an excess that's only in kind, or the other disagreements (3).
+- A merged trip is made of whole earlier trips, which stay set aside until it's separated. The commit that separates it makes exactly those trips current again. A trip's count comes from its reports alone, so the earlier counts come back too (6).
+- Only a trip of one report can be withdrawn, and a withdrawn or separated trip never comes back.
+
+### Only tested
+- Loading trips, the list of flagged trips, suggestions, dismissals, `open_suggestions` and writing replies. src/model.tests compares them with a plain model after each random report, merge, separation, withdrawal and dismissal. It also checks that a trip reads byte for byte the same once it's back from a merge.
+- The size of a `difference`, which reports a disagreement names, which of them are `counted`, and that a disputed trip has just the right disagreements. The same model covers these. Whether the others are `contained` or `disputed` has only examples.
+- That the council's replies are the same for another boat, another crew and other notes (8). The counts do depend on whether two reports are from the same fisher or boat.
+- Roles, limits, recorders who act at once, and retries after crashes.
+- The largest trips and a busy month, which test/largest.py sends to the built server. slow/full_batch.sh does so with 101 of the largest trips, and has to be run by hand.
