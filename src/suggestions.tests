@@ -90,3 +90,20 @@ test "a month warns of a match for any of its trips, even one that's made by ano
     expect recorder.get("/totals/2026-12").int_at("open_suggestions") == 0
   })
 }
+
+test "a share that was merged with the wrong outing is suggested for the right one again" {
+  with_server(() => {
+    recorder = set_up()
+    morning_share = enter(recorder, share(1, [(4, :tuna)]))
+    evening = enter(recorder, boat_total(2, [(30, :reef_fish)]))
+    morning = enter(recorder, boat_total(3, [(10, :tuna)]))
+
+    mistake = village.merge(recorder, [morning_share, evening]).int_at("id")
+    _ = village.dismiss(recorder, [mistake, morning])
+    _ = village.separate(recorder, mistake)
+    for outing in [morning_share, morning] { _ = village.dismiss(recorder, [outing, evening]) }
+
+    expect suggested(recorder) == ["[{morning_share},{morning}] same_day_and_ground"]
+    expect recorder.get("/totals/2027-02").int_at("open_suggestions") == 1
+  })
+}
