@@ -1,6 +1,6 @@
 import keys
 import tasks
-import server/scenarios
+import server/scenarios { TestClient }
 import ./village { Told, boat_total, enter, set_up, share, with_server }
 
 with scenarios
@@ -165,5 +165,43 @@ test "when a trip is merged and withdrawn at once, only one happens, in any orde
 
     outcome = (statuses[0], statuses[1], recorder.get("/totals/2027-02").int_at("count"))
     expect outcome == (201, 409, 6) or outcome == (409, 204, 3)
+  })
+}
+
+// The numbers pick among the current trips other than the one that's being built up.
+type Detour = merge_with(u8) | dismiss_from(u8)
+
+fn shown_to(recorder: TestClient) -> List<Text> {
+  ["/trips", "/suggestions", "/totals/2027-02"].map(path => recorder.get(path).body)
+}
+
+test "separating restores the trips, suggestions and totals, whatever was said of the merged trip" (
+  first: u8,
+  detours: [Detour; 5],
+) {
+  set_time_limit(5m)
+  with_server(() => {
+    recorder = set_up()
+    var others = List.filled_by(7, at => enter(recorder, share(at % 3 + 1, [(at + 1, :tuna)])))
+    var trip = others.remove(Int(first) % others.size), undoings = List<(Int, List<Text>)>()
+    for detour in detours {
+      match detour {
+        :merge_with(number) => {
+          earlier = shown_to(recorder)
+          trip =
+            village.merge(recorder, [trip, others.remove(Int(number) % others.size)]).int_at("id")
+          undoings.push((trip, earlier))
+        }
+        :dismiss_from(number) => {
+          expect village.dismiss(recorder, [trip, others[Int(number) % others.size]]).status()
+            == 204
+        }
+      }
+    }
+
+    for (merged, earlier) in undoings.reversed() {
+      expect village.separate(recorder, merged).status() == 200
+      expect shown_to(recorder) == earlier
+    }
   })
 }

@@ -23,13 +23,15 @@ data ModelTrip {
   shown: Text,
 }
 
-// `trips` has the current ones, and `dismissed` has pairs of reports.
+// `trips` has the current ones, and `dismissed` has the pairs that the recorder named.
 data Model { trips: List<ModelTrip> = [], dismissed: List<(Int, Int)> = [] }
 
 fn ModelTrip.count(self) -> PlainCount { plain_count.count(@reports) }
 fn ModelTrip.lead(self) -> PlainReport { plain_count.lead(@reports) }
 fn ModelTrip.is_disputed(self) -> Bool { not @count().flags.is_empty() }
 fn ModelTrip.report_ids(self) -> List<Int> { @reports.map(report => report.id).sorted() }
+
+fn ModelTrip.includes(self, id: Int) -> Bool { @id == id or @parts.any(part => part.includes(id)) }
 
 fn is_at(report: PlainReport, month: Str, ground: Int) -> Bool {
   report.day.starts_with(month) and report.ground == ground
@@ -55,7 +57,7 @@ fn Model.matches(self, month: Str) -> List<Match> {
     for b in @trips {
       if a.id >= b.id or a.boat != b.boat { continue }
       if not (a.reports + b.reports).any(report => report.day.starts_with(month)) { continue }
-      if @dismissed.any(((x, y)) => a.report_ids().has(x) and b.report_ids().has(y)) { continue }
+      if @dismissed.any(((x, y)) => a.includes(x) and b.includes(y)) { continue }
       ranks = a.reports.flat_map(one => b.reports.filter_map(other => rank_of(one, other)))
       if ranks.min() is some(rank) { found.push(Match { rank, a, b }) }
     }
@@ -147,8 +149,7 @@ fn Model.act(edit self, recorder: TestClient, action: Action) {
       a = @pick(one)
       b = @pick(other)
       expect village.dismiss(recorder, [a.id, b.id]).status() == 204
-      (x, y) = (a.report_ids()[0], b.report_ids()[0])
-      @dismissed += [(x, y), (y, x)]
+      @dismissed += [(a.id, b.id), (b.id, a.id)]
       @trips = [a, b] + @trips
     }
   }
