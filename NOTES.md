@@ -26,7 +26,7 @@ The spec is silent on these. Each has the answer that the service gives today.
 - A catch may be empty, and that still counts as a trip.
 - A report's day can't be in the future. The service knows no time zone, so it goes by the earliest, UTC+14.
 - Only trips of the same boat can be merged, but they needn't have been suggested.
-- A dismissal is kept by the first report of each trip, and follows those reports through merges and separations. It can't be undone, but it doesn't forbid a merge.
+- A dismissal follows its two trips into later merges, and ends if either of those two is separated. It can't be undone in any other way, but it doesn't forbid a merge.
 - A month's suggestions are the pairs in which either trip has a report from that month.
 - Separated trips are suggested again until they're dismissed.
 - A name is unique in its register, whatever its case or the spaces around it, so two fishers of the same name need something to tell them apart. Nothing is renamed or removed, and a fish never changes groups.

@@ -260,5 +260,33 @@ pub Migrations is db.Schema {
             and new.groups = array_append(broader.groups, broader.id))
         """,
     ),
+    // Older rows don't say which trips were dismissed. Those that may have been about a trip that's
+    // now separated are dropped, and the others are taken to be about their reports' present trips.
+    db.step(
+      "record_which_trips_are_dismissed",
+      """
+        alter table dismissal
+          add trip_id bigint references trip, add other_trip_id bigint references trip;
+        with doubtful as (
+          select min(report_id) as id from member join trip on trip.id = member.trip_id
+          where state = 'separated' group by trip.id)
+        delete from dismissal
+        where report_id in (select id from doubtful) or other_report_id in (select id from doubtful);
+        with present as (
+          select report_id, trip_id from member join trip on trip.id = member.trip_id
+          where state in ('current', 'withdrawn'))
+        update dismissal set trip_id = one.trip_id, other_trip_id = other.trip_id
+        from present one, present other
+        where one.report_id = dismissal.report_id and other.report_id = dismissal.other_report_id
+        """,
+    ),
+    db.step(
+      "dismissal_names_its_trips",
+      """
+        alter table dismissal alter trip_id set not null, alter other_trip_id set not null;
+        create index dismissal_by_trip on dismissal (trip_id);
+        create index dismissal_by_other_trip on dismissal (other_trip_id)
+        """,
+    ),
   ]
 }

@@ -7,6 +7,7 @@ import server/http { Created }
 import server/verbs { Verbs }
 import ./access { Recorder }
 import ./ids { ReportId, TripId }
+import ./suggestions
 import ./trips { TripView }
 
 pub fn add_routes(edit router: http.Router<Text>) {
@@ -64,6 +65,7 @@ fn separate(recorder: Recorder, edit tx: Tx, id: TripId) -> Restored {
   }
 
   end_trip(edit tx, recorder, trip.id, :separated)
+  suggestions.forget_dismissals(edit tx, recorder, trip.id)
   Restored { trip_ids: part_ids.sorted() }
 }
 

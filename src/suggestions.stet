@@ -118,17 +118,28 @@ fn preview(edit tx: Tx, recorder: Recorder, pair: Pair) -> Suggestion {
 type TwoTrips = List<TripId> where it.size == 2 and it[0] != it[1], "must be two different trips"
 data Dismissal is Json { trip_ids: TwoTrips }
 
-// Records that two trips were different outings. That's kept by a report of each, so that it still
+// Records that two trips were different outings. That's found by a report of each, so that it still
 // holds after either trip is merged with a third.
 fn dismiss(recorder: Recorder, edit tx: Tx, dismissal: Dismissal) {
-  one = first_report(edit tx, recorder, dismissal.trip_ids[0])
-  other = first_report(edit tx, recorder, dismissal.trip_ids[1])
-  for (from, to) in [(one, other), (other, one)] {
+  sides = dismissal.trip_ids.map(id => (id, first_report(edit tx, recorder, id)))
+  for at, (trip_id, report_id) in sides {
+    (other_trip_id, other_report_id) = sides[1 - at]
+
+    // A row that's there already is about these trips or parts of them, so it lasts at least as
+    // long.
     tx.execute("""
-      insert into {access.dismissals(recorder)} (report_id, other_report_id) values ({from}, {to})
+      insert into {access.dismissals(recorder)} (trip_id, report_id, other_trip_id, other_report_id)
+      values ({trip_id}, {report_id}, {other_trip_id}, {other_report_id})
       on conflict do nothing
       """)
   }
+}
+
+// A trip that's separated wasn't one outing, so its dismissals say nothing about any of its parts.
+pub fn forget_dismissals(edit tx: Tx, recorder: Recorder, id: TripId) {
+  tx.execute(
+    "delete from {access.dismissals(recorder)} where trip_id = {id} or other_trip_id = {id}"
+  )
 }
 
 fn first_report(edit tx: Tx, recorder: Recorder, id: TripId) -> ReportId {

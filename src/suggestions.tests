@@ -1,5 +1,9 @@
 import keys
+import server/db { Schema }
 import server/scenarios { TestClient }
+import server/test_db
+import ./database
+import ./main
 import ./village { Told, boat_total, enter, set_up, share, with_server }
 
 with scenarios
@@ -105,5 +109,44 @@ test "a share that was merged with the wrong outing is suggested for the right o
 
     expect suggested(recorder) == ["[{morning_share},{morning}] same_day_and_ground"]
     expect recorder.get("/totals/2027-02").int_at("open_suggestions") == 1
+  })
+}
+
+// Reports 1 to 4 are of one boat and day. Trip 5 was made of 1 and 2, and has been separated. Trip
+// 6 is made of 3 and 4. Reports 1 and 2 have each been dismissed against it.
+const older_rows: List<Sql> = [
+  "insert into ground values (1, 'a', 'a')",
+  "insert into boat values (1, 'a', 'a')",
+  "insert into fisher values (1, 'a', 'a')",
+  """
+    with reports as (
+        insert into report (fisher_id, boat_id, ground_id, day, scope, total, note, recorded_by)
+        select 1, 1, 1, '2027-02-10', 'share', 0, '', 1 from generate_series(1, 4) returning id),
+      trips as (
+        insert into trip (id, boat_id, size, is_flagged, added_by)
+        select id, 1, 1, false, 1 from reports)
+    insert into member select id, id from reports
+    """,
+  """
+    with wholes as (
+        insert into trip (id, boat_id, size, is_flagged, added_by)
+        values (5, 1, 2, false, 1), (6, 1, 2, false, 1)),
+      parts as (update trip set state = 'merged', merged_into = case when id <= 2 then 5 else 6 end)
+    insert into member values (5, 1), (5, 2), (6, 3), (6, 4)
+    """,
+  """
+    with parts as (update trip set state = 'current', merged_into = null where merged_into = 5)
+    update trip set state = 'separated' where id = 5
+    """,
+  "insert into dismissal values (1, 3), (3, 1), (2, 3), (3, 2)",
+]
+
+test "a dismissal that doesn't name its trips is kept, unless one of them may have been separated" {
+  older_steps = database.Migrations.steps[..41]  // up to `fish_is_in_its_group`
+  test_db.run(main.main, older_steps, inserts: older_rows, () => {
+    recorder = village.admin()
+    expect suggested(recorder) == ["[1,2] same_day_and_ground", "[1,6] same_day_and_ground"]
+    _ = village.separate(recorder, 6)
+    expect suggested(recorder).size == 6
   })
 }
