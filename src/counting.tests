@@ -142,3 +142,16 @@ test "a tally agrees with a plain model, down to each difference" (tellings: Tel
   expect trip.counted_ids.map(id => Int(id)).sorted() == expected.counted_ids.sorted()
   expect described(raised) == described(expected.flags)
 }
+
+test "an excess names the report that told of the fish in question, even if another is as large" {
+  vague = share(2, [(5, :fish)])
+  exact = Report { ..share(3, [(5, :snapper)]), fisher_id: vague.fisher_id }
+  trip = tally([boat_total(1, [(10, :tuna)]), vague, exact])
+  expect trip.problems() == [(:shares_exceed_total, 5)]
+  expect trip.treatments([1, 2, 3]) == [:counted, :disputed, :disputed]
+
+  other =
+    tally([boat_total(1, [(9, :fish)]), boat_total(2, [(9, :snapper)]), share(3, [(6, :tuna)])])
+  expect other.problems() == [(:shares_exceed_total, 6)]
+  expect other.disagreements[0].report_ids == [ReportId(1), ReportId(2), ReportId(3)]
+}
