@@ -155,3 +155,30 @@ test "an excess names the report that told of the fish in question, even if anot
   expect other.problems() == [(:shares_exceed_total, 6)]
   expect other.disagreements[0].report_ids == [ReportId(1), ReportId(2), ReportId(3)]
 }
+
+// Each report has two fish, so reports of the same fish often agree and differ only in their names.
+data Naming { fisher: Small, scope: Scope, fish: [Name; 2] }
+type Namings = List<Naming> where 1 <= it.size <= 5
+
+fn reports_of(namings: [Naming]) -> List<Report> {
+  List.filled_by(namings.size, id => {
+    Naming { fisher, scope, fish } = namings[id]
+    Report { ..share(id, fish.map(name => (1, name))), fisher_id: FisherId(fisher), scope }
+  })
+}
+
+test "a report that isn't shown as disputed has all of its fish in the count" (namings: Namings) {
+  reports = reports_of(namings)
+  trip = tally(reports)
+  for report in reports.filter(each => trip.treatment_of(each.id) != :disputed) {
+    expect total(catches.union([trip.lines, report.lines])) == total(trip.lines)
+  }
+}
+
+test "the reports that a disagreement names are enough to show it" (namings: Namings) {
+  reports = reports_of(namings)
+  for disagreement in tally(reports).disagreements {
+    named = reports.filter(report => disagreement.report_ids.has(report.id))
+    expect tally(named).problems().has((disagreement.problem, disagreement.difference))
+  }
+}
