@@ -31,7 +31,7 @@ It needs Postgres 14 or later, and creates its tables in the database that `DATA
 ## How a trip is counted
 A boat total is the trip's count, and the shares are contained in it. Without one, different fishers' shares are added up. If the same fish are told twice, as two boat totals or one fisher's share, the larger figure is counted.
 
-Fish are registered in nested groups, under fish 1, which is just "fish". A broad name in one report can contain exact names in another, but the lines of a single report are always different fish. Each report in a trip is shown as `counted`, `contained` or `disputed`.
+Fish are registered in nested groups, under fish 1, which is just "fish". A broad name in one report can contain exact names in another, but the lines of a single report are always different fish. Each report in a trip is shown as `counted`, or else as `disputed` if a disagreement about the catch names it, or else as `contained`, which means that all its fish are in the count.
 
 | Disagreement | Means | Its `difference` is |
 |-|-|-|
@@ -102,7 +102,7 @@ These are checked at run time, and aren't proved. They hold for any route or pro
 
 ### Only tested
 - Loading trips, the list of flagged trips, suggestions, dismissals, `open_suggestions` and writing replies. src/model.tests compares them with a plain model after each random report, merge, separation, withdrawal and dismissal. It also checks that a trip reads byte for byte the same once it's back from a merge.
-- The size of a `difference`, which reports a disagreement names, which of them are `counted`, and that a disputed trip has just the right disagreements. The same model covers these. Whether the others are `contained` or `disputed` has only examples.
+- The size of a `difference`, which reports a disagreement names, which of them are `counted`, and that a disputed trip has just the right disagreements. The same model covers these. Other generated tests check that a `contained` report fits in the count, and that the reports a disagreement names are enough to show it.
 - That the council's replies are the same for another boat, another crew and other notes (8). The counts do depend on whether two reports are from the same fisher or boat.
 - Roles, limits, recorders who act at once, and retries after crashes.
 - The largest trips and a busy month, which test/largest.py sends to the built server. slow/full_batch.sh does so with 101 of the largest trips, and has to be run by hand.

@@ -44,6 +44,8 @@ pub data Tally {
 data Figure {
   lines: Catch = [],
   counted_ids: List<ReportId> = [],
+  // The counted reports, and any that agree and may name their fish.
+  source_ids: List<ReportId> = [],
   disagreements: List<Disagreement> = [],
 }
 
@@ -190,12 +192,15 @@ fn settle(reports: [Report]) -> Figure {
   // They agree if none of them lacks a fish that another tells of.
   smallest = reports.min_by(report => total(report.lines)) else panic("there's a report")
   difference = total(all_told) - total(smallest.lines)
-  if difference == 0 { return Figure { lines: all_told, counted_ids: [counted.id] } }
+  if difference == 0 {
+    return Figure { lines: all_told, counted_ids: [counted.id], source_ids: ids_of(reports) }
+  }
 
   problem: Problem = if counted.scope == :share { :own_shares_differ } else { :boat_totals_differ }
   Figure {
     lines: counted.lines,
     counted_ids: [counted.id],
+    source_ids: [counted.id],
     disagreements: [Disagreement { problem, report_ids: ids_of(reports), difference }],
   }
 }
@@ -219,6 +224,7 @@ fn pool(reports: [Report]) -> Figure {
     own = settle(reports.filter(report => report.scope == :share and report.fisher_id == fisher_id))
     pooled.lines += own.lines
     pooled.counted_ids += own.counted_ids
+    pooled.source_ids += own.source_ids
     pooled.disagreements += own.disagreements
     prove every register: List<Fish> {
       if are_registered(reports, register) {
@@ -251,17 +257,14 @@ fn absorb(boat: Figure, shares: Figure) -> Figure {
   both = catches.union([boat.lines, shares.lines])
   excess = total(both) - total(boat.lines)
   disagreements = boat.disagreements + shares.disagreements
+  source_ids = boat.source_ids + shares.source_ids
   if excess == 0 {
-    return Figure { lines: both, counted_ids: boat.counted_ids, disagreements }
+    return Figure { lines: both, counted_ids: boat.counted_ids, source_ids, disagreements }
   }
 
-  flag = Disagreement {
-    problem: :shares_exceed_total,
-    report_ids: boat.counted_ids + shares.counted_ids,
-    difference: excess,
-  }
+  flag = Disagreement { problem: :shares_exceed_total, report_ids: source_ids, difference: excess }
 
-  Figure { lines: boat.lines, counted_ids: boat.counted_ids, disagreements: disagreements + [flag] }
+  Figure { ..boat, disagreements: disagreements + [flag] }
 }
 
 fn disagreements_on_outing(reports: [Report], lead: Report) -> List<Disagreement> {

@@ -86,9 +86,13 @@ pub fn count(reports: [PlainReport]) -> PlainCount {
   if both.size == boat.fish.size {
     boat.fish = both
   } else {
+    // An excess is about every report, apart from those that lost to another of the same fish.
+    chosen = boat.counted_ids + shares.counted_ids
+    in_conflict =
+      boat.flags.filter(flag => flag.difference is not none).flat_map(flag => flag.report_ids)
     boat.flags.push(Flag {
       problem: "shares_exceed_total",
-      report_ids: boat.counted_ids + shares.counted_ids,
+      report_ids: report_ids.filter(id => chosen.has(id) or not in_conflict.has(id)),
       difference: both.size - boat.fish.size,
     })
   }
