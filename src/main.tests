@@ -19,6 +19,13 @@ test "only the admin hands out tokens, and a new token ends the last one" {
   })
 }
 
+test "the first admin's token can't be replaced by a call, since it's a setting" {
+  with_server(() => {
+    reply = admin().post("/accounts/1/token", "")
+    expect reply.status() == 409 and reply.text_at("code") == "set_by_setting"
+  })
+}
+
 // ## Every route
 
 // The whole village shares one log, so each "customer" is just another boat with its own people.
