@@ -2,7 +2,7 @@
 import json
 import server/access_test { Customer }
 import server/request_search
-import server/scenarios { anonymous }
+import server/scenarios { TestClient, anonymous }
 import ./village { Told, add_account, admin, enter, with_server }
 
 with scenarios
@@ -23,6 +23,31 @@ test "the first admin's token can't be replaced by a call, since it's a setting"
   with_server(() => {
     reply = admin().post("/accounts/1/token", "")
     expect reply.status() == 409 and reply.text_at("code") == "set_by_setting"
+  })
+}
+
+type AccountId = Int where 1 <= it <= 3
+
+test "an account's only working token is the last that it was given" (asked_for: [AccountId; 4]) {
+  with_server(() => {
+    // Each account's tokens, oldest first.
+    var given: List<List<TestClient>> = [
+      [admin()],
+      [add_account("mere", "recorder")],
+      [add_account("elder", "council")],
+    ]
+    for id in asked_for {
+      reply = admin().post("/accounts/{id}/token", "")
+      if reply.status() == 201 {
+        given[id - 1].push(village.with_token("account {id}", reply.text_at("token")))
+      }
+
+      for clients in given {
+        for at, client in clients {
+          expect client.get("/grounds").status() == if at == clients.size - 1 { 200 } else { 401 }
+        }
+      }
+    }
   })
 }
 
