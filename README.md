@@ -59,7 +59,7 @@ Send a bearer token. The roles are `council`, `recorder` and `admin`, and each m
 | `POST /trips/:id/separate` | recorder | Undoes the merge that made this trip, and returns the earlier `trip_ids` |
 | `POST /trips/:id/withdraw` | recorder | Stops counting a trip of one report, for a `{reason}`. To correct a report, separate it, withdraw it and enter a new one |
 | `POST /accounts` | admin | Adds `{name, role}` |
-| `POST /accounts/:id/token` | admin | Returns a new token, and ends the account's last one |
+| `POST /accounts/:id/token` | admin | Returns a new token, and ends the account's last one. Account 1 is refused, since its token is `ADMIN_TOKEN`: change that, and restart |
 | `GET /healthz` | anyone | Says whether the server is ready |
 
 A list has `items` and `next`, and takes `limit` and `after`. Send an `Idempotency-Key` header with a write, so that a retry can't do it twice. An error is `{error}`, with a `code` or a `field` where one helps.

@@ -288,5 +288,14 @@ pub Migrations is db.Schema {
         create index dismissal_by_other_trip on dismissal (other_trip_id)
         """,
     ),
+    // The first admin's token is a setting, and a stored one would outlast a change of that.
+    db.step(
+      "first_admin_has_no_stored_token",
+      """
+        update account set token_hash = null where id = 1;
+        alter table account add constraint first_admin_has_no_stored_token
+          check (id <> 1 or token_hash is null)
+        """,
+    ),
   ]
 }

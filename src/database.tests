@@ -235,3 +235,12 @@ test "only a single report can be withdrawn, and that's final" {
     )
   })
 }
+
+test "the first admin can't be given a second token" {
+  with_server(() => {
+    expect_refusal(
+      "first_admin_has_no_stored_token",
+      "update account set token_hash = 'a' where id = 1",
+    )
+  })
+}
