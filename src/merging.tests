@@ -75,6 +75,16 @@ test "only different current trips of one boat can be merged" {
   })
 }
 
+// The access test can't make up a merge that would work, so this one sends it.
+test "the council can't make a merge that a recorder can" {
+  with_server(() => {
+    (recorder, council) = (set_up(), village.add_account("elder", "council"))
+    parts = [1, 2].map(fisher => enter(recorder, share(fisher, [])))
+    expect village.merge(council, parts).status() == 403
+    expect village.merge(recorder, parts).status() == 201
+  })
+}
+
 test "a trip can have 40 reports, and no more" {
   set_time_limit(120s)
   with_server(() => {
