@@ -53,7 +53,7 @@ Send a bearer token. The roles are `council`, `recorder` and `admin`, and each m
 | `GET /reports/:id` | recorder | The original report |
 | `GET /suggestions` | recorder | Pairs of one boat's trips, likeliest first: on the `same_day_and_ground`, on the `same_day`, or on one ground on the `next_day`. Each shows what a merge would count. Takes `month` |
 | `POST /merges` | recorder | Merges `{trip_ids}` into a new trip, and returns it |
-| `POST /dismissals` | recorder | Stops suggesting two `{trip_ids}` that were different outings |
+| `POST /dismissals` | recorder | Stops suggesting two `{trip_ids}` that were different outings, until either is separated |
 | `GET /trips` | recorder | Current trips, newest first. **`?flagged=true` lists those with disagreements.** Also takes `boat_id`, `report_id` and `state` |
 | `GET /trips/:id` | recorder | A trip's count, disagreements and reports. Its `state` is `current`, `merged`, `separated` or `withdrawn` |
 | `POST /trips/:id/separate` | recorder | Undoes the merge that made this trip, and returns the earlier `trip_ids` |
@@ -68,7 +68,7 @@ A list has `items` and `next`, and takes `limit` and `after`. Send an `Idempoten
 The numbers are those of the rules in NOTES.md.
 
 ### Proved
-The proofs are about the reports and trips that were loaded, and about calls that return. They can't see what a SQL statement does, and stop before a reply is put together.
+The proofs are about the reports and trips that were loaded, and about calls that return. They can't see what a SQL statement does, and stop before a reply is put together. They're about one trip at a time: until a recorder merges a share with its boat total, the two are separate trips, and both are counted.
 
 For any reports of a trip:
 - If there's a boat total, the number of fish counted is that of the largest boat total, whatever the shares say (1).
@@ -101,8 +101,8 @@ These are checked at run time, and aren't proved. They hold for any route or pro
 - Only a trip of one report can be withdrawn, and a withdrawn or separated trip never comes back.
 
 ### Only tested
-- Loading trips, the list of flagged trips, suggestions, dismissals, `open_suggestions` and writing replies. src/model.tests compares them with a plain model after each random report, merge, separation, withdrawal and dismissal. It also checks that a trip reads byte for byte the same once it's back from a merge.
+- Loading trips, handing their reports to the count, finding the months and grounds that those reports name, the list of flagged trips, suggestions, dismissals, `open_suggestions` and writing replies. src/model.tests compares them with a plain model after each random report, merge, separation, withdrawal and dismissal. It also checks that a trip reads byte for byte the same once it's back from a merge. Another test checks that of the suggestions and totals, whatever was dismissed in between.
 - The size of a `difference`, which reports a disagreement names, which of them are `counted`, and that a disputed trip has just the right disagreements. The same model covers these. Other generated tests check that a `contained` report fits in the count, and that the reports a disagreement names are enough to show it.
 - That the council's replies are the same for another boat, another crew and other notes (8). The counts do depend on whether two reports are from the same fisher or boat.
-- Roles, limits, recorders who act at once, and retries after crashes.
+- Roles, tokens, limits, recorders who act at once, and retries after crashes.
 - The largest trips and a busy month, which test/largest.py sends to the built server. slow/full_batch.sh does so with 101 of the largest trips, and has to be run by hand.
