@@ -2,16 +2,9 @@
 
 ## Open questions
 The spec is silent on these. Each has the answer that the service gives today.
-- **What is counted when shares exceed the boat total?** The boat total. The excess is flagged and shown to the council, but isn't counted.
-- **What if a share names a fish that the boat total has no room for,** such as 3 snapper beside a total of 10 tuna? A boat total is taken to be the whole catch, so those 3 are an excess too.
-- **Which of two boat totals is right?** The larger is counted, or the one entered first if they're equally large. Any difference is flagged. The same goes for a fisher who reports their share twice.
-- **How far apart can two reports of one outing be?** They're suggested only if they name one boat, and either the same day, or one ground a day apart. A share that's told under another boat, a more distant day, or the next day on another ground is counted on top of its total, and nobody is warned. Suggesting more would catch some of those, and give the recorder more to dismiss.
 - **Can a mistaken dismissal be taken back?** Only by merging the two trips, or separating one. Dismissals aren't listed, so until someone notices, those fish are counted twice with no warning.
 - **Are "Ta'a", "Ta’a" and "Taʻa" one name?** No, and nor are names that differ in the spaces or invisible characters inside them. A boat that's registered twice has its trips kept apart, and a fisher's share could be counted twice. Names can't be corrected or joined, so those reports have to be withdrawn and entered again.
 - **How old can a report be?** Any age. A slip such as 0026 for 2026 is accepted, and those fish are missing from the right month.
-- **If a fisher gives two shares that differ, do they still name the boat's fish?** The one that's counted does. A total of 20 reef fish, beside a share told as 5 parrotfish and again as 5 snapper, is counted as 5 parrotfish and 15 reef fish, and flagged. It could instead stay as 20 reef fish.
-- **Are catches counted or weighed?** They're counted, in whole fish.
-- **Do fishers use the service themselves?** No. They tell a recorder, who enters the report. The council sees totals, and not who caught what.
 
 ## Rules that must always hold
 1. My share is never added on top of our boat's total.
@@ -24,11 +17,18 @@ The spec is silent on these. Each has the answer that the service gives today.
 8. The council isn't shown which fisher or boat made a catch.
 
 ## Other rules
+- When shares exceed the boat total, the boat total is counted. The excess is flagged and shown to the council, but isn't counted.
+- A boat total is the whole catch. So a share that names a fish it has no room for, such as 3 snapper beside a total of 10 tuna, is an excess too.
+- Of two boat totals, the larger is counted, or the one entered first if they're equally large. Any difference is flagged. The same goes for a fisher who reports their share twice.
 - A merged trip takes its day and ground from the boat total that's counted, or else from its largest share. A tie goes to the report that was entered first.
 - Of boat totals that differ, or one fisher's shares that differ, only the counted one names any fish. Shares make a boat total's names more exact only if they all fit in it.
+- A share that its teller contradicts still names the boat's fish. A total of 20 reef fish, beside a share told as 5 parrotfish and again as 5 snapper, is counted as 5 parrotfish and 15 reef fish, and flagged.
+- Catches are counted in whole fish, and aren't weighed.
+- Fishers don't use the service themselves. They tell a recorder, who enters the report.
 - A report that hasn't been merged is counted as a trip of its own, even if it's only a share.
 - A catch may be empty, and that still counts as a trip.
 - A report's day can't be in the future. The service knows no time zone, so it goes by the earliest, UTC+14.
+- Two trips are suggested only if they name one boat, and either the same day, or one ground a day apart.
 - Only trips of the same boat can be merged, but they needn't have been suggested.
 - A dismissal follows its two trips into later merges, and ends if either of those two is separated. It can't be undone in any other way, but it doesn't forbid a merge.
 - A month's suggestions are the pairs in which either trip has a report from that month.
@@ -36,3 +36,4 @@ The spec is silent on these. Each has the answer that the service gives today.
 - A name is unique in its register, whatever its case or the spaces around it, so two fishers of the same name need something to tell them apart. Nothing is renamed or removed, and a fish never changes groups.
 - Accounts aren't listed or removed. To shut someone out, give their account a new token and don't hand it on.
 - A trip has at most 40 reports, a report 50 lines, and a line 1 to 1,000,000 fish. A fish is in at most 8 nested groups. A name has at most 100 characters, and a note or a reason 500.
+- The database's rules needn't re-examine rows that were stored before them.

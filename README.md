@@ -40,6 +40,10 @@ Fish are registered in nested groups, under fish 1, which is just "fish". A broa
 | `own_shares_differ` | The same, for one fisher's reports of their share | The same |
 | `grounds_differ`, `days_differ` | The reports name different grounds or days | Left out |
 
+## What a recorder has to watch for
+The service gives no warning of these.
+- **A share told under another boat, two or more days off, or the next day on another ground isn't suggested.** It's counted on top of its boat total. Merge the two yourself, or if the boat is wrong, withdraw the share and enter it again.
+
 ## Routes
 Send a bearer token. The roles are `council`, `recorder` and `admin`, and each may also do what those before it may.
 
