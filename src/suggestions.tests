@@ -112,6 +112,116 @@ test "a share that was merged with the wrong outing is suggested for the right o
   })
 }
 
+// ## Taking a dismissal back
+
+fn pairs_in(recorder: TestClient, query: Str) -> List<List<Int>> {
+  reply = recorder.get("/suggestions?{query}")
+  List.filled_by(reply.int_at("items.size"), at => {
+    [0, 1].map(side => reply.int_at("items.{at}.trip_ids.{side}"))
+  })
+}
+
+fn open_pairs(recorder: TestClient) -> List<List<Int>> { pairs_in(recorder, "") }
+fn dismissed_pairs(recorder: TestClient) -> List<List<Int>> { pairs_in(recorder, "dismissed=true") }
+
+fn enter_in_december(recorder: TestClient, told: Told) -> Int {
+  enter(recorder, Told { ..told, day: "2026-12-05" })
+}
+
+// Returns its count, and how many suggestions are open.
+fn december(recorder: TestClient) -> (Int, Int) {
+  totals = recorder.get("/totals/2026-12")
+  (totals.int_at("count"), totals.int_at("open_suggestions"))
+}
+
+test "a dismissed pair is listed just as it was suggested" {
+  with_server(() => {
+    recorder = set_up()
+    a = enter_in_december(recorder, boat_total(1, [(10, :fish)]))
+    b = enter_in_december(recorder, share(2, [(4, :fish)]))
+    as_suggested = recorder.get("/suggestions").body
+    expect recorder.get("/suggestions?dismissed=false").body == as_suggested
+    _ = village.dismiss(recorder, [a, b])
+
+    expect december(recorder) == (14, 0)
+    expect suggested(recorder, "dismissed=true") == ["[{a},{b}] same_day_and_ground"]
+    listed = recorder.get("/suggestions?dismissed=true")
+    expect listed.body == as_suggested
+    expect listed.int_at("items.0.count_apart") == 14
+      and listed.int_at("items.0.count_if_merged") == 10
+    expect pairs_in(recorder, "dismissed=true&month=2026-12") == [[a, b]]
+    expect pairs_in(recorder, "dismissed=true&month=2026-11").is_empty()
+    expect pairs_in(recorder, "dismissed=false").is_empty()
+  })
+}
+
+test "a recorder takes back a mistaken dismissal, and the pair is suggested again" {
+  with_server(() => {
+    (recorder, council) = (set_up(), village.add_account("elder", "council"))
+    a = enter_in_december(recorder, boat_total(1, [(10, :fish)]))
+    b = enter_in_december(recorder, share(2, [(4, :fish)]))
+    _ = village.dismiss(recorder, [a, b])
+    expect village.undo_dismissal(council, [b, a]).status() == 403
+    expect december(recorder) == (14, 0)
+
+    for _ in 0..2 {
+      expect village.undo_dismissal(recorder, [b, a]).status() == 204
+      expect dismissed_pairs(recorder).is_empty() and open_pairs(recorder) == [[a, b]]
+      expect december(recorder) == (14, 1)
+    }
+  })
+}
+
+test "an undo ends the dismissals of two trips and their parts for good, and no others" {
+  with_server(() => {
+    recorder = set_up()
+    a = enter_in_december(recorder, boat_total(1, [(10, :fish)]))
+    b = enter_in_december(recorder, share(2, [(4, :fish)]))
+    c = enter_in_december(recorder, share(3, [(3, :fish)]))
+    for other in [b, c] { _ = village.dismiss(recorder, [a, other]) }
+    expect village.undo_dismissal(recorder, [a, c]).status() == 204
+    expect open_pairs(recorder) == [[a, c], [b, c]] and dismissed_pairs(recorder) == [[a, b]]
+    _ = village.dismiss(recorder, [a, c])
+    expect dismissed_pairs(recorder) == [[a, b], [a, c]]
+
+    merged = village.merge(recorder, [b, c]).int_at("id")
+    expect open_pairs(recorder).is_empty() and dismissed_pairs(recorder) == [[a, merged]]
+    listed = recorder.get("/suggestions?dismissed=true")
+    expect listed.int_at("items.0.count_apart") == 17
+      and listed.int_at("items.0.count_if_merged") == 10
+
+    expect village.undo_dismissal(recorder, [a, merged]).status() == 204
+    _ = village.separate(recorder, merged)
+    expect open_pairs(recorder) == [[a, b], [a, c], [b, c]] and dismissed_pairs(recorder).is_empty()
+    expect december(recorder) == (17, 3)
+  })
+}
+
+test "an undo is refused just as a dismissal is" {
+  with_server(() => {
+    recorder = set_up()
+    for _ in 1..=4 { _ = enter(recorder, share(1, [])) }
+    _ = village.merge(recorder, [2, 3])
+    _ = village.withdraw(recorder, 4)
+
+    refused: List<(List<Int>, Int)> = [
+      ([1, 2], 409),
+      ([4, 1], 409),
+      ([1, 1], 400),
+      ([1], 400),
+      ([1, 5, 2], 400),
+      ([1, 99], 404),
+    ]
+    for (trip_ids, status) in refused {
+      reply = village.undo_dismissal(recorder, trip_ids)
+      expect reply.status() == status and reply.body == village.dismiss(recorder, trip_ids).body
+      if status == 409 { expect reply.text_at("code") == "not_current" }
+    }
+  })
+}
+
+// ## Older dismissals
+
 // Reports 1 to 4 are of one boat and day. Trip 5 was made of 1 and 2, and has been separated. Trip
 // 6 is made of 3 and 4. Reports 1 and 2 have each been dismissed against it.
 const older_rows: List<Sql> = [
@@ -148,5 +258,14 @@ test "a dismissal that doesn't name its trips is kept, unless one of them may ha
     expect suggested(recorder) == ["[1,2] same_day_and_ground", "[1,6] same_day_and_ground"]
     _ = village.separate(recorder, 6)
     expect suggested(recorder).size == 6
+  })
+}
+
+test "a dismissal from an older build is listed, and can be taken back" {
+  test_db.run(main.main, database.Migrations.steps[..41], inserts: older_rows, () => {
+    recorder = village.admin()
+    expect dismissed_pairs(recorder) == [[2, 6]]
+    expect village.undo_dismissal(recorder, [2, 6]).status() == 204
+    expect dismissed_pairs(recorder).is_empty() and open_pairs(recorder) == [[1, 2], [1, 6], [2, 6]]
   })
 }

@@ -103,3 +103,7 @@ pub fn withdraw(recorder: TestClient, trip_id: Int) -> Reply {
 pub fn dismiss(recorder: TestClient, trip_ids: [Int]) -> Reply {
   recorder.post("/dismissals", json.object().put("trip_ids", trip_ids).finish())
 }
+
+pub fn undo_dismissal(recorder: TestClient, trip_ids: [Int]) -> Reply {
+  recorder.post("/dismissals/undo", json.object().put("trip_ids", trip_ids).finish())
+}
