@@ -51,13 +51,13 @@ fn rank_of(a: PlainReport, b: PlainReport) -> Int? {
 data Match { rank: Int, a: ModelTrip, b: ModelTrip }
 
 // An empty `month` stands for all of them.
-fn Model.matches(self, month: Str) -> List<Match> {
+fn Model.matches(self, month: Str, is_dismissed: Bool) -> List<Match> {
   var found = List<Match>()
   for a in @trips {
     for b in @trips {
       if a.id >= b.id or a.boat != b.boat { continue }
       if not (a.reports + b.reports).any(report => report.day.starts_with(month)) { continue }
-      if @dismissed.any(((x, y)) => a.includes(x) and b.includes(y)) { continue }
+      if @dismissed.any(((x, y)) => a.includes(x) and b.includes(y)) != is_dismissed { continue }
       ranks = a.reports.flat_map(one => b.reports.filter_map(other => rank_of(one, other)))
       if ranks.min() is some(rank) { found.push(Match { rank, a, b }) }
     }
@@ -83,6 +83,7 @@ type Action =
   | separate(u8)
   | withdraw(u8)
   | dismiss(u8, u8)
+  | undo(u8, u8)
 
 fn Model.pick(edit self, number: u8) -> ModelTrip { @trips.remove(Int(number) % @trips.size) }
 
@@ -152,6 +153,16 @@ fn Model.act(edit self, recorder: TestClient, action: Action) {
       @dismissed += [(a.id, b.id), (b.id, a.id)]
       @trips = [a, b] + @trips
     }
+    :undo(one, other) => if @trips.size >= 2 {
+      a = @pick(one)
+      b = @pick(other)
+      expect village.undo_dismissal(recorder, [a.id, b.id]).status() == 204
+      @dismissed.retain(((x, y)) => {
+        not ((a.includes(x) and b.includes(y)) or (a.includes(y) and b.includes(x)))
+      })
+
+      @trips = [a, b] + @trips
+    }
   }
 }
 
@@ -212,9 +223,9 @@ data ShownSuggestion is Json {
   disagreements_if_merged: List<Flag>,
 }
 
-fn Model.expect_suggestions(self, recorder: TestClient, month: Str) {
-  (listed, expected) =
-    (get_all<ShownSuggestion>(recorder, "/suggestions?month={month}"), @matches(month))
+fn Model.expect_suggestions(self, recorder: TestClient, month: Str, is_dismissed: Bool) {
+  listed = get_all<ShownSuggestion>(recorder, "/suggestions?month={month}&dismissed={is_dismissed}")
+  expected = @matches(month, is_dismissed)
   expect listed.map(each => "{each.trip_ids} {each.likeness}")
     == expected.map(each => "{[each.a.id, each.b.id]} {likenesses[each.rank]}")
 
@@ -253,7 +264,7 @@ fn Model.expect_totals(self, council: TestClient, month: Str) {
   totals = json.decode<ShownMonth>(council.get("/totals/{month}").body)
   in_month = @trips.filter(trip => trip.lead().day.starts_with(month))
   expect totals.count == in_month.sum(trip => trip.count().fish.size)
-  expect totals.open_suggestions == @matches(month).size
+  expect totals.open_suggestions == @matches(month, is_dismissed: false).size
   expect totals.grounds.map(ground => ground.ground_id)
     == [1, 2].filter(ground => not @told_at(month, ground).is_empty())
 
@@ -288,8 +299,58 @@ test "trips, suggestions and totals agree with a plain model" (
     for action in opening + actions {
       model.act(recorder, action)
       for flagged in [true, false] { model.expect_trips(recorder, flagged) }
-      for month in months + [""] { model.expect_suggestions(recorder, month) }
+      for month in months + [""] {
+        for is_dismissed in [false, true] {
+          model.expect_suggestions(recorder, month, is_dismissed)
+        }
+      }
+
       for month in months { model.expect_totals(council, month) }
+    }
+  })
+}
+
+// All of these trips match, and there are few of them, so steps often name the same pair. The
+// numbers pick among the current trips.
+type Step = dismiss(u8, u8) | undo(u8, u8) | merge(u8, u8) | separate(u8)
+
+table action_of(step: Step) -> Action {
+  :dismiss(one, other) => :dismiss(one, other)
+  :undo(one, other)    => :undo(one, other)
+  :merge(one, other)   => :merge([one, other])
+  :separate(number)    => :separate(number)
+}
+
+// Everything that's shown of the reports, the trips and their fish.
+fn counts_shown_to(recorder: TestClient) -> List<Text> {
+  totals = recorder.get("/totals/2027-01")
+  [recorder.get("/trips").body, totals.json_at("count"), totals.json_at("grounds")]
+}
+
+test "each matching pair is in just one list, and moving it changes no count" (steps: [Step; 12]) {
+  set_time_limit(5m)
+  with_server(() => {
+    recorder = village.set_up()
+    var model = Model {}
+    for fisher in [1, 2, 3, 1, 2] {
+      telling = Telling { fisher, ground: 1, day: 0, is_total: false, figures: [(fisher, :tuna)] }
+      model.enter(recorder, 1, telling)
+    }
+
+    // Every run starts with two dismissals, of which one is about a part of a merged trip.
+    opening: List<Step> = [:dismiss(0, 0), :dismiss(0, 1), :merge(1, 2)]
+    for step in opening + steps {
+      earlier = counts_shown_to(recorder)
+      model.act(recorder, action_of(step))
+      if step is :dismiss(_, _) | :undo(_, _) { expect counts_shown_to(recorder) == earlier }
+
+      ids = model.trips.map(trip => trip.id).sorted()
+      listed = [false, true].flat_map(
+        dismissed => get_all<ShownSuggestion>(recorder, "/suggestions?dismissed={dismissed}")
+      )
+      expect listed.map(each => (each.trip_ids[0], each.trip_ids[1])).sorted()
+        == ids.flat_map(a => ids.filter(b => a < b).map(b => (a, b)))
+      model.expect_suggestions(recorder, "", is_dismissed: true)
     }
   })
 }
