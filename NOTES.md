@@ -2,7 +2,6 @@
 
 ## Open questions
 The spec is silent on these. Each has the answer that the service gives today.
-- **Can a mistaken dismissal be taken back?** Only by merging the two trips, or separating one. Dismissals aren't listed, so until someone notices, those fish are counted twice with no warning.
 - **Are "Ta'a", "Ta’a" and "Taʻa" one name?** No, and nor are names that differ in the spaces or invisible characters inside them. A boat that's registered twice has its trips kept apart, and a fisher's share could be counted twice. Names can't be corrected or joined, so those reports have to be withdrawn and entered again.
 - **How old can a report be?** Any age. A slip such as 0026 for 2026 is accepted, and those fish are missing from the right month.
 
@@ -15,6 +14,8 @@ The spec is silent on these. Each has the answer that the service gives today.
 6. Separating a merged trip brings back the earlier trips and their counts exactly.
 7. The council's totals count each trip once, in one month and on one ground, and mark it if its reports disagree.
 8. The council isn't shown which fisher or boat made a catch.
+9. Every pair of current trips that match is in exactly one list, the suggestions or the dismissed ones.
+10. Dismissing a pair, or taking that back, never changes a report, a trip or a count of fish.
 
 ## Other rules
 - When shares exceed the boat total, the boat total is counted. The excess is flagged and shown to the council, but isn't counted.
@@ -30,7 +31,8 @@ The spec is silent on these. Each has the answer that the service gives today.
 - A report's day can't be in the future. The service knows no time zone, so it goes by the earliest, UTC+14.
 - Two trips are suggested only if they name one boat, and either the same day, or one ground a day apart.
 - Only trips of the same boat can be merged, but they needn't have been suggested.
-- A dismissal follows its two trips into later merges, and ends if either of those two is separated. It can't be undone in any other way, but it doesn't forbid a merge.
+- A dismissal follows its two trips into later merges, and ends if either of those two is separated. It doesn't forbid a merge.
+- A dismissal that's been taken back stays ended, even if it was about a part of a trip that's separated later. The pair can be dismissed again.
 - A month's suggestions are the pairs in which either trip has a report from that month.
 - Separated trips are suggested again until they're dismissed.
 - A name is unique in its register, whatever its case or the spaces around it, so two fishers of the same name need something to tell them apart. Nothing is renamed or removed, and a fish never changes groups.

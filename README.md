@@ -55,9 +55,10 @@ Send a bearer token. The roles are `council`, `recorder` and `admin`, and each m
 | `POST /grounds`, `/boats`, `/fishers`, `/fish` | recorder | Registers `{name}`. A fish may have a `group_id` |
 | `POST /reports` | recorder | Enters a report as above, with an optional `note`. Returns its `id` and `trip_id` |
 | `GET /reports/:id` | recorder | The original report |
-| `GET /suggestions` | recorder | Pairs of one boat's trips, likeliest first: on the `same_day_and_ground`, on the `same_day`, or on one ground on the `next_day`. Each shows what a merge would count. Takes `month` |
+| `GET /suggestions` | recorder | Pairs of one boat's trips, likeliest first: on the `same_day_and_ground`, on the `same_day`, or on one ground on the `next_day`. Each shows what a merge would count. Takes `month`. **`?dismissed=true` lists instead the pairs that would be suggested but for a dismissal** |
 | `POST /merges` | recorder | Merges `{trip_ids}` into a new trip, and returns it |
 | `POST /dismissals` | recorder | Stops suggesting two `{trip_ids}` that were different outings, until either is separated |
+| `POST /dismissals/undo` | recorder | Ends every dismissal that keeps two current `{trip_ids}` apart, including those about their parts. It's harmless if there's none |
 | `GET /trips` | recorder | Current trips, newest first. **`?flagged=true` lists those with disagreements.** Also takes `boat_id`, `report_id` and `state` |
 | `GET /trips/:id` | recorder | A trip's count, disagreements and reports. Its `state` is `current`, `merged`, `separated` or `withdrawn` |
 | `POST /trips/:id/separate` | recorder | Undoes the merge that made this trip, and returns the earlier `trip_ids` |
@@ -105,7 +106,8 @@ These are checked at run time, and aren't proved. They hold for any route or pro
 - Only a trip of one report can be withdrawn, and a withdrawn or separated trip never comes back.
 
 ### Only tested
-- Loading trips, handing their reports to the count, finding the months and grounds that those reports name, the list of flagged trips, suggestions, dismissals, `open_suggestions` and writing replies. src/model.tests compares them with a plain model after each random report, merge, separation, withdrawal and dismissal. It also checks that a trip reads byte for byte the same once it's back from a merge. Another test checks that of the suggestions and totals, whatever was dismissed in between.
+- Loading trips, handing their reports to the count, finding the months and grounds that those reports name, the list of flagged trips, suggestions, dismissals, `open_suggestions` and writing replies. src/model.tests compares them with a plain model after each random report, merge, separation, withdrawal, dismissal and undo. It also checks that a trip reads byte for byte the same once it's back from a merge. Another test checks that of the suggestions and totals, whatever was dismissed in between.
+- That each matching pair is in just one of the two lists (9), and that a dismissal or an undo changes no report, trip or count (10). A generated test checks both after every step.
 - The size of a `difference`, which reports a disagreement names, which of them are `counted`, and that a disputed trip has just the right disagreements. The same model covers these. Other generated tests check that a `contained` report fits in the count, and that the reports a disagreement names are enough to show it.
 - That the council's replies are the same for another boat, another crew and other notes (8). The counts do depend on whether two reports are from the same fisher or boat.
 - Roles, tokens, limits, recorders who act at once, and retries after crashes.

@@ -70,6 +70,7 @@ fn set_up_boat(name: Str) -> Customer {
   _ = village.separate(recorder, village.merge(recorder, trip_ids[..2]).int_at("id"))
   _ = village.merge(recorder, trip_ids[2..4])
   _ = village.dismiss(recorder, trip_ids[4..6])
+  _ = village.undo_dismissal(recorder, trip_ids[..2])
   _ = village.withdraw(recorder, trip_ids[6])
   _ = council.get("/totals/2027-02")
 

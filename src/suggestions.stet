@@ -17,6 +17,7 @@ import ./trips
 pub fn add_routes(edit router: http.Router<Text>) {
   router.query("GET /suggestions", list_suggestions)
   router.change("POST /dismissals", dismiss)
+  router.change("POST /dismissals/undo", undo_dismissal)
 }
 
 // Likeliest first. A night's fishing may be told under either of its dates, hence `next_day`.
@@ -40,9 +41,13 @@ fn span_of(edit tx: Tx, reader: Reader, month: YearMonth) -> Span {
     """))
 }
 
-// With a month, it has only the pairs in which either trip has a report from that month. Those
-// include every pair whose merge could change that month's totals.
-fn pairs(edit tx: Tx, reader: Reader, month: YearMonth?) -> sql.Rows<Pair> {
+type Existence {}
+
+// The matching pairs that are dismissed, or else all the others. With a month, it has only those in
+// which either trip has a report from that month. Those include every pair whose merge could change
+// that month's totals.
+fn pairs(edit tx: Tx, reader: Reader, month: YearMonth?, is_dismissed: Bool) -> sql.Rows<Pair> {
+  existence: sql.Fragment<Existence> = if is_dismissed { "exists" } else { "not exists" }
   (from, to) = (month?.first_day(), month?.last_day())
   span = month.map(each => span_of(edit tx, reader, each))
   (earliest, latest) = (span?.first_day, span?.last_day)
@@ -67,7 +72,7 @@ fn pairs(edit tx: Tx, reader: Reader, month: YearMonth?) -> sql.Rows<Pair> {
     where a.trip_id < b.trip_id
       and (a.day = b.day or a.ground_id = b.ground_id)
       and (a.is_wanted or b.is_wanted)
-      and not exists (
+      and {existence} (
         select 1 from {access.dismissals_to_read(reader)}
           join {members} one on one.report_id = dismissal.report_id
           join {members} other on other.report_id = dismissal.other_report_id
@@ -77,7 +82,7 @@ fn pairs(edit tx: Tx, reader: Reader, month: YearMonth?) -> sql.Rows<Pair> {
 }
 
 pub fn count_in(edit tx: Tx, reader: Reader, month: YearMonth) -> Int {
-  open = pairs(edit tx, reader, month)
+  open = pairs(edit tx, reader, month, is_dismissed: false)
   row.required(tx.one<Int>("select count(*) from {open} pair"))
 }
 
@@ -89,7 +94,7 @@ data Suggestion is Json {
   disagreements_if_merged: List<Disagreement>,
 }
 
-data Filter is http.Query { month: YearMonth? = none }
+data Filter is http.Query { month: YearMonth? = none, dismissed: Bool = false }
 
 fn list_suggestions(
   recorder: Recorder,
@@ -97,8 +102,8 @@ fn list_suggestions(
   filter: Filter,
   paging: owned.Wanted<25>,
 ) -> Page<Suggestion> {
-  open = pairs(edit tx, recorder.caller, filter.month)
-  page = tx.page<Pair>(open, "rank, first_id, second_id", paging.page())
+  listed = pairs(edit tx, recorder.caller, filter.month, filter.dismissed)
+  page = tx.page<Pair>(listed, "rank, first_id, second_id", paging.page())
   Page { items: page.items.map(pair => preview(edit tx, recorder, pair)), next: page.next }
 }
 
@@ -131,6 +136,21 @@ fn dismiss(recorder: Recorder, edit tx: Tx, dismissal: Dismissal) {
       insert into {access.dismissals(recorder)} (trip_id, report_id, other_trip_id, other_report_id)
       values ({trip_id}, {report_id}, {other_trip_id}, {other_report_id})
       on conflict do nothing
+      """)
+  }
+}
+
+// Ends every dismissal between a report of one trip and a report of the other, so also those that
+// were about their parts.
+fn undo_dismissal(recorder: Recorder, edit tx: Tx, dismissal: Dismissal) {
+  sides = dismissal.trip_ids.map(id => trips.find_current(edit tx, recorder, id))
+  members = access.members(recorder)
+  for at, trip in sides {
+    tx.execute("""
+      delete from {access.dismissals(recorder)}
+      where report_id in (select one.report_id from {members} one where one.trip_id = {trip.id})
+        and other_report_id in (
+          select other.report_id from {members} other where other.trip_id = {sides[1 - at].id})
       """)
   }
 }

@@ -1,4 +1,5 @@
 import keys
+import tasks
 import server/db { Schema }
 import server/scenarios { TestClient }
 import server/test_db
@@ -217,6 +218,26 @@ test "an undo is refused just as a dismissal is" {
       expect reply.status() == status and reply.body == village.dismiss(recorder, trip_ids).body
       if status == 409 { expect reply.text_at("code") == "not_current" }
     }
+  })
+}
+
+test "an undo that races a merge is made whole or refused, in any order of tasks" {
+  set_time_limit(5m)
+  with_server(() => {
+    recorder = set_up()
+    for fisher in 1..=3 { _ = enter(recorder, share(fisher, [])) }
+    _ = village.dismiss(recorder, [1, 2])
+    replies = simulate(only: [], () => tasks.map_index(2, at => {
+      if at == 0 {
+        village.undo_dismissal(recorder, [1, 2])
+      } else {
+        village.merge(recorder, [1, 3])
+      }
+    }))
+
+    pair: List<Int> = [2, replies[1].int_at("id")]
+    outcome = (replies[0].status(), open_pairs(recorder), dismissed_pairs(recorder))
+    expect outcome == (204, [pair], []) or outcome == (409, [], [pair])
   })
 }
 
