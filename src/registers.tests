@@ -1,5 +1,9 @@
 import keys
-import server/scenarios
+import server/db { Schema }
+import server/scenarios { Reply }
+import server/test_db
+import ./database
+import ./main
 import ./village { add_account, admin, with_server }
 
 with scenarios
@@ -47,5 +51,43 @@ test "a fish can be in eight groups, and no more" {
       body = json.object().put("name", "in {group_id}").put("group_id", group_id).finish()
       expect admin().post("/fish", body).status() == if group_id <= 8 { 201 } else { 400 }
     }
+  })
+}
+
+// ## Marks, spaces and invisible characters
+
+fn register(path: Str, name: Str) -> Reply {
+  admin().post(path, json.object().put("name", name).finish())
+}
+
+fn is_taken(reply: Reply) -> Bool {
+  reply.status() == 409 and reply.text_at("code") == "name_taken"
+}
+
+test "a name is one name, whichever keyboard typed it" {
+  with_server(() => {
+    for name in ["Ta'a", "Taa", "Vaka Ura"] { expect register("/boats", name).status() == 201 }
+    for name in ["Ta’a", "TAʻA", "Taʼa", "Vaka  Ura", "Vaka\u{a0}Ura", "Vaka \u{200b} Ura"] {
+      expect is_taken(register("/boats", name))
+    }
+
+    expect register("/boats", "\u{200b}").status() == 400
+    for name in ["Mata", "Māta"] { expect register("/fishers", name).status() == 201 }
+    expect register("/grounds", "Ta’a").status() == 201
+    expect admin().get("/grounds").text_at("items.0.name") == "Ta’a"
+  })
+}
+
+// Up to `first_admin_has_no_stored_token`, a name's key was just its `unicode.name_key`.
+const older_steps = 44
+
+test "names that an older build registered are kept, and a new one that matches is refused" {
+  inserts: List<Sql> = [
+    "insert into boat (name, name_key) values ('Ta''a', 'ta''a'), ('Ta’a', 'ta’a'), ('Ho’e', 'ho’e')",
+  ]
+  test_db.run(main.main, database.Migrations.steps[..older_steps], inserts: inserts, () => {
+    for name in ["Taʻa", "Ta’a", "Ho'e", "Ho’e"] { expect is_taken(register("/boats", name)) }
+    expect admin().get("/boats").json_at("items")
+      == `[{"id":1,"name":"Ta'a"},{"id":2,"name":"Ta’a"},{"id":3,"name":"Ho’e"}]`
   })
 }
