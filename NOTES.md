@@ -2,7 +2,6 @@
 
 ## Open questions
 The spec is silent on these. Each has the answer that the service gives today.
-- **Are "Ta'a", "Ta’a" and "Taʻa" one name?** No, and nor are names that differ in the spaces or invisible characters inside them. A boat that's registered twice has its trips kept apart, and a fisher's share could be counted twice. Names can't be corrected or joined, so those reports have to be withdrawn and entered again.
 - **How old can a report be?** Any age. A slip such as 0026 for 2026 is accepted, and those fish are missing from the right month.
 
 ## Rules that must always hold
@@ -16,6 +15,7 @@ The spec is silent on these. Each has the answer that the service gives today.
 8. The council isn't shown which fisher or boat made a catch.
 9. Every pair of current trips that match is in exactly one list, the suggestions or the dismissed ones.
 10. Dismissing a pair, or taking that back, never changes a report, a trip or a count of fish.
+11. No new name is accepted that counts as the same as one in its register.
 
 ## Other rules
 - When shares exceed the boat total, the boat total is counted. The excess is flagged and shown to the council, but isn't counted.
@@ -35,7 +35,8 @@ The spec is silent on these. Each has the answer that the service gives today.
 - A dismissal that's been taken back stays ended, even if it was about a part of a trip that's separated later. The pair can be dismissed again.
 - A month's suggestions are the pairs in which either trip has a report from that month.
 - Separated trips are suggested again until they're dismissed.
-- A name is unique in its register, whatever its case or the spaces around it, so two fishers of the same name need something to tell them apart. Nothing is renamed or removed, and a fish never changes groups.
+- Two fishers of the same name need something to tell them apart. A name is shown as it was typed, without the white space at its ends.
+- Nothing is renamed or removed, and a fish never changes groups. Older names that count as one stay apart, each with its own id and spelling.
 - Accounts aren't listed or removed. To shut someone out, give their account a new token and don't hand it on.
 - A trip has at most 40 reports, a report 50 lines, and a line 1 to 1,000,000 fish. A fish is in at most 8 nested groups. A name has at most 100 characters, and a note or a reason 500.
 - The database's rules needn't re-examine rows that were stored before them.

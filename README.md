@@ -40,9 +40,16 @@ Fish are registered in nested groups, under fish 1, which is just "fish". A broa
 | `own_shares_differ` | The same, for one fisher's reports of their share | The same |
 | `grounds_differ`, `days_differ` | The reports name different grounds or days | Left out |
 
+## When two names are the same
+A register refuses a name that it already has, with 409 `name_taken`. In comparing them:
+- Case doesn't count, and nor does whether an accented letter was typed as one character or two.
+- The marks ' (U+0027), \` (U+0060), ʻ (U+02BB), ʼ (U+02BC), ‘ (U+2018) and ’ (U+2019) are one and the same.
+- The invisible characters U+00AD, U+200B to U+200D, U+2060 and U+FEFF are ignored. Then any run of white space is one space, or none at either end. A name with nothing left gets 400.
+
 ## What a recorder has to watch for
 The service gives no warning of these.
 - **A share told under another boat, two or more days off, or the next day on another ground isn't suggested.** It's counted on top of its boat total. Merge the two yourself, or if the boat is wrong, withdraw the share and enter it again.
+- **Names that differ in any other way are different names,** even by just a mark or a macron, as Ta'a and Taa do. Look in the register before you add one, since names can't be corrected or joined, and two boats' trips can't be merged.
 
 ## Routes
 Send a bearer token. The roles are `council`, `recorder` and `admin`, and each may also do what those before it may.
@@ -109,6 +116,7 @@ These are checked at run time, and aren't proved. They hold for any route or pro
 - Loading trips, handing their reports to the count, finding the months and grounds that those reports name, the list of flagged trips, suggestions, dismissals, `open_suggestions` and writing replies. src/model.tests compares them with a plain model after each random report, merge, separation, withdrawal, dismissal and undo. It also checks that a trip reads byte for byte the same once it's back from a merge. Another test checks that of the suggestions and totals, whatever was dismissed in between.
 - That each matching pair is in just one of the two lists (9), and that a dismissal or an undo changes no report, trip or count (10). A generated test checks both after every step.
 - The size of a `difference`, which reports a disagreement names, which of them are `counted`, and that a disputed trip has just the right disagreements. The same model covers these. Other generated tests check that a `contained` report fits in the count, and that the reports a disagreement names are enough to show it.
+- That no new name counts as the same as one in its register (11), including those that an older build stored. A test types the same names in random ways, and another tries every mark, space and invisible character.
 - That the council's replies are the same for another boat, another crew and other notes (8). The counts do depend on whether two reports are from the same fisher or boat.
 - Roles, tokens, limits, recorders who act at once, and retries after crashes.
 - The largest trips and a busy month, which test/largest.py sends to the built server. slow/full_batch.sh does so with 101 of the largest trips, and has to be run by hand.

@@ -1,7 +1,16 @@
 // The tables, and the rules that the database keeps whichever route or program writes to it.
+import sql
 import server/db
 import server/db_rules
 import server/idempotency_sql
+
+// A register's rows never change, so an older name keeps its plain `unicode.name_key`. That can
+// only differ from `registers.key_of` if it has a glottal stop other than ', an invisible
+// character, or white space other than single spaces.
+pub const has_outdated_key: Sql = """
+  (name_key ~ '[`\u{2bb}\u{2bc}\u{2018}\u{2019}\u{ad}\u{200b}-\u{200d}\u{2060}\u{feff}]'
+    or name_key ~ '  |[[:cntrl:]\u{85}\u{a0}\u{1680}\u{2000}-\u{200a}\u{2028}\u{2029}\u{202f}\u{205f}\u{3000}]')
+  """
 
 pub type Migrations {}
 
@@ -295,6 +304,15 @@ pub Migrations is db.Schema {
         update account set token_hash = null where id = 1;
         alter table account add constraint first_admin_has_no_stored_token
           check (id <> 1 or token_hash is null)
+        """,
+    ),
+    db.step(
+      "index_outdated_name_keys",
+      """
+        create index outdated_ground on ground (id) where {has_outdated_key};
+        create index outdated_boat on boat (id) where {has_outdated_key};
+        create index outdated_fisher on fisher (id) where {has_outdated_key};
+        create index outdated_fish on fish (id) where {has_outdated_key}
         """,
     ),
   ]

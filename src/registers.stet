@@ -10,6 +10,7 @@ import server/owned
 import server/verbs { Verbs }
 import ./access { Reader, Recorder }
 import ./catches
+import ./database
 import ./ids { FishId }
 
 pub fn add_routes(edit router: http.Router<Text>) {
@@ -26,8 +27,39 @@ pub fn add_routes(edit router: http.Router<Text>) {
 type Paging = owned.Wanted<500>
 type Name = Text where is_name(it), "must have 1 to 100 characters, and not be blank"
 
-fn is_name(text: Str) -> Bool {
-  text.char_count() <= 100 and not unicode.trim(text).is_empty()
+fn is_name(text: Str) -> Bool { text.char_count() <= 100 and not key_of(text).is_empty() }
+
+// Two names count as one if they have the same key.
+fn key_of(name: Str) -> Text {
+  // These go first, since one could stand between a letter and its macron.
+  var visible = ""
+  for c in name.chars {
+    if not is_invisible(c) { visible.push_char(c) }
+  }
+
+  var key = ""
+  for c in unicode.name_key(visible).chars {
+    key.push_char(if is_glottal_stop(c) { '\'' } else { c })
+  }
+
+  unicode.words(key).join(" ")
+}
+
+fn is_invisible(c: Char) -> Bool {
+  c is '\u{ad}' | '\u{200b}'..='\u{200d}' | '\u{2060}' | '\u{feff}'
+}
+
+fn is_glottal_stop(c: Char) -> Bool {
+  c is '\'' | '`' | '\u{2bb}' | '\u{2bc}' | '\u{2018}' | '\u{2019}'
+}
+
+// Returns the key for a new name. The register's unique index refuses a key that's taken, but can't
+// see a name that's stored under an outdated one, so those are compared here.
+fn new_key<T: sql.Named>(edit tx: Tx, register: sql.Writable<T, sql.Everyone>, name: Str) -> Text {
+  key = key_of(name)
+  older = tx.all<Text>("select name from {register} where {database.has_outdated_key}")
+  if older.any(other => key_of(other) == key) { fail name_taken() }
+  key
 }
 
 data NewEntry is Json { name: Name }
@@ -63,8 +95,9 @@ fn add_entry<T: sql.Named>(
   register: sql.Writable<T, sql.Everyone>,
   name: Str,
 ) -> Created<Added> {
+  key = new_key(edit tx, register, name)
   added = tx.execute_one<Added>("""
-    insert into {register} (name, name_key) values ({unicode.trim(name)}, {unicode.name_key(name)})
+    insert into {register} (name, name_key) values ({unicode.trim(name)}, {key})
     on conflict (name_key) do nothing returning *
     """)
   Created(added else fail name_taken())
@@ -88,9 +121,10 @@ fn add_fish(recorder: Recorder, edit tx: Tx, new: NewFish) -> Created<Added> {
     code: "too_deep",
   )
 
+  key = new_key(edit tx, fish, new.name)
   added = tx.execute_one<Added>("""
     insert into {fish} (name, name_key, groups)
-    values ({unicode.trim(new.name)}, {unicode.name_key(new.name)}, {group.groups + [group.id]}::bigint[])
+    values ({unicode.trim(new.name)}, {key}, {group.groups + [group.id]}::bigint[])
     on conflict (name_key) do nothing returning *
     """)
   Created(added else fail name_taken())

@@ -1,5 +1,6 @@
 import keys
 import sim
+import tasks
 import server/db { Schema }
 import server/scenarios { Reply }
 import server/test_db
@@ -200,6 +201,33 @@ test "every mark, space and invisible character is seen through, in an older nam
         expect register(path, "new{typed}{at}").status() == 201
         for age in ["old", "new"] { expect is_taken(register(path, "{age}{plain}{at}")) }
       }
+    }
+  })
+}
+
+test "when recorders type one name in six ways at once, it's registered once" {
+  with_server(() => {
+    names = each_char(marks).map(mark => "Ta{mark}a")
+    statuses = tasks.map_index(names.size, at => register("/boats", names[at]).status())
+    expect statuses.sorted() == [201, 409, 409, 409, 409, 409]
+  })
+}
+
+test "names that differ in other ways are different names" {
+  with_server(() => {
+    for name in [
+      "Ta'a",
+      "Ta''a",
+      "Ta´a",
+      "Ta′a",
+      "Taʽa",
+      "Ta a",
+      "Ta-a",
+      "Taa",
+      "Ta\u{200e}a",
+      "Tā'a",
+    ] {
+      expect register("/boats", name).status() == 201
     }
   })
 }
