@@ -1,6 +1,9 @@
 import keys
+import server/db { Schema }
 import server/scenarios { kill, start }
 import server/test_db
+import ./database
+import ./main
 import ./village { Told, boat_total, set_up, share, with_server }
 import ./samples
 
@@ -65,6 +68,51 @@ test "a day has to be real, and to have begun somewhere" {
     ] {
       expect recorder.post("/reports", Told { ..share(1, []), day }.body()).status() == status
     }
+  })
+}
+
+test "a day before 1950 is refused, and nothing is stored" {
+  with_server(() => {
+    (recorder, told) = (set_up(), share(1, [(2, :fish)]))
+    for day in ["0026-12-05", "1949-12-31", "0000-01-01"] {
+      reply = recorder.post("/reports", Told { ..told, day }.body())
+      expect reply.status() == 400 and reply.text_at("code") == "too_old"
+    }
+
+    expect test_db.rows("select id from report union all select id from trip").is_empty()
+    expect recorder.post("/reports", Told { ..told, day: "1950-01-01" }.body()).status() == 201
+    expect recorder.get("/totals/1950-01").int_at("count") == 2
+  })
+}
+
+// Trips 1 and 2 each have a report for 0026-12-05.
+const older_rows: List<Sql> = [
+  "insert into ground values (1, 'a', 'a')",
+  "insert into boat values (1, 'a', 'a')",
+  "insert into fisher values (1, 'a', 'a')",
+  """
+    with reports as (
+        insert into report (fisher_id, boat_id, ground_id, day, scope, total, note, recorded_by)
+        select 1, 1, 1, '0026-12-05', 'share', 3, '', 1 from generate_series(1, 2) returning id),
+      lines as (insert into report_line select id, 0, 1, 3 from reports),
+      trips as (
+        insert into trip (boat_id, size, is_flagged, added_by)
+        select 1, 1, false, 1 from reports)
+    insert into member select id, id from reports
+    """,
+]
+
+test "a report from before 1950 that's already stored can be read, merged and withdrawn" {
+  older_steps = database.Migrations.steps[..44]  // up to `first_admin_has_no_stored_token`
+  test_db.run(main.main, older_steps, inserts: older_rows, () => {
+    recorder = village.admin()
+    expect recorder.get("/reports/1").text_at("day") == "0026-12-05"
+    expect recorder.get("/totals/0026-12").int_at("count") == 6
+    merged = village.merge(recorder, [1, 2])
+    expect merged.text_at("day") == "0026-12-05" and merged.int_at("count") == 3
+    expect village.separate(recorder, merged.int_at("id")).status() == 200
+    expect village.withdraw(recorder, 1).status() == 204
+    expect recorder.get("/totals/0026-12").int_at("count") == 3
   })
 }
 
