@@ -315,5 +315,10 @@ pub Migrations is db.Schema {
         create index outdated_fish on fish (id) where {has_outdated_key}
         """,
     ),
+    // It's never validated, since older reports stay as they are.
+    db.step(
+      "report_is_not_too_old",
+      "alter table report add constraint report_is_not_too_old check (day >= '1950-01-01') not valid",
+    ),
   ]
 }

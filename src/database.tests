@@ -244,3 +244,16 @@ test "the first admin can't be given a second token" {
     )
   })
 }
+
+test "a report from before 1950 can't be stored" {
+  with_server(() => {
+    _ = set_up()
+    expect_refusal(
+      "report_is_not_too_old",
+      """
+        insert into report (fisher_id, boat_id, ground_id, day, scope, total, note, recorded_by)
+        values (1, 1, 1, '1949-12-31', 'share', 0, '', 1)
+        """,
+    )
+  })
+}

@@ -85,6 +85,33 @@ test "a day before 1950 is refused, and nothing is stored" {
   })
 }
 
+test "a report is counted in its month if it's from 1950 to today, and is otherwise refused" (
+  drawn: [Date; 4],
+) {
+  with_server(() => {
+    recorder = set_up()
+    var stored = List<Text>()
+
+    // Few drawn years are plausible, so each day is also tried in a year near either limit.
+    for day in drawn.flat_map(each => [each.year, 1949, 1950, 2027].map(year => {
+      "{year.zero_pad(4)}-{each.month.zero_pad(2)}-{min(each.day, 28).zero_pad(2)}"
+    })) {
+      reply = recorder.post("/reports", Told { ..share(1, [(1, :fish)]), day }.body())
+      if "1950-01-01" <= day <= "2027-03-01" {
+        stored.push(day)
+        expect reply.status() == 201
+        expect recorder.get("/totals/{day[..7]}").int_at("count")
+          == stored.count(other => other[..7] == day[..7])
+      } else {
+        expect reply.status() == 400
+          and reply.text_at("code") == if day < "1950" { "too_old" } else { "future_day" }
+      }
+    }
+
+    expect test_db.rows("select id from report").size == stored.size
+  })
+}
+
 // Trips 1 and 2 each have a report for 0026-12-05.
 const older_rows: List<Sql> = [
   "insert into ground values (1, 'a', 'a')",
