@@ -1,8 +1,7 @@
 # Notes
 
 ## Open questions
-The spec is silent on these. Each has the answer that the service gives today.
-- **How old can a report be?** Any age. A slip such as 0026 for 2026 is accepted, and those fish are missing from the right month.
+None.
 
 ## Rules that must always hold
 1. My share is never added on top of our boat's total.
@@ -29,6 +28,7 @@ The spec is silent on these. Each has the answer that the service gives today.
 - A report that hasn't been merged is counted as a trip of its own, even if it's only a share.
 - A catch may be empty, and that still counts as a trip.
 - A report's day can't be in the future. The service knows no time zone, so it goes by the earliest, UTC+14.
+- A report from before 1950 that's already stored stays as it is, and can still be read, merged and withdrawn.
 - Two trips are suggested only if they name one boat, and either the same day, or one ground a day apart.
 - Only trips of the same boat can be merged, but they needn't have been suggested.
 - A dismissal follows its two trips into later merges, and ends if either of those two is separated. It doesn't forbid a merge.

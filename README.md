@@ -49,6 +49,7 @@ A register refuses a name that it already has, with 409 `name_taken`. In compari
 ## What a recorder has to watch for
 The service gives no warning of these.
 - **A share told under another boat, two or more days off, or the next day on another ground isn't suggested.** It's counted on top of its boat total. Merge the two yourself, or if the boat is wrong, withdraw the share and enter it again.
+- **A wrong but plausible year isn't noticed.** Only a day before 1950 or in the future is refused, so 2025 for 2026 puts the fish in the wrong year. Withdraw the report, and enter it again.
 - **Names that differ in any other way are different names,** even by just a mark or a macron, as Ta'a and Taa do. Look in the register before you add one, since names can't be corrected or joined, and two boats' trips can't be merged.
 
 ## Routes
@@ -60,7 +61,7 @@ Send a bearer token. The roles are `council`, `recorder` and `admin`, and each m
 | `GET /grounds`, `/fish` | council | Lists a register |
 | `GET /boats`, `/fishers` | recorder | Lists a register |
 | `POST /grounds`, `/boats`, `/fishers`, `/fish` | recorder | Registers `{name}`. A fish may have a `group_id` |
-| `POST /reports` | recorder | Enters a report as above, with an optional `note`. Returns its `id` and `trip_id` |
+| `POST /reports` | recorder | Enters a report as above, with an optional `note`. Returns its `id` and `trip_id`. A day before 1950-01-01 gets 400 `too_old` |
 | `GET /reports/:id` | recorder | The original report |
 | `GET /suggestions` | recorder | Pairs of one boat's trips, likeliest first: on the `same_day_and_ground`, on the `same_day`, or on one ground on the `next_day`. Each shows what a merge would count. Takes `month`. **`?dismissed=true` lists instead the pairs that would be suggested but for a dismissal** |
 | `POST /merges` | recorder | Merges `{trip_ids}` into a new trip, and returns it |
@@ -104,8 +105,9 @@ For a month (7):
 - What a trip adds to the totals doesn't depend on its boat or its reports' notes (8).
 
 ### Checked by the database at every commit
-These are checked at run time, and aren't proved. They hold for any route or program that writes, unless it drops or disables the triggers. The rules on new trips and fish weren't applied to rows that were stored before them.
+These are checked at run time, and aren't proved. They hold for any route or program that writes, unless it drops or disables the triggers. The rules on new reports, trips and fish weren't applied to rows that were stored before them.
 - A report and its lines are never updated, deleted or added to. Nor is a fisher, boat, ground or fish ever changed or deleted, and a new fish is in one group and those above it (4).
+- A new report's day isn't before 1950.
 - Each report is in exactly one trip that's current or withdrawn (5).
 - A trip is never deleted, and its reports, boat and flag never change. Its boat is the one that all its reports name (5, 6).
 - A trip whose shares outnumber its boat total can't be saved without its flag. The database doesn't work out an excess that's only in kind, or the other disagreements (3).

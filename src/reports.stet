@@ -42,10 +42,18 @@ NewReport is Json { lines as "catch" }
 data NewLine is Row { report_id: ReportId, position: Int, fish_id: FishId, count: Int }
 data Added is Json { id: ReportId, trip_id: TripId }
 
+// An earlier day is taken for a slip in the year.
+const earliest_day = Date { year: 1950, month: 1, day: 1 }
+
 fn add_report(recorder: Recorder, edit tx: Tx, new: NewReport) -> Created<Added> {
   // A new report is never merged with another.
   claim before trips.add(_, _, _, report_ids) { report_ids.size == 1 }
 
+  error.check(
+    new.day >= earliest_day,
+    "That day is before 1950, so check its year.",
+    code: "too_old",
+  )
   error.check(has_begun(new.day, Clock.now()), "That day hasn't come yet.", code: "future_day")
   check_registered(edit tx, access.fishers(recorder), "fisher_id", Int(new.fisher_id))
   check_registered(edit tx, access.boats(recorder), "boat_id", Int(new.boat_id))
