@@ -20,7 +20,7 @@ def call(path, body=None):
         headers={"authorization": f"Bearer {TOKEN}", "content-type": "application/json"},
     )
     with urllib.request.urlopen(request, timeout=60) as reply:
-        return json.loads(reply.read())
+        return None if reply.status == 204 else json.loads(reply.read())
 
 
 def get(path):
@@ -71,7 +71,16 @@ def check_largest_trips(crew, ground):
 
     assert get("/totals/2020-01")["count"] == expected
     assert len(get("/trips")["items"]) == min(LARGE_TRIPS, 50)
-    assert get("/suggestions")["items"][0]["likeness"] == "same_day_and_ground"
+    suggested = get("/suggestions")["items"]
+    assert suggested[0]["likeness"] == "same_day_and_ground"
+
+    for pair in suggested:
+        call("/dismissals", {"trip_ids": pair["trip_ids"]})
+    assert get("/suggestions?dismissed=true")["items"] == suggested
+    for pair in suggested:
+        call("/dismissals/undo", {"trip_ids": pair["trip_ids"]})
+    assert get("/suggestions")["items"] == suggested
+
     assert call(f"/trips/{merged}/separate", {})["trip_ids"] == parts
 
 
