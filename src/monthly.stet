@@ -4,6 +4,7 @@ import time { Date, YearMonth }
 import ./catches { Catch, number_of, size_of, total }
 import ./counting { Disagreement, Tally }
 import ./ids { FishId, GroundId, TripId }
+import ./standing { Doubt, Standing }
 
 // A ground in a month, which is one line of the council's totals.
 pub data Cell { month: YearMonth, ground_id: GroundId }
@@ -13,38 +14,40 @@ pub fn cell_of(day: Date, ground_id: GroundId) -> Cell {
 }
 
 // `told` has the cell that each of the trip's reports puts it in.
-pub data CountedTrip { id: TripId, tally: Tally, told: List<Cell> }
+pub data CountedTrip { id: TripId, standing: Standing, told: List<Cell> }
 
-fn CountedTrip.cell(self) -> Cell { cell_of(@tally.day, @tally.ground_id) }
+fn CountedTrip.cell(self) -> Cell { cell_of(@standing.tally.day, @standing.tally.ground_id) }
 
 pub data Mark is Json { trip_id: TripId, count: Int, disagreements: List<Disagreement> }
+pub data DoubtfulMark is Json { trip_id: TripId, count: Int, doubts: List<Doubt> }
 
 pub data GroundTotal {
   ground_id: GroundId,
   trips: Int = 0,
   lines: Catch = [],
   disputed: List<Mark> = [],
+  doubtful: List<DoubtfulMark> = [],
 
   // Trips that a report puts here, but that are counted on another ground or in another month.
   counted_elsewhere: List<TripId> = [],
 }
 
 spec fn belongs(trip: CountedTrip, month: YearMonth, ground_id: GroundId) -> Bool {
-  trip.tally.ground_id == ground_id
-    and trip.tally.day.year == month.year
-    and trip.tally.day.month == month.month
+  trip.standing.tally.ground_id == ground_id
+    and trip.standing.tally.day.year == month.year
+    and trip.standing.tally.day.month == month.month
 }
 
 // The ground has each of its trips once and no others, and marks those whose reports disagree.
 spec fn is_right(ground: GroundTotal, month: YearMonth, trips: [CountedTrip]) -> Bool {
   count = trips.sum(trip => {
-    if belongs(trip, month, ground.ground_id) { size_of(trip.tally.lines) } else { 0 }
+    if belongs(trip, month, ground.ground_id) { size_of(trip.standing.tally.lines) } else { 0 }
   })
 
   size_of(ground.lines) == count
     and ground.trips == trips.count(trip => belongs(trip, month, ground.ground_id))
     and every trip in trips {
-      if belongs(trip, month, ground.ground_id) and trip.tally.disagreements.size > 0 {
+      if belongs(trip, month, ground.ground_id) and trip.standing.tally.disagreements.size > 0 {
         any mark in ground.disputed { mark.trip_id == trip.id }
       }
     }
@@ -53,7 +56,11 @@ spec fn is_right(ground: GroundTotal, month: YearMonth, trips: [CountedTrip]) ->
 spec fn has_right_kinds(ground: GroundTotal, month: YearMonth, trips: [CountedTrip]) -> Bool {
   every kind: FishId {
     number_of(kind, ground.lines) == trips.sum(trip => {
-      if belongs(trip, month, ground.ground_id) { number_of(kind, trip.tally.lines) } else { 0 }
+      if belongs(trip, month, ground.ground_id) {
+        number_of(kind, trip.standing.tally.lines)
+      } else {
+        0
+      }
     })
   }
 }
@@ -64,8 +71,8 @@ spec fn has_true_marks(ground: GroundTotal, month: YearMonth, trips: [CountedTri
     mark.disagreements.size > 0 and any trip in trips {
       belongs(trip, month, ground.ground_id)
         and mark.trip_id == trip.id
-        and mark.count == size_of(trip.tally.lines)
-        and identical(mark.disagreements, trip.tally.disagreements)
+        and mark.count == size_of(trip.standing.tally.lines)
+        and identical(mark.disagreements, trip.standing.tally.disagreements)
     }
   }
 }
@@ -98,8 +105,8 @@ pub fn totals(month: YearMonth, trips: [CountedTrip]) -> List<GroundTotal> {
 
   // No trip of the month is left out, and no ground is listed twice.
   claim every trip in trips {
-    if belongs(trip, month, trip.tally.ground_id) {
-      any ground in result { ground.ground_id == trip.tally.ground_id }
+    if belongs(trip, month, trip.standing.tally.ground_id) {
+      any ground in result { ground.ground_id == trip.standing.tally.ground_id }
     }
   }
 
@@ -112,7 +119,9 @@ pub fn totals(month: YearMonth, trips: [CountedTrip]) -> List<GroundTotal> {
 
 fn grounds_in(month: YearMonth, trips: [CountedTrip]) -> List<GroundId> {
   claim every trip in trips {
-    if belongs(trip, month, trip.tally.ground_id) { result.has(trip.tally.ground_id) }
+    if belongs(trip, month, trip.standing.tally.ground_id) {
+      result.has(trip.standing.tally.ground_id)
+    }
   }
 
   claim every trip in trips {
@@ -160,10 +169,15 @@ fn total_of(cell: Cell, trips: [CountedTrip]) -> GroundTotal {
 }
 
 fn GroundTotal.add(edit self, trip: CountedTrip) {
-  Tally { lines, disagreements, .. } = trip.tally
+  Tally { lines, disagreements, .. } = trip.standing.tally
+  doubts = trip.standing.doubts
   @trips += 1
   @lines += lines
   if not disagreements.is_empty() {
     @disputed.push(Mark { trip_id: trip.id, count: total(lines), disagreements })
+  }
+
+  if not doubts.is_empty() {
+    @doubtful.push(DoubtfulMark { trip_id: trip.id, count: total(lines), doubts })
   }
 }

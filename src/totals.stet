@@ -8,7 +8,7 @@ import server/verbs { Verbs }
 import ./access { Reader }
 import ./catches
 import ./ids { GroundId, TripId }
-import ./monthly { CountedTrip, GroundTotal, Mark }
+import ./monthly { CountedTrip, DoubtfulMark, GroundTotal, Mark }
 import ./reports { Heading, LineView, Original }
 import ./suggestions
 import ./trips
@@ -26,6 +26,7 @@ data GroundView {
   lines: List<LineView>,
   has_disagreements: Bool,
   disputed: List<Mark>,
+  doubtful: List<DoubtfulMark>,
   counted_elsewhere: List<TripId>,
 }
 
@@ -79,7 +80,7 @@ fn count_trips(edit tx: Tx, reader: Reader, month: YearMonth) -> List<CountedTri
 fn count_trip(id: TripId, originals: [Original]) -> CountedTrip {
   told =
     originals.map(original => monthly.cell_of(original.heading.day, original.heading.ground_id))
-  CountedTrip { id, tally: trips.tally(originals), told }
+  CountedTrip { id, standing: trips.standing_of(originals), told }
 }
 
 // What a trip adds to the council's totals doesn't depend on its boat or its reports' notes.
@@ -109,6 +110,7 @@ fn view(ground: GroundTotal, name: Str) -> GroundView {
     lines: reports.view_of(ground.lines),
     has_disagreements: not (ground.disputed.is_empty() and ground.counted_elsewhere.is_empty()),
     disputed: ground.disputed,
+    doubtful: ground.doubtful,
     counted_elsewhere: ground.counted_elsewhere,
   }
 }

@@ -64,6 +64,27 @@ test "a trip that's told in two months is counted in one, and marked in both" {
   })
 }
 
+test "the council is told of a trip that has only shares, on the ground where it's counted" {
+  with_server(() => {
+    (recorder, council) = (set_up(), add_account("elder", "council"))
+    _ = enter(recorder, boat_total(1, [(10, :tuna)]))
+    _ = enter(recorder, share(1, [(2, :tuna)]))
+    parts = [
+      Told { ..share(1, [(6, :tuna)]), ground: 2 },
+      Told { ..share(2, [(4, :tuna)]), ground: 3 },
+    ]
+    _ = village.merge(recorder, parts.map(told => enter(recorder, told)))
+
+    totals = council.get("/totals/2027-02")
+    expect totals.json_at("grounds.0.doubtful")
+      == `[{"trip_id":2,"count":2,"doubts":["shares_only"]}]`
+    expect totals.json_at("grounds.0.has_disagreements") == "false"
+    expect totals.json_at("grounds.1.doubtful")
+      == `[{"trip_id":5,"count":10,"doubts":["disagreement","shares_only"]}]`
+    expect totals.json_at("grounds.2.doubtful") == "[]"
+  })
+}
+
 // Makes a trip with every kind of disagreement, an open suggestion and a withdrawn report.
 fn enter_dispute(recorder: TestClient, skipper: Int, hand: Int, boat: Int, note: Str) -> Reply {
   parts = [

@@ -16,6 +16,7 @@ import ./catches
 import ./counting { Disagreement, Tally, Treatment }
 import ./ids { BoatId, GroundId, ReportId, TripId }
 import ./reports { LineView, Original, ReportView }
+import ./standing { Doubt, Standing }
 
 pub fn add_routes(edit router: http.Router<Text>) {
   // A full page of the largest trips comes close to the usual limit.
@@ -118,6 +119,10 @@ pub fn tally(originals: [Original]) -> Tally {
   counting.tally(originals.map(original => original.to_count()))
 }
 
+pub fn standing_of(originals: [Original]) -> Standing {
+  standing.of(originals.map(original => original.to_count()))
+}
+
 // ## Showing
 
 pub data TreatedReport is Json { report: Flat<ReportView>, treatment: Treatment }
@@ -129,13 +134,15 @@ pub data TripView {
   count: Int,
   lines: List<LineView>,
   disagreements: List<Disagreement>,
+  doubts: List<Doubt>,
   reports: List<TreatedReport>,
 }
 
 pub TripView is Json { lines as "catch" }
 
 fn Trip.view(self, originals: [Original]) -> TripView {
-  counted = tally(originals)
+  stands = standing_of(originals)
+  counted = stands.tally
   TripView {
     trip: Flat(self),
     day: counted.day,
@@ -143,6 +150,7 @@ fn Trip.view(self, originals: [Original]) -> TripView {
     count: catches.total(counted.lines),
     lines: reports.view_of(counted.lines),
     disagreements: counted.disagreements,
+    doubts: stands.doubts,
     reports: originals.map(original => TreatedReport {
       report: Flat(original.view()),
       treatment: counted.treatment_of(original.heading.id),
@@ -158,6 +166,7 @@ pub fn show_trip(recorder: Recorder, edit tx: Tx, id: TripId) -> TripView {
 data Filter is http.Query {
   state: State = :current,
   flagged: Bool? = none,
+  doubtful: Bool? = none,
   boat_id: Int? = none,
   report_id: Int? = none,
 }
@@ -170,6 +179,16 @@ fn list_trips(
 ) -> Page<TripView> {
   var rows = access.trips(recorder).where("state = {filter.state}")
   if filter.flagged is some(flagged) { rows = rows.where("is_flagged = {flagged}") }
+  if filter.doubtful is some(doubtful) {
+    // This has to agree with `standing.of`.
+    rows = rows.where("""
+      {doubtful} = (is_flagged or not exists (
+        select 1 from {access.members(recorder)}
+          join {access.reports(recorder)} on report.id = member.report_id
+        where member.trip_id = trip.id and report.scope = 'boat_total'))
+      """)
+  }
+
   if filter.boat_id is some(boat_id) { rows = rows.where("boat_id = {boat_id}") }
   if filter.report_id is some(report_id) {
     rows = rows.where(

@@ -1,6 +1,6 @@
 import keys
 import server/scenarios
-import ./village { Told, enter, set_up, share, with_server }
+import ./village { Told, boat_total, enter, set_up, share, with_server }
 
 with scenarios
 with Keys, keys.KeyChecks = village.fake_keys()
@@ -39,5 +39,27 @@ test "trips are listed newest first, and can be filtered" {
     ] {
       expect recorder.get("/trips?{query}").int_at("items.size") == size
     }
+  })
+}
+
+test "trips show their doubts, and the doubtful ones can be listed" {
+  with_server(() => {
+    recorder = set_up()
+    for told in [boat_total(1, [(9, :tuna)]), boat_total(2, [(8, :tuna)]), boat_total(3, [])] {
+      _ = enter(recorder, told)
+    }
+
+    lone_share = enter(recorder, Told { ..share(1, [(2, :tuna)]), boat: 2 })
+    disputed = village.merge(recorder, [1, 2])
+    expect disputed.json_at("doubts") == `["disagreement"]`
+    expect recorder.get("/trips/{lone_share}").json_at("doubts") == `["shares_only"]`
+    expect recorder.get("/trips/3").json_at("doubts") == "[]"
+
+    expect village.listed(recorder, "doubtful=true") == [disputed.int_at("id"), lone_share]
+    expect village.listed(recorder, "doubtful=false") == [3]
+    expect village.listed(recorder, "doubtful=true&flagged=false") == [lone_share]
+    expect village.listed(recorder, "doubtful=true&boat_id=2") == [lone_share]
+    expect village.listed(recorder, "doubtful=false&state=merged") == [2, 1]
+    expect recorder.get("/trips?doubtful=maybe").status() == 400
   })
 }

@@ -88,6 +88,12 @@ pub fn enter(recorder: TestClient, told: Told) -> Int {
   recorder.post("/reports", told.body()).int_at("trip_id")
 }
 
+// The ids on the first page of trips.
+pub fn listed(recorder: TestClient, query: Str) -> List<Int> {
+  page = recorder.get("/trips?{query}")
+  List.filled_by(page.int_at("items.size"), at => page.int_at("items.{at}.id"))
+}
+
 pub fn merge(recorder: TestClient, trip_ids: [Int]) -> Reply {
   recorder.post("/merges", json.object().put("trip_ids", trip_ids).finish())
 }
