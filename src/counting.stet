@@ -128,7 +128,7 @@ pub fn tally(reports: [Report]) -> Tally {
 
   boat_totals = reports.filter(report => report.scope == :boat_total)
   shares = pool(reports)
-  figure = if boat_totals.is_empty() { shares } else { absorb(settle(boat_totals), shares) }
+  figure = if boat_totals.is_empty() { shares } else { absorb(reconcile(boat_totals), shares) }
   lead = if boat_totals.is_empty() { largest(reports) } else { largest(boat_totals) }
 
   spec counted = figure
@@ -151,7 +151,7 @@ pub fn tally(reports: [Report]) -> Tally {
       counts_boat(
         trip,
         counted,
-        settle(boat_totals),
+        reconcile(boat_totals),
         pool(reports),
         reports,
         sharers_in(reports),
@@ -174,7 +174,7 @@ fn largest(reports: [Report]) -> Report {
 }
 
 // Makes one figure of reports that all tell of the same fish.
-fn settle(reports: [Report]) -> Figure {
+fn reconcile(reports: [Report]) -> Figure {
   require not reports.is_empty()
   claim any report in reports { size_of(report.lines) == size_of(result.lines) }
   claim every report in reports { size_of(report.lines) <= size_of(result.lines) }
@@ -183,7 +183,7 @@ fn settle(reports: [Report]) -> Figure {
   }
 
   claim every register: List<Fish> {
-    if are_registered(reports, register) { result.settles(reports, register) }
+    if are_registered(reports, register) { result.reconciles(reports, register) }
   }
 
   counted = largest(reports)
@@ -221,7 +221,9 @@ fn pool(reports: [Report]) -> Figure {
     }
 
     spec before = pooled
-    own = settle(reports.filter(report => report.scope == :share and report.fisher_id == fisher_id))
+    own = reconcile(
+      reports.filter(report => report.scope == :share and report.fisher_id == fisher_id)
+    )
     pooled.lines += own.lines
     pooled.counted_ids += own.counted_ids
     pooled.source_ids += own.source_ids

@@ -7,7 +7,7 @@ spec fn leads_at(reports: [Report], at: Int) -> Bool {
     and every other in reports { not outranks(other, reports[at]) }
 }
 
-spec fn Figure.settles(self, reports: [Report], register: [Fish]) -> Bool {
+spec fn Figure.reconciles(self, reports: [Report], register: [Fish]) -> Bool {
   is_registered(@lines, register)
     and covers(@lines, largest_catch(reports))
     and (@disagreements.size > 0 or every report in reports { report.tells_all_of(@lines) })
@@ -46,14 +46,15 @@ proof fn covers_both(a: [Line], b: [Line], in_a: [Line], in_b: [Line]) {
   claim covers(a + b, in_a + in_b)
 }
 
-proof fn settles_a_share(
+proof fn reconciles_a_share(
   own: Figure,
   truth: Truth,
   reports: [Report],
   fisher_id: FisherId,
   register: [Fish],
 ) {
-  require own.settles(shares_by(fisher_id, reports), register), truth.covers_each(reports, register)
+  require own.reconciles(shares_by(fisher_id, reports), register),
+    truth.covers_each(reports, register)
   require any report in reports { report.scope == :share and report.fisher_id == fisher_id }
   claim covers(truth.share_of(fisher_id), own.lines)
   claim own.disagreements.size == 0 or not truth.is_told_in_full(reports)
@@ -73,7 +74,7 @@ proof fn pools_one_more(
   register: [Fish],
 ) {
   require before.pools(reports, crew, register),
-    own.settles(shares_by(fisher_id, reports), register)
+    own.reconciles(shares_by(fisher_id, reports), register)
   require any report in reports { report.scope == :share and report.fisher_id == fisher_id }
   require identical(after.lines, before.lines + own.lines)
   require after.disagreements.size == before.disagreements.size + own.disagreements.size
@@ -91,7 +92,7 @@ proof fn pools_one_more(
         and (after.disagreements.size == 0 or not truth.is_told_in_full(reports))
     }
   } by {
-    settles_a_share(own, truth, reports, fisher_id, register)
+    reconciles_a_share(own, truth, reports, fisher_id, register)
     covers_both(truth.taken_by(crew), truth.share_of(fisher_id), before.lines, own.lines)
   }
 }
@@ -153,7 +154,7 @@ proof fn counts_boat(
   register: [Fish],
 ) {
   require boat_totals_in(reports).size > 0, size_of(figure.lines) == size_of(boat.lines)
-  require boat.settles(boat_totals_in(reports), register), shares.pools(reports, crew, register)
+  require boat.reconciles(boat_totals_in(reports), register), shares.pools(reports, crew, register)
   require figure.absorbs(boat, shares, register), trip.is_from(figure, reports, register)
   claim trip.is_right_in_kind(reports, crew, register)
 
