@@ -163,6 +163,14 @@ pub fn tally(reports: [Report]) -> Tally {
   trip
 }
 
+pub data Recount { lines: Catch, shares_fit: Bool }
+
+// Counts a catch that a recorder has stated, as if it were the trip's only boat total.
+pub fn recount(reports: [Report], stated: Catch) -> Recount {
+  figure = absorb(Figure { lines: stated }, Figure { lines: pool(reports).lines })
+  Recount { lines: catches.by_name(figure.lines), shares_fit: figure.disagreements.is_empty() }
+}
+
 // A tie goes to the report that was entered first.
 fn largest(reports: [Report]) -> Report {
   require not reports.is_empty()

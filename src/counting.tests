@@ -1,5 +1,5 @@
 import ./plain_count { Flag, PlainReport, described }
-import ./samples { Name, boat_total, date, figures_of, share }
+import ./samples { Name, boat_total, catch_of, date, figures_of, share }
 
 fn Tally.problems(self) -> List<(Problem, Int?)> {
   @disagreements.map(each => (each.problem, each.difference))
@@ -181,4 +181,41 @@ test "the reports that a disagreement names are enough to show it" (namings: Nam
     named = reports.filter(report => disagreement.report_ids.has(report.id))
     expect tally(named).problems().has((disagreement.problem, disagreement.difference))
   }
+}
+
+// ## Stated catches
+
+test "a stated catch replaces the boat totals, and takes its exact names from shares that fit" {
+  reports = [boat_total(1, [(25, :snapper)]), share(2, [(5, :parrotfish)]), share(3, [(1, :fish)])]
+  roomy = recount(reports, catch_of([(23, :reef_fish)]))
+  expect figures_of(roomy.lines) == [(18, :reef_fish), (5, :parrotfish)] and roomy.shares_fit
+  tight = recount(reports, catch_of([(6, :fish)]))
+  expect figures_of(tight.lines) == [(1, :fish), (5, :parrotfish)] and tight.shares_fit
+
+  stated = each((5, Name.reef_fish), (23, Name.tuna))
+  unfit = recount(reports, catch_of([stated]))
+  expect figures_of(unfit.lines) == [stated] and not unfit.shares_fit
+}
+
+test "a stated catch is counted just as the only boat total would be" (
+  namings: Namings,
+  fish: List<Name>,
+) {
+  (reports, stated) = (reports_of(namings), fish.map(name => (1, name)))
+  expected = tally(reports.filter(report => report.scope == :share) + [boat_total(9, stated)])
+  counted = recount(reports, catch_of(stated))
+  expect figures_of(counted.lines) == figures_of(expected.lines)
+  expect counted.shares_fit
+    == expected.problems().all(((problem, _)) => problem != :shares_exceed_total)
+}
+
+test "stating what the reports count changes nothing, and fails just if their shares exceed it" (
+  namings: Namings,
+) {
+  reports = reports_of(namings)
+  trip = tally(reports)
+  counted = recount(reports, trip.lines)
+  expect figures_of(counted.lines) == figures_of(trip.lines)
+  expect counted.shares_fit
+    == trip.problems().all(((problem, _)) => problem != :shares_exceed_total)
 }
