@@ -320,5 +320,59 @@ pub Migrations is db.Schema {
       "report_is_not_too_old",
       "alter table report add constraint report_is_not_too_old check (day >= '1950-01-01') not valid",
     ),
+    // A settled trip stands at the settlement with its highest `number`. The catch is in the same
+    // row, so that no line can be added later.
+    db.step(
+      "create_settlement",
+      """
+        alter table trip add is_settled boolean not null default false;
+        create table settlement (
+          trip_id bigint not null references trip,
+          number bigint not null check (number between 1 and 20),
+          day date not null,
+          ground_id bigint not null references ground,
+          fish_ids bigint[] not null,
+          counts bigint[] not null,
+          reason text not null,
+          recorded_by bigint not null references account,
+          recorded_at timestamptz not null default now(),
+          primary key (trip_id, number),
+          constraint settlement_has_whole_lines
+            check (cardinality(counts) = cardinality(fish_ids) and (0 < all(counts)) is true))
+        """,
+    ),
+    db_rules.on_update("settlement_is_unchanged", "settlement", "false"),
+    db_rules.on_delete("settlement_is_kept", "settlement", "false"),
+    db_rules.on_insert(
+      "settlement_names_registered_fish",
+      "settlement",
+      "new.fish_ids <@ array(select fish.id from fish where fish.id = any(new.fish_ids))",
+    ),
+    // The totals find a month's trips by their reports, so they'd miss one that's settled
+    // elsewhere.
+    db_rules.on_insert(
+      "settlement_is_as_told",
+      "settlement",
+      """
+        (select bool_or(report.day = new.day) and bool_or(report.ground_id = new.ground_id)
+          from member join report on report.id = member.report_id
+          where member.trip_id = new.trip_id)
+        """,
+    ),
+    // The next two keep a part's settlement as it is, for when the part comes back.
+    db_rules.on_insert(
+      "settlement_settles_a_current_trip",
+      "settlement",
+      "(select trip.state = 'current' and trip.is_settled from trip where trip.id = new.trip_id)",
+    ),
+    db_rules.on_update(
+      "trip_is_settled_while_current",
+      "trip",
+      """
+        new.is_settled = old.is_settled or (old.state = 'current' and new.state = 'current'
+          and exists (select 1 from settlement where settlement.trip_id = new.id))
+        """,
+    ),
+    db_rules.on_insert("trip_starts_unsettled", "trip", "not new.is_settled"),
   ]
 }

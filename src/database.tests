@@ -257,3 +257,66 @@ test "a report from before 1950 can't be stored" {
     )
   })
 }
+
+// ## Settlements
+
+const settle_4: Sql = "update trip set is_settled = true where id = 4"
+
+const add_settlement: Sql =
+  "insert into settlement values (4, 1, '2027-02-10', 1, array[2], array[9], 'asked', 1)"
+
+test "a settlement can't be changed or deleted" {
+  with_nested_merge(() => {
+    write([add_settlement, settle_4])
+    expect_refusal("settlement_is_unchanged", "update settlement set counts = array[8]")
+    expect_refusal("settlement_is_kept", "delete from settlement")
+    expect write(["truncate settlement"]) fails _
+  })
+}
+
+test "a settlement has registered fish, and a day and a ground that were told" {
+  with_nested_merge(() => {
+    refused: List<(Text, Int, Int, Int, Int, Int)> = [
+      ("settlement_number_check", 21, 10, 1, 2, 9),
+      ("settlement_is_as_told", 1, 11, 1, 2, 9),
+      ("settlement_is_as_told", 1, 10, 2, 2, 9),
+      ("settlement_names_registered_fish", 1, 10, 1, 99, 9),
+      ("settlement_has_whole_lines", 1, 10, 1, 2, 0),
+    ]
+    for (rule, number, day, ground, fish, count) in refused {
+      insert: Sql = """
+        insert into settlement values (4, {number}, make_date(2027, 2, {day}::int), {ground},
+          array[{fish}::bigint], array[{count}::bigint], 'asked', 1)
+        """
+      expect_refusal_of_all(rule, [insert, settle_4])
+    }
+  })
+}
+
+test "only a current trip is settled or reopened, and it's never settled without a settlement" {
+  with_nested_merge(() => {
+    expect_refusal("trip_is_settled_while_current", settle_4)
+    expect_refusal("settlement_settles_a_current_trip", add_settlement)
+    write([add_settlement, settle_4])
+
+    expect village.withdraw(village.admin(), 4).status() == 204
+    expect_refusal("trip_is_settled_while_current", "update trip set is_settled = false")
+    expect_refusal(
+      "settlement_settles_a_current_trip",
+      "insert into settlement values (4, 2, '2027-02-10', 1, array[2], array[8], 'asked', 1)",
+    )
+  })
+}
+
+test "a merged trip can't start out settled" {
+  with_nested_merge(() => {
+    expect_refusal_of_all("trip_starts_unsettled", [
+      """
+        insert into trip (id, boat_id, size, is_flagged, is_settled, added_by)
+        values (7, 1, 4, false, true, 1)
+        """,
+      "insert into member select 7, id from report",
+      "update trip set state = 'merged', merged_into = 7 where id in (4, 6)",
+    ])
+  })
+}
