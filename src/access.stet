@@ -115,3 +115,9 @@ Dismissals is tables.Shared { name = "dismissal" }
 
 pub fn dismissals(_: Recorder) -> sql.Writable<Dismissals, sql.Everyone> { Dismissals.rows() }
 pub fn dismissals_to_read(_: Reader) -> sql.Rows<Dismissals> { Dismissals.rows().read_only() }
+
+pub type Settlements {}
+Settlements is tables.Shared { name = "settlement" }
+
+pub fn settlements(_: Recorder) -> sql.Writable<Settlements, sql.Everyone> { Settlements.rows() }
+pub fn settlements_to_read(_: Reader) -> sql.Rows<Settlements> { Settlements.rows().read_only() }

@@ -311,7 +311,7 @@ fn sharers_in(reports: [Report]) -> List<FisherId> {
 fn ids_of(reports: [Report]) -> List<ReportId> { reports.map(report => report.id) }
 
 // What became of a report's figures. Those that are `contained` are inside another report's.
-pub type Treatment = counted | contained | disputed
+pub type Treatment = counted | contained | disputed | settled
 pub Treatment is Json
 
 pub fn Tally.treatment_of(self, id: ReportId) -> Treatment {

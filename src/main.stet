@@ -14,6 +14,7 @@ import ./database
 import ./merging
 import ./registers
 import ./reports
+import ./settlements
 import ./suggestions
 import ./totals
 import ./trips
@@ -29,6 +30,7 @@ fn add_routes(edit router: http.Router<Text>) {
   reports.add_routes(edit router)
   trips.add_routes(edit router)
   merging.add_routes(edit router)
+  settlements.add_routes(edit router)
   suggestions.add_routes(edit router)
   totals.add_routes(edit router)
   router.health("/healthz", () => true)

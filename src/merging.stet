@@ -69,7 +69,7 @@ fn separate(recorder: Recorder, edit tx: Tx, id: TripId) -> Restored {
   Restored { trip_ids: part_ids.sorted() }
 }
 
-type Reason = Text where 1 <= it.char_count() <= 500
+pub type Reason = Text where 1 <= it.char_count() <= 500
 data Withdrawal is Json { reason: Reason }
 
 // Takes a mistaken report out of the counts, and keeps it. A merged trip has to be separated first,

@@ -9,7 +9,7 @@ import server/http { Created }
 import server/owned
 import server/verbs { Verbs }
 import ./access { Reader, Recorder }
-import ./catches
+import ./catches { Fish }
 import ./database
 import ./ids { FishId }
 
@@ -110,6 +110,13 @@ data FishEntry is Json, Row { id: FishId, name: Text, groups: List<FishId> }
 
 fn list_fish(reader: Reader, paging: Paging) -> Page<FishEntry> {
   db.page<FishEntry>(access.fish_to_read(reader), "id", paging.page())
+}
+
+// Returns those of the fish that are registered.
+pub fn load_fish(edit tx: Tx, reader: Reader, wanted: [FishId]) -> Map<FishId, Fish> {
+  entries =
+    tx.all<FishEntry>("select * from {access.fish_to_read(reader)} where id = any({wanted})")
+  Map.of(entries, entry => (entry.id, Fish { id: entry.id, groups: entry.groups }))
 }
 
 fn add_fish(recorder: Recorder, edit tx: Tx, new: NewFish) -> Created<Added> {

@@ -22,9 +22,9 @@ pub fn add_routes(edit router: http.Router<Text>) {
 
 // ## Adding
 
-type ToldCount = Int where 1 <= it <= 1_000_000
-data ToldLine { fish_id: FishId, count: ToldCount }
-type ToldCatch = List<ToldLine> where it.size <= 50
+pub type ToldCount = Int where 1 <= it <= 1_000_000
+pub data ToldLine { fish_id: FishId, count: ToldCount }
+pub type ToldCatch = List<ToldLine> where it.size <= 50
 type Note = Text where it.char_count() <= 500
 
 data NewReport {

@@ -1,19 +1,49 @@
 // How a trip stands: what it counts for, and what's in doubt about that.
 import json { Json }
-import ./counting { Report, Tally }
+import time { Date }
+import ./catches { Catch, total }
+import ./counting { Report, Tally, Treatment }
+import ./ids { GroundId, ReportId }
 
 // A reason to ask the crew about a trip.
 pub type Doubt = disagreement | shares_only
 pub Doubt is Json
 
-pub data Standing { tally: Tally, doubts: List<Doubt> }
+// What a settlement says of its trip. The reason isn't here, so it can't get into the totals.
+pub data Answer { day: Date, ground_id: GroundId, lines: Catch }
 
-pub fn of(reports: [Report]) -> Standing {
+pub data Standing {
+  // A settled trip's has the settled day, ground and catch, but still its reports' disagreements.
+  tally: Tally,
+  is_settled: Bool,
+  reported_count: Int,
+  doubts: List<Doubt>,
+}
+
+// `answer` is none unless the trip is settled.
+pub fn of(reports: [Report], answer: Answer?) -> Standing {
   require not reports.is_empty()
 
   reported = counting.tally(reports)
+  reported_count = total(reported.lines)
+  if answer is some(settled) {
+    tally = Tally {
+      day: settled.day,
+      ground_id: settled.ground_id,
+      lines: counting.recount(reports, settled.lines).lines,
+      counted_ids: [],
+      disagreements: reported.disagreements,
+    }
+
+    return Standing { tally, is_settled: true, reported_count, doubts: [] }
+  }
+
   var doubts = List<Doubt>()
   if not reported.disagreements.is_empty() { doubts.push(:disagreement) }
   if reports.all(report => report.scope == :share) { doubts.push(:shares_only) }
-  Standing { tally: reported, doubts }
+  Standing { tally: reported, is_settled: false, reported_count, doubts }
+}
+
+pub fn Standing.treatment_of(self, id: ReportId) -> Treatment {
+  if @is_settled { :settled } else { @tally.treatment_of(id) }
 }

@@ -11,7 +11,7 @@ import ./ids { GroundId, TripId }
 import ./monthly { CountedTrip, DoubtfulMark, GroundTotal, Mark }
 import ./reports { Heading, LineView, Original }
 import ./suggestions
-import ./trips
+import ./trips { Loaded, Trip }
 
 pub fn add_routes(edit router: http.Router<Text>) {
   // One batch of the largest trips takes more than the usual limit.
@@ -61,30 +61,36 @@ fn show_totals(reader: Reader, edit tx: Tx, month: YearMonth) -> MonthView {
 
 // Counts each current trip that has a report from this month.
 fn count_trips(edit tx: Tx, reader: Reader, month: YearMonth) -> List<CountedTrip> {
-  trip_ids = tx.all<TripId>("""
-    select distinct trip_id from {trips.outings(reader)} outing
-    where day between {month.first_day()} and {month.last_day()} order by trip_id
+  told_here = tx.all<Trip>("""
+    select * from {access.trips_to_read(reader)} where id in (
+      select outing.trip_id from {trips.outings(reader)} outing
+      where outing.day between {month.first_day()} and {month.last_day()})
+    order by id
     """)
 
   // Batches keep a busy month's reports from all being in memory at once.
   var counted = List<CountedTrip>()
-  for batch in trip_ids.chunks(100) {
-    for at, originals in trips.reports_of(edit tx, reader, batch) {
-      counted.push(count_trip(batch[at], originals))
-    }
+  for batch in told_here.chunks(100) {
+    for loaded in trips.load(edit tx, reader, batch) { counted.push(count_trip(loaded)) }
   }
 
   counted
 }
 
-fn count_trip(id: TripId, originals: [Original]) -> CountedTrip {
-  told =
-    originals.map(original => monthly.cell_of(original.heading.day, original.heading.ground_id))
-  CountedTrip { id, standing: trips.standing_of(originals), told }
+fn count_trip(loaded: Loaded) -> CountedTrip {
+  told = loaded.originals.map(
+    original => monthly.cell_of(original.heading.day, original.heading.ground_id)
+  )
+  CountedTrip { id: loaded.trip.id, standing: loaded.standing(), told }
 }
 
 // What a trip adds to the council's totals doesn't depend on its boat or its reports' notes.
-pub proof fn boats_and_notes_stay_hidden(id: TripId, a: [Original], b: [Original]) {
+pub proof fn boats_and_notes_stay_hidden(one: Loaded, other: Loaded) {
+  spec a = one.originals
+  spec b = other.originals
+
+  require identical(one.trip, Trip { ..other.trip, boat_id: one.trip.boat_id })
+  require identical(one.answer, other.answer)
   require a.size == b.size
   require every at in 0..a.size {
     identical(a[at].lines, b[at].lines) and identical(a[at].heading, Heading {
@@ -94,8 +100,8 @@ pub proof fn boats_and_notes_stay_hidden(id: TripId, a: [Original], b: [Original
     })
   }
 
-  claim if count_trip(id, a) returns one and count_trip(id, b) returns other {
-    identical(one, other)
+  claim if count_trip(one) returns first and count_trip(other) returns second {
+    identical(first, second)
   }
 
   prove identical(a.map(original => original.to_count()), b.map(original => original.to_count()))

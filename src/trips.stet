@@ -1,5 +1,5 @@
-// A trip is a set of reports that tell of one outing. That set never changes, and so nor does the
-// trip's count. Each report starts in a trip of its own.
+// A trip is a set of reports that tell of one outing. That set never changes, so only a
+// settlement can change the trip's count. Each report starts in a trip of its own.
 import error
 import format { Flat }
 import json { Json }
@@ -16,7 +16,8 @@ import ./catches
 import ./counting { Disagreement, Tally, Treatment }
 import ./ids { BoatId, GroundId, ReportId, TripId }
 import ./reports { LineView, Original, ReportView }
-import ./standing { Doubt, Standing }
+import ./settlements { SettlementView }
+import ./standing { Answer, Doubt, Standing }
 
 pub fn add_routes(edit router: http.Router<Text>) {
   // A full page of the largest trips comes close to the usual limit.
@@ -34,6 +35,7 @@ pub data Trip is Json, Row {
   state: State,
   merged_into: TripId?,
   withdrawn_because: Text?,
+  is_settled: Bool,
 }
 
 // Like a report, a trip is never deleted.
@@ -119,8 +121,21 @@ pub fn tally(originals: [Original]) -> Tally {
   counting.tally(originals.map(original => original.to_count()))
 }
 
-pub fn standing_of(originals: [Original]) -> Standing {
-  standing.of(originals.map(original => original.to_count()))
+// A trip, with all that its count depends on.
+pub data Loaded { trip: Trip, originals: List<Original>, answer: Answer? }
+
+pub fn load(edit tx: Tx, reader: Reader, wanted: [Trip]) -> List<Loaded> {
+  settled_ids = wanted.filter(trip => trip.is_settled).map(trip => trip.id)
+  var answers = settlements.last_answers(edit tx, reader, settled_ids), loaded = List<Loaded>()
+  for at, originals in take reports_of(edit tx, reader, wanted.map(trip => trip.id)) {
+    loaded.push(Loaded { trip: wanted[at], originals, answer: answers.swap_remove(wanted[at].id) })
+  }
+
+  loaded
+}
+
+pub fn Loaded.standing(self) -> Standing {
+  standing.of(@originals.map(original => original.to_count()), @answer)
 }
 
 // ## Showing
@@ -132,35 +147,45 @@ pub data TripView {
   day: Date,
   ground_id: GroundId,
   count: Int,
+  reported_count: Int,
   lines: List<LineView>,
   disagreements: List<Disagreement>,
   doubts: List<Doubt>,
   reports: List<TreatedReport>,
+  settlements: List<SettlementView>,
 }
 
 pub TripView is Json { lines as "catch" }
 
-fn Trip.view(self, originals: [Original]) -> TripView {
-  stands = standing_of(originals)
+fn Loaded.view(self, take history: List<SettlementView>) -> TripView {
+  stands = @standing()
   counted = stands.tally
   TripView {
-    trip: Flat(self),
+    trip: Flat(@trip),
     day: counted.day,
     ground_id: counted.ground_id,
     count: catches.total(counted.lines),
+    reported_count: stands.reported_count,
     lines: reports.view_of(counted.lines),
     disagreements: counted.disagreements,
     doubts: stands.doubts,
-    reports: originals.map(original => TreatedReport {
+    reports: @originals.map(original => TreatedReport {
       report: Flat(original.view()),
-      treatment: counted.treatment_of(original.heading.id),
+      treatment: stands.treatment_of(original.heading.id),
     }),
+    settlements: history,
   }
+}
+
+fn views_of(edit tx: Tx, recorder: Recorder, shown: [Trip]) -> List<TripView> {
+  loaded = load(edit tx, recorder.caller, shown)
+  histories = settlements.histories(edit tx, recorder, shown.map(trip => trip.id))
+  List.filled_by(shown.size, at => loaded[at].view(histories[at]))
 }
 
 pub fn show_trip(recorder: Recorder, edit tx: Tx, id: TripId) -> TripView {
   trip = find(edit tx, recorder, id)
-  trip.view(reports_of(edit tx, recorder.caller, [id])[0])
+  views_of(edit tx, recorder, [trip])[0]
 }
 
 data Filter is http.Query {
@@ -178,14 +203,17 @@ fn list_trips(
   paging: owned.Wanted<50>,
 ) -> Page<TripView> {
   var rows = access.trips(recorder).where("state = {filter.state}")
-  if filter.flagged is some(flagged) { rows = rows.where("is_flagged = {flagged}") }
+  if filter.flagged is some(flagged) {
+    rows = rows.where("(is_flagged and not is_settled) = {flagged}")
+  }
+
   if filter.doubtful is some(doubtful) {
     // This has to agree with `standing.of`.
     rows = rows.where("""
-      {doubtful} = (is_flagged or not exists (
+      {doubtful} = (not is_settled and (is_flagged or not exists (
         select 1 from {access.members(recorder)}
           join {access.reports(recorder)} on report.id = member.report_id
-        where member.trip_id = trip.id and report.scope = 'boat_total'))
+        where member.trip_id = trip.id and report.scope = 'boat_total')))
       """)
   }
 
@@ -197,9 +225,5 @@ fn list_trips(
   }
 
   page = tx.page<Trip>(rows, "id desc", paging.page())
-  originals = reports_of(edit tx, recorder.caller, page.items.map(trip => trip.id))
-  Page {
-    items: List.filled_by(originals.size, at => page.items[at].view(originals[at])),
-    next: page.next,
-  }
+  Page { items: views_of(edit tx, recorder, page.items), next: page.next }
 }

@@ -71,6 +71,10 @@ pub fn boat_total(fisher: Int, take figures: List<(Int, Name)>) -> Told {
 
 data SentLine is json.Json { fish_id: Int, count: Int }
 
+fn lines_of(figures: [(Int, Name)]) -> List<SentLine> {
+  figures.map(((count, name)) => SentLine { fish_id: name.id, count })
+}
+
 pub fn Told.body(self) -> Text {
   json.object()
     .put("fisher_id", @fisher)
@@ -78,7 +82,7 @@ pub fn Told.body(self) -> Text {
     .put("ground_id", @ground)
     .put("day", @day)
     .put("scope", @scope.name)
-    .put("catch", @figures.map(((count, name)) => SentLine { fish_id: name.id, count }))
+    .put("catch", lines_of(@figures))
     .put("note", @note)
     .finish()
 }
@@ -96,6 +100,41 @@ pub fn listed(recorder: TestClient, query: Str) -> List<Int> {
 
 pub fn merge(recorder: TestClient, trip_ids: [Int]) -> Reply {
   recorder.post("/merges", json.object().put("trip_ids", trip_ids).finish())
+}
+
+// Enters the reports and merges them, and returns the id of that trip.
+pub fn enter_trip(recorder: TestClient, tellings: [Told]) -> Int {
+  merge(recorder, tellings.map(told => enter(recorder, told))).int_at("id")
+}
+
+// A trip on 2026-12-05, with boat totals of 25 and 22 reef fish, and a share of 5 parrotfish.
+pub fn enter_rounded_up(recorder: TestClient) -> Int {
+  tellings = [
+    boat_total(1, [(25, :reef_fish)]),
+    boat_total(3, [(22, :reef_fish)]),
+    share(2, [(5, :parrotfish)]),
+  ]
+  enter_trip(recorder, tellings.map(told => Told { ..told, day: "2026-12-05" }))
+}
+
+// What a recorder settles a trip at. Whatever is none is left out of the request.
+pub data Ruling {
+  figures: List<(Int, Name)>? = none,
+  day: Text? = none,
+  ground: Int? = none,
+  overrule: Bool = false,
+  reason: Text = "asked the crew",
+}
+
+pub fn ruling(take figures: List<(Int, Name)>) -> Ruling { Ruling { figures } }
+
+pub fn settle(recorder: TestClient, trip_id: Int, ruled: Ruling) -> Reply {
+  var body = json.object().put("reason", ruled.reason)
+  if ruled.figures is some(figures) { body = body.put("catch", lines_of(figures)) }
+  if ruled.day is some(day) { body = body.put("day", day) }
+  if ruled.ground is some(ground) { body = body.put("ground_id", ground) }
+  if ruled.overrule { body = body.put("overrule", true) }
+  recorder.post("/trips/{trip_id}/settle", body.finish())
 }
 
 pub fn separate(recorder: TestClient, trip_id: Int) -> Reply {
