@@ -69,7 +69,11 @@ fn set_up_boat(name: Str) -> Customer {
   trip_ids = List.filled_by(7, _ => enter(recorder, told))
   _ = village.separate(recorder, village.merge(recorder, trip_ids[..2]).int_at("id"))
   _ = village.merge(recorder, trip_ids[2..4])
-  _ = village.settle(recorder, trip_ids[4], village.ruling([(9, :fish)]))
+  for id in trip_ids[4..6] {
+    _ = village.settle(recorder, id, village.ruling([(9, :fish)]))
+  }
+
+  _ = village.reopen(recorder, trip_ids[5])
   _ = village.dismiss(recorder, trip_ids[4..6])
   _ = village.undo_dismissal(recorder, trip_ids[..2])
   _ = village.withdraw(recorder, trip_ids[6])

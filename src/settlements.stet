@@ -21,6 +21,7 @@ import ./trips { TripView }
 
 pub fn add_routes(edit router: http.Router<Text>) {
   router.change("POST /trips/:id/settle", settle_trip)
+  router.change("POST /trips/:id/reopen", reopen_trip)
 }
 
 // ## Settling
@@ -109,6 +110,16 @@ fn insert(edit tx: Tx, recorder: Recorder, id: TripId, number: Int, answer: Answ
     values ({id}, {number}, {answer.day}, {answer.ground_id}, {fish_ids}::bigint[],
       {counts}::bigint[], {reason}, {access.account_id(recorder)})
     """)
+}
+
+// The settlement stays in the trip's history.
+fn reopen_trip(recorder: Recorder, edit tx: Tx, id: TripId) {
+  trip = trips.find_current(edit tx, recorder, id)
+  if not trip.is_settled {
+    fail error.conflict("That trip isn't settled.", code: "not_settled")
+  }
+
+  tx.must_change("update {access.trips(recorder)} set is_settled = false where id = {trip.id}")
 }
 
 // ## Reading

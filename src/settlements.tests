@@ -1,6 +1,9 @@
 import keys
+import tasks
 import server/scenarios { Reply, TestClient }
-import ./village { Ruling, Told, boat_total, enter, ruling, set_up, settle, share, with_server }
+import ./village {
+  Ruling, Told, boat_total, enter, reopen, ruling, set_up, settle, share, with_server,
+}
 
 with scenarios
 with Keys, keys.KeyChecks = village.fake_keys()
@@ -110,5 +113,86 @@ test "a trip takes 20 settlements, and lists them oldest first" {
     for at in 0..20 {
       expect trip.int_at("settlements.{at}.catch.0.count") == at + 1
     }
+
+    expect reopen(recorder, id).status() == 204
+    expect refusal(settle(recorder, id, Ruling {})) == "409 too_many_settlements"
+  })
+}
+
+test "reopening brings back the reports' own count, and keeps the settlements" {
+  with_server(() => {
+    recorder = set_up()
+    id = village.enter_rounded_up(recorder)
+    (before, totals) = (recorder.get("/trips/{id}"), recorder.get("/totals/2026-12").body)
+    _ = settle(recorder, id, ruling([(23, :reef_fish)]))
+    history = settle(recorder, id, Ruling { ..ruling([(4, :reef_fish)]), overrule: true })
+      .json_at("settlements")
+
+    expect reopen(recorder, id).status() == 204
+    after = recorder.get("/trips/{id}")
+    expect after.int_at("count") == 25 and after.int_at("settlements.size") == 2
+    expect after.body.replace(history, "[]") == before.body
+    expect village.listed(recorder, "flagged=true") == [id]
+    expect recorder.get("/totals/2026-12").body == totals
+    expect refusal(reopen(recorder, id)) == "409 not_settled"
+
+    again = settle(recorder, id, Ruling {})
+    expect again.json_at("catch") == `[{"fish_id":4,"count":20},{"fish_id":5,"count":5}]`
+    expect again.json_at("settlements.2.catch") == again.json_at("catch")
+    expect again.int_at("settlements.size") == 3
+  })
+}
+
+test "a withdrawn trip keeps its settlement, but isn't counted and can't be reopened" {
+  with_server(() => {
+    (recorder, council) = (set_up(), village.add_account("elder", "council"))
+    id = enter(recorder, Told { ..share(2, [(2, :reef_fish)]), day: "2026-09-09" })
+    history = settle(recorder, id, ruling([(9, :reef_fish)])).json_at("settlements")
+    expect council.get("/totals/2026-09").int_at("count") == 9
+    expect reopen(council, id).status() == 403 and reopen(recorder, 99).status() == 404
+
+    expect village.withdraw(recorder, id).status() == 204
+    totals = council.get("/totals/2026-09")
+    expect totals.int_at("count") == 0 and totals.json_at("grounds") == "[]"
+    expect refusal(reopen(recorder, id)) == "409 not_current"
+    expect recorder.get("/trips/{id}").json_at("settlements") == history
+  })
+}
+
+// ## Several at once
+
+test "when recorders settle a trip at once, it takes only as many as it has room for" {
+  with_server(() => {
+    recorder = set_up()
+    id = enter(recorder, share(1, []))
+    for _ in 0..18 { _ = settle(recorder, id, Ruling {}) }
+    replies = tasks.map_index(4, at => settle(recorder, id, ruling([(at + 1, :tuna)])))
+    expect replies.map(reply => reply.status()).sorted() == [200, 200, 409, 409]
+
+    trip = recorder.get("/trips/{id}")
+    expect trip.int_at("settlements.size") == 20 and replies.any(reply => reply.body == trip.body)
+  })
+}
+
+test "when recorders reopen a trip at once, only one of them does" {
+  with_server(() => {
+    recorder = set_up()
+    id = enter(recorder, share(1, []))
+    _ = settle(recorder, id, Ruling {})
+    expect tasks.map_index(3, _ => reopen(recorder, id).status()).sorted() == [204, 409, 409]
+  })
+}
+
+test "a settlement is recorded whole and once, whatever fails" {
+  set_time_limit(5m)
+  with_server(() => {
+    recorder = set_up()
+    id = enter(recorder, share(1, [(3, :tuna)]))
+    retrying = recorder.with_header("idempotency-key", "k")
+    _ = simulate(() => settle(retrying, id, ruling([(9, :tuna)])))
+    expect settle(retrying, id, ruling([(9, :tuna)])).status() == 200
+
+    trip = recorder.get("/trips/{id}")
+    expect trip.int_at("count") == 9 and trip.int_at("settlements.size") == 1
   })
 }

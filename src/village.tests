@@ -137,6 +137,10 @@ pub fn settle(recorder: TestClient, trip_id: Int, ruled: Ruling) -> Reply {
   recorder.post("/trips/{trip_id}/settle", body.finish())
 }
 
+pub fn reopen(recorder: TestClient, trip_id: Int) -> Reply {
+  recorder.post("/trips/{trip_id}/reopen", "")
+}
+
 pub fn separate(recorder: TestClient, trip_id: Int) -> Reply {
   recorder.post("/trips/{trip_id}/separate", "")
 }
