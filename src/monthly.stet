@@ -21,15 +21,26 @@ fn CountedTrip.cell(self) -> Cell { cell_of(@standing.tally.day, @standing.tally
 pub data Mark is Json { trip_id: TripId, count: Int, disagreements: List<Disagreement> }
 pub data DoubtfulMark is Json { trip_id: TripId, count: Int, doubts: List<Doubt> }
 
+pub data SettledMark is Json {
+  trip_id: TripId,
+  count: Int,
+  reported_count: Int,
+  disagreements: List<Disagreement>,
+}
+
 pub data GroundTotal {
   ground_id: GroundId,
   trips: Int = 0,
   lines: Catch = [],
   disputed: List<Mark> = [],
   doubtful: List<DoubtfulMark> = [],
+  settled: List<SettledMark> = [],
 
   // Trips that a report puts here, but that are counted on another ground or in another month.
   counted_elsewhere: List<TripId> = [],
+
+  // Whether an unsettled trip is disputed here, or is counted elsewhere.
+  has_disagreements: Bool = false,
 }
 
 spec fn belongs(trip: CountedTrip, month: YearMonth, ground_id: GroundId) -> Bool {
@@ -38,7 +49,8 @@ spec fn belongs(trip: CountedTrip, month: YearMonth, ground_id: GroundId) -> Boo
     and trip.standing.tally.day.month == month.month
 }
 
-// The ground has each of its trips once and no others, and marks those whose reports disagree.
+// The ground has each of its trips once and no others, and marks those whose reports disagree:
+// as disputed, or else as settled.
 spec fn is_right(ground: GroundTotal, month: YearMonth, trips: [CountedTrip]) -> Bool {
   count = trips.sum(trip => {
     if belongs(trip, month, ground.ground_id) { size_of(trip.standing.tally.lines) } else { 0 }
@@ -48,7 +60,11 @@ spec fn is_right(ground: GroundTotal, month: YearMonth, trips: [CountedTrip]) ->
     and ground.trips == trips.count(trip => belongs(trip, month, ground.ground_id))
     and every trip in trips {
       if belongs(trip, month, ground.ground_id) and trip.standing.tally.disagreements.size > 0 {
-        any mark in ground.disputed { mark.trip_id == trip.id }
+        if trip.standing.is_settled {
+          any mark in ground.settled { mark.trip_id == trip.id }
+        } else {
+          any mark in ground.disputed { mark.trip_id == trip.id }
+        }
       }
     }
 }
@@ -70,6 +86,7 @@ spec fn has_true_marks(ground: GroundTotal, month: YearMonth, trips: [CountedTri
   every mark in ground.disputed {
     mark.disagreements.size > 0 and any trip in trips {
       belongs(trip, month, ground.ground_id)
+        and not trip.standing.is_settled
         and mark.trip_id == trip.id
         and mark.count == size_of(trip.standing.tally.lines)
         and identical(mark.disagreements, trip.standing.tally.disagreements)
@@ -161,6 +178,7 @@ fn total_of(cell: Cell, trips: [CountedTrip]) -> GroundTotal {
       ground.add(trip)
     } else if trip.told.has(cell) {
       ground.counted_elsewhere.push(trip.id)
+      if not trip.standing.is_settled { ground.has_disagreements = true }
     }
   }
 
@@ -169,15 +187,19 @@ fn total_of(cell: Cell, trips: [CountedTrip]) -> GroundTotal {
 }
 
 fn GroundTotal.add(edit self, trip: CountedTrip) {
-  Tally { lines, disagreements, .. } = trip.standing.tally
-  doubts = trip.standing.doubts
+  Standing { tally, is_settled, reported_count, doubts } = trip.standing
+  Tally { lines, disagreements, .. } = tally
+  count = total(lines)
   @trips += 1
   @lines += lines
-  if not disagreements.is_empty() {
-    @disputed.push(Mark { trip_id: trip.id, count: total(lines), disagreements })
+  if is_settled {
+    @settled.push(SettledMark { trip_id: trip.id, count, reported_count, disagreements })
+  } else if not disagreements.is_empty() {
+    @disputed.push(Mark { trip_id: trip.id, count, disagreements })
+    @has_disagreements = true
   }
 
   if not doubts.is_empty() {
-    @doubtful.push(DoubtfulMark { trip_id: trip.id, count: total(lines), doubts })
+    @doubtful.push(DoubtfulMark { trip_id: trip.id, count, doubts })
   }
 }

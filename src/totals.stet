@@ -1,4 +1,5 @@
-// The council's monthly totals. They name no fisher and no boat.
+// The council's monthly totals. They name no fisher and no boat, and give no reason for a
+// settlement.
 import json { Json }
 import sql { Row }
 import time { YearMonth }
@@ -8,7 +9,7 @@ import server/verbs { Verbs }
 import ./access { Reader }
 import ./catches
 import ./ids { GroundId, TripId }
-import ./monthly { CountedTrip, DoubtfulMark, GroundTotal, Mark }
+import ./monthly { CountedTrip, DoubtfulMark, GroundTotal, Mark, SettledMark }
 import ./reports { Heading, LineView, Original }
 import ./suggestions
 import ./trips { Loaded, Trip }
@@ -27,6 +28,7 @@ data GroundView {
   has_disagreements: Bool,
   disputed: List<Mark>,
   doubtful: List<DoubtfulMark>,
+  settled: List<SettledMark>,
   counted_elsewhere: List<TripId>,
 }
 
@@ -59,7 +61,7 @@ fn show_totals(reader: Reader, edit tx: Tx, month: YearMonth) -> MonthView {
   }
 }
 
-// Counts each current trip that has a report from this month.
+// Counts each current trip that has a report from this month. A settled day is always a report's.
 fn count_trips(edit tx: Tx, reader: Reader, month: YearMonth) -> List<CountedTrip> {
   told_here = tx.all<Trip>("""
     select * from {access.trips_to_read(reader)} where id in (
@@ -114,9 +116,10 @@ fn view(ground: GroundTotal, name: Str) -> GroundView {
     trips: ground.trips,
     count: catches.total(ground.lines),
     lines: reports.view_of(ground.lines),
-    has_disagreements: not (ground.disputed.is_empty() and ground.counted_elsewhere.is_empty()),
+    has_disagreements: ground.has_disagreements,
     disputed: ground.disputed,
     doubtful: ground.doubtful,
+    settled: ground.settled,
     counted_elsewhere: ground.counted_elsewhere,
   }
 }

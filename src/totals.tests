@@ -1,7 +1,9 @@
 import keys
 import server/scenarios { Reply, TestClient, anonymous }
 import server/two_worlds
-import ./village { Told, add_account, boat_total, enter, set_up, share, with_server }
+import ./village {
+  Ruling, Told, add_account, boat_total, enter, ruling, set_up, settle, share, with_server,
+}
 
 with scenarios
 with Keys, keys.KeyChecks = village.fake_keys()
@@ -85,7 +87,83 @@ test "the council is told of a trip that has only shares, on the ground where it
   })
 }
 
-// Makes a trip with every kind of disagreement, an open suggestion and a withdrawn report.
+test "the council is told of each settled trip, and of what its reports alone count" {
+  with_server(() => {
+    (recorder, council) = (set_up(), add_account("elder", "council"))
+    a = village.enter_rounded_up(recorder)
+    _ = settle(recorder, a, Ruling { ..ruling([(23, :reef_fish)]), reason: "Teina rounded up" })
+    a_mark = `{"trip_id":4,"count":23,"reported_count":25,"disagreements":`
+      + `[{"problem":"boat_totals_differ","report_ids":[1,2],"difference":3}]}`
+
+    first = council.get("/totals/2026-12")
+    expect first.int_at("count") == 23 and first.json_at("grounds.0.settled") == "[{a_mark}]"
+    expect first.json_at("grounds.0.has_disagreements") == "false"
+    expect first.json_at("grounds.0.disputed") == "[]"
+      and first.json_at("grounds.0.doubtful") == "[]"
+    expect not first.contains("Teina")
+
+    _ = village.reopen(recorder, a)
+    expect council.get("/totals/2026-12").int_at("grounds.0.disputed.0.trip_id") == a
+    _ = settle(recorder, a, Ruling {})
+
+    shares = [share(1, [(6, :reef_fish)]), share(2, [(4, :reef_fish)])]
+    b = village.enter_trip(recorder, shares.map(told => Told { ..told, day: "2026-12-10" }))
+    expect village.listed(recorder, "doubtful=true") == [b]
+    expect village.listed(recorder, "flagged=true").is_empty()
+    second = council.get("/totals/2026-12")
+    expect second.int_at("count") == 35 and second.json_at("grounds.0.has_disagreements") == "false"
+    expect second.json_at("grounds.0.doubtful")
+      == `[{"trip_id":7,"count":10,"doubts":["shares_only"]}]`
+
+    _ = settle(recorder, b, ruling([(30, :reef_fish)]))
+    third = council.get("/totals/2026-12")
+    expect third.int_at("count") == 55 and third.json_at("grounds.0.doubtful") == "[]"
+    expect third.int_at("grounds.0.settled.0.trip_id") == a
+    expect third.json_at("grounds.0.settled.1")
+      == `{"trip_id":7,"count":30,"reported_count":10,"disagreements":[]}`
+  })
+}
+
+test "a settled trip is counted in its settled month and ground, and named in the others" {
+  with_server(() => {
+    recorder = set_up()
+    id = village.enter_trip(recorder, [
+      Told { ..boat_total(1, [(12, :reef_fish)]), day: "2026-10-31" },
+      Told { ..share(2, [(3, :reef_fish)]), day: "2026-11-01", ground: 2 },
+    ])
+    expect recorder.get("/totals/2026-10").int_at("count") == 12
+    expect settle(recorder, id, Ruling { day: "2026-11-02" }).text_at("code") == "not_told"
+
+    trip = settle(recorder, id, Ruling { day: "2026-11-01", ground: 2 })
+    expect trip.text_at("day") == "2026-11-01" and trip.int_at("ground_id") == 2
+    expect lines_in(recorder, "2026-11") == ["ground 2: 12 fish, 1 settled, [] elsewhere"]
+    expect lines_in(recorder, "2026-10") == ["ground 1: 0 fish, 0 settled, [{id}] elsewhere"]
+
+    // The ground goes back to the reports' own, though no report has it on that day.
+    _ = settle(recorder, id, Ruling { day: "2026-11-01" })
+    expect lines_in(recorder, "2026-11") == [
+      "ground 1: 12 fish, 1 settled, [] elsewhere",
+      "ground 2: 0 fish, 0 settled, [{id}] elsewhere",
+    ]
+    expect lines_in(recorder, "2026-10") == ["ground 1: 0 fish, 0 settled, [{id}] elsewhere"]
+  })
+}
+
+// Describes each ground of a month that should have no disagreements.
+fn lines_in(reader: TestClient, month: Str) -> List<Text> {
+  totals = reader.get("/totals/{month}")
+  List.filled_by(totals.int_at("grounds.size"), at => {
+    ground = "grounds.{at}"
+    expect totals.json_at("{ground}.has_disagreements") == "false"
+    (id, count) = (totals.int_at("{ground}.ground_id"), totals.int_at("{ground}.count"))
+    settled = totals.int_at("{ground}.settled.size")
+    elsewhere = totals.json_at("{ground}.counted_elsewhere")
+    "ground {id}: {count} fish, {settled} settled, {elsewhere} elsewhere"
+  })
+}
+
+// Makes a trip with every kind of disagreement, an open suggestion, a withdrawn report and a
+// settled trip, whose reason is the note.
 fn enter_dispute(recorder: TestClient, skipper: Int, hand: Int, boat: Int, note: Str) -> Reply {
   parts = [
     boat_total(skipper, [(10, :tuna)]),
@@ -98,6 +176,7 @@ fn enter_dispute(recorder: TestClient, skipper: Int, hand: Int, boat: Int, note:
   ].map(told => enter(recorder, Told { ..told, boat, note }))
 
   _ = village.withdraw(recorder, parts[6])
+  _ = settle(recorder, parts[5], Ruling { ..ruling([(7, :tuna)]), reason: "said {note}" })
   village.merge(recorder, parts[..5])
 }
 
@@ -111,6 +190,11 @@ test "the council can't tell which fishers or boat made a catch, or what was not
       () => enter_dispute(recorder, skipper: 1, hand: 2, boat: 1, note: "by the pass"),
       () => enter_dispute(recorder, skipper: 3, hand: 1, boat: 2, note: "unsure"),
     )
+    for outsider in [council, anonymous()] {
+      _ = settle(outsider, 6, Ruling {})
+      _ = village.reopen(outsider, 6)
+    }
+
     worlds.also_get(["/totals/2027-01", "/totals/2027-02"])
   })
 }
