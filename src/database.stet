@@ -374,5 +374,23 @@ pub Migrations is db.Schema {
         """,
     ),
     db_rules.on_insert("trip_starts_unsettled", "trip", "not new.is_settled"),
+    // A part can't be settled or reopened while it's merged, so this is worked out just once.
+    db.step(
+      "record_settled_parts",
+      "alter table trip add has_settled_part boolean not null default false",
+    ),
+    db_rules.on_insert(
+      "trip_knows_of_settled_parts",
+      "trip",
+      """
+        new.has_settled_part = (new.size > 1 and exists (select 1 from trip part
+          where part.merged_into = new.id and (part.is_settled or part.has_settled_part)))
+        """,
+    ),
+    db_rules.on_update(
+      "trip_remembers_settled_parts",
+      "trip",
+      "new.has_settled_part = old.has_settled_part",
+    ),
   ]
 }

@@ -320,3 +320,17 @@ test "a merged trip can't start out settled" {
     ])
   })
 }
+
+test "a merged trip can't hide that a part is settled" {
+  with_nested_merge(() => {
+    write([add_settlement, settle_4])
+    expect_refusal_of_all("trip_knows_of_settled_parts", [
+      "insert into trip (id, boat_id, size, is_flagged, added_by) values (7, 1, 4, false, 1)",
+      "insert into member select 7, id from report",
+      "update trip set state = 'merged', merged_into = 7 where id in (4, 6)",
+    ])
+
+    expect village.merge(village.admin(), [4, 6]).status() == 201
+    expect_refusal("trip_remembers_settled_parts", "update trip set has_settled_part = false")
+  })
+}

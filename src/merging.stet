@@ -43,7 +43,8 @@ fn merge(recorder: Recorder, edit tx: Tx, new: NewMerge) -> Created<TripView> {
     )
   }
 
-  merged = trips.add(edit tx, recorder, boat_id, report_ids)
+  has_settled_part = parts.any(part => part.is_settled or part.has_settled_part)
+  merged = trips.add(edit tx, recorder, boat_id, report_ids, has_settled_part)
   tx.must_change("""
     update {access.trips(recorder)} set state = 'merged', merged_into = {merged.id}
     where id = any({part_ids})

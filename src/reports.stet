@@ -47,7 +47,7 @@ const earliest_day = Date { year: 1950, month: 1, day: 1 }
 
 fn add_report(recorder: Recorder, edit tx: Tx, new: NewReport) -> Created<Added> {
   // A new report is never merged with another.
-  claim before trips.add(_, _, _, report_ids) { report_ids.size == 1 }
+  claim before trips.add(_, _, _, report_ids, _) { report_ids.size == 1 }
 
   error.check(
     new.day >= earliest_day,
@@ -81,7 +81,8 @@ fn add_report(recorder: Recorder, edit tx: Tx, new: NewReport) -> Created<Added>
   })
 
   _ = tx.insert_all(access.report_lines(recorder), lines)
-  Created(Added { id, trip_id: trips.add(edit tx, recorder, new.boat_id, [id]).id })
+  trip = trips.add(edit tx, recorder, new.boat_id, [id], has_settled_part: false)
+  Created(Added { id, trip_id: trip.id })
 }
 
 // The service doesn't know the atoll's time zone, so it goes by the earliest, which is UTC+14.

@@ -159,7 +159,88 @@ test "a withdrawn trip keeps its settlement, but isn't counted and can't be reop
   })
 }
 
+// ## Merging
+
+test "a merge sets a settlement aside, and separating brings back just that one" {
+  with_server(() => {
+    recorder = set_up()
+    _ = settle(recorder, village.enter_rounded_up(recorder), Ruling {})
+    shares = [(1, 6), (2, 4), (3, 7)].map(((fisher, count)) => Told {
+      ..share(fisher, [(count, :reef_fish)]),
+      day: "2026-12-10",
+    })
+
+    b = village.enter_trip(recorder, shares[..2])
+    settled = settle(recorder, b, ruling([(30, :reef_fish)])).body
+    c = enter(recorder, shares[2])
+    apart = recorder.get("/totals/2026-12")
+    expect apart.int_at("count") == 62
+
+    suggested = recorder.get("/suggestions")
+    expect suggested.json_at("items.0.trip_ids") == "[{b},{c}]"
+    expect suggested.int_at("items.0.count_apart") == 37
+    expect suggested.int_at("items.0.count_if_merged") == 17
+
+    merged = village.merge(recorder, [b, c])
+    d = merged.int_at("id")
+    expect merged.int_at("count") == 17 and merged.json_at("settlements") == "[]"
+    expect merged.json_at("doubts") == `["shares_only","settled_part"]`
+    expect recorder.get("/totals/2026-12").int_at("count") == 42
+    expect refusal(settle(recorder, b, Ruling {})) == "409 not_current"
+    expect refusal(reopen(recorder, b)) == "409 not_current"
+
+    _ = settle(recorder, d, ruling([(31, :reef_fish)]))
+    expect recorder.get("/totals/2026-12").int_at("count") == 56
+    expect village.separate(recorder, d).status() == 200
+    expect recorder.get("/trips/{b}").body == settled
+    late = recorder.get("/trips/{c}")
+    expect late.int_at("count") == 7 and late.json_at("is_settled") == "false"
+    expect recorder.get("/totals/2026-12").body == apart.body
+    expect recorder.get("/trips/{d}").int_at("count") == 31
+  })
+}
+
+test "a settled part is a doubt however many merges back it is, but a reopened one isn't" {
+  is_reopened = each(false, true)
+  with_server(() => {
+    recorder = set_up()
+    parts = List.filled_by(4, _ => enter(recorder, boat_total(1, [(9, :tuna)])))
+    _ = settle(recorder, parts[0], ruling([(8, :tuna)]))
+    if is_reopened { _ = reopen(recorder, parts[0]) }
+
+    var id = parts[0]
+    for part in parts[1..] {
+      id = village.merge(recorder, [id, part]).int_at("id")
+      expect settle(recorder, id, Ruling {}).json_at("doubts") == "[]"
+      _ = reopen(recorder, id)
+      expect recorder.get("/trips/{id}").json_at("doubts")
+        == if is_reopened { "[]" } else { `["settled_part"]` }
+      expect village.listed(recorder, "doubtful=true") == if is_reopened { [] } else { [id] }
+    }
+  })
+}
+
 // ## Several at once
+
+test "a merge knows of a settlement or a reopening that races it, in any order of tasks" {
+  set_time_limit(5m)
+  was_settled = each(false, true)
+  with_server(() => {
+    recorder = set_up()
+    parts = [1, 2].map(fisher => enter(recorder, boat_total(fisher, [(3, :tuna)])))
+    if was_settled { _ = settle(recorder, parts[0], Ruling {}) }
+    replies = simulate(only: [], () => tasks.map_index(2, at => {
+      if at == 0 { return village.merge(recorder, parts) }
+      if was_settled { reopen(recorder, parts[0]) } else { settle(recorder, parts[0], Ruling {}) }
+    }))
+
+    came_first = replies[1].status() == if was_settled { 204 } else { 200 }
+    expect came_first or refusal(replies[1]) == "409 not_current"
+    is_settled = was_settled != came_first
+    expect recorder.get("/trips/{parts[0]}").json_at("is_settled") == "{is_settled}"
+    expect replies[0].json_at("doubts") == if is_settled { `["settled_part"]` } else { "[]" }
+  })
+}
 
 test "when recorders settle a trip at once, it takes only as many as it has room for" {
   with_server(() => {

@@ -6,7 +6,7 @@ import ./counting { Report, Tally, Treatment }
 import ./ids { GroundId, ReportId }
 
 // A reason to ask the crew about a trip.
-pub type Doubt = disagreement | shares_only
+pub type Doubt = disagreement | shares_only | settled_part
 pub Doubt is Json
 
 // What a settlement says of its trip. The reason isn't here, so it can't get into the totals.
@@ -21,7 +21,7 @@ pub data Standing {
 }
 
 // `answer` is none unless the trip is settled.
-pub fn of(reports: [Report], answer: Answer?) -> Standing {
+pub fn of(reports: [Report], answer: Answer?, has_settled_part: Bool) -> Standing {
   require not reports.is_empty()
 
   reported = counting.tally(reports)
@@ -41,6 +41,7 @@ pub fn of(reports: [Report], answer: Answer?) -> Standing {
   var doubts = List<Doubt>()
   if not reported.disagreements.is_empty() { doubts.push(:disagreement) }
   if reports.all(report => report.scope == :share) { doubts.push(:shares_only) }
+  if has_settled_part { doubts.push(:settled_part) }
   Standing { tally: reported, is_settled: false, reported_count, doubts }
 }
 

@@ -12,7 +12,7 @@ import ./access { Reader, Recorder }
 import ./catches { total }
 import ./counting { Disagreement }
 import ./ids { ReportId, TripId }
-import ./trips
+import ./trips { Trip }
 
 pub fn add_routes(edit router: http.Router<Text>) {
   router.query("GET /suggestions", list_suggestions)
@@ -25,6 +25,8 @@ type Likeness = same_day_and_ground | same_day | next_day
 
 // `rank` is the position of the pair's Likeness.
 data Pair is Row { rank: Int, first_id: TripId, second_id: TripId }
+
+fn Pair.trip_ids(self) -> List<TripId> { [@first_id, @second_id] }
 
 data Candidate is Row { outing: trips.Outing, is_wanted: Bool? }
 data Span is Row { first_day: Date, last_day: Date }
@@ -104,17 +106,21 @@ fn list_suggestions(
 ) -> Page<Suggestion> {
   listed = pairs(edit tx, recorder.caller, filter.month, filter.dismissed)
   page = tx.page<Pair>(listed, "rank, first_id, second_id", paging.page())
-  Page { items: page.items.map(pair => preview(edit tx, recorder, pair)), next: page.next }
+  ids = page.items.flat_map(pair => pair.trip_ids())
+  named = tx.all<Trip>("select * from {access.trips(recorder)} where id = any({ids})")
+  Page { items: page.items.map(pair => preview(edit tx, recorder, pair, named)), next: page.next }
 }
 
-fn preview(edit tx: Tx, recorder: Recorder, pair: Pair) -> Suggestion {
-  trip_ids: List<TripId> = [pair.first_id, pair.second_id]
-  parts = trips.reports_of(edit tx, recorder.caller, trip_ids)
-  merged = trips.tally(parts[0] + parts[1])
+// `named` has the pair's trips among others.
+fn preview(edit tx: Tx, recorder: Recorder, pair: Pair, named: [Trip]) -> Suggestion {
+  trip_ids = pair.trip_ids()
+  own = named.filter(trip => trip_ids.has(trip.id)).sorted_by(trip => trip.id)
+  parts = trips.load(edit tx, recorder.caller, own)
+  merged = trips.tally(parts[0].originals + parts[1].originals)
   Suggestion {
     trip_ids,
     likeness: Likeness.all[pair.rank],
-    count_apart: parts.sum(part => total(trips.tally(part).lines)),
+    count_apart: parts.sum(part => total(part.standing().tally.lines)),
     count_if_merged: total(merged.lines),
     disagreements_if_merged: merged.disagreements,
   }

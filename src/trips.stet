@@ -29,30 +29,40 @@ pub fn add_routes(edit router: http.Router<Text>) {
 pub type State = current | merged | separated | withdrawn
 pub State is Json, Row
 
-pub data Trip is Json, Row {
+pub data Trip is Row {
   id: TripId,
   boat_id: BoatId,
   state: State,
   merged_into: TripId?,
   withdrawn_because: Text?,
   is_settled: Bool,
+  has_settled_part: Bool = false,  // However many merges back. It's shown among the doubts.
 }
+
+pub Trip is Json { skip has_settled_part }
 
 // Like a report, a trip is never deleted.
 pub Trip is row_ids.Searchable { skip withdrawn_because }
 
 data Member is Row { trip_id: TripId, report_id: ReportId }
 
-pub fn add(edit tx: Tx, recorder: Recorder, boat_id: BoatId, report_ids: [ReportId]) -> Trip {
+pub fn add(
+  edit tx: Tx,
+  recorder: Recorder,
+  boat_id: BoatId,
+  report_ids: [ReportId],
+  has_settled_part: Bool,
+) -> Trip {
   // The flag that's saved says whether the tally of those same reports has a disagreement.
-  claim before insert(_, _, _, saved_ids, is_flagged) {
+  claim before insert(_, _, _, saved_ids, is_flagged, _) {
     any reports.load(_, _, loaded_ids) returned loaded {
       loaded_ids == saved_ids and is_flagged == (tally(loaded.values()).disagreements.size > 0)
     }
   }
 
   originals = reports.load(edit tx, recorder.caller, report_ids).values()
-  insert(edit tx, recorder, boat_id, report_ids, not tally(originals).disagreements.is_empty())
+  is_flagged = not tally(originals).disagreements.is_empty()
+  insert(edit tx, recorder, boat_id, report_ids, is_flagged, has_settled_part)
 }
 
 fn insert(
@@ -61,10 +71,12 @@ fn insert(
   boat_id: BoatId,
   report_ids: [ReportId],
   is_flagged: Bool,
+  has_settled_part: Bool,
 ) -> Trip {
   trip = row.required(tx.execute_one<Trip>("""
-    insert into {access.trips(recorder)} (boat_id, size, is_flagged, added_by)
-    values ({boat_id}, {report_ids.size}, {is_flagged}, {access.account_id(recorder)})
+    insert into {access.trips(recorder)} (boat_id, size, is_flagged, has_settled_part, added_by)
+    values ({boat_id}, {report_ids.size}, {is_flagged}, {has_settled_part},
+      {access.account_id(recorder)})
     returning *
     """))
 
@@ -121,7 +133,7 @@ pub fn tally(originals: [Original]) -> Tally {
   counting.tally(originals.map(original => original.to_count()))
 }
 
-// A trip, with all that its count depends on.
+// A trip, with all that its count and its doubts depend on.
 pub data Loaded { trip: Trip, originals: List<Original>, answer: Answer? }
 
 pub fn load(edit tx: Tx, reader: Reader, wanted: [Trip]) -> List<Loaded> {
@@ -135,7 +147,7 @@ pub fn load(edit tx: Tx, reader: Reader, wanted: [Trip]) -> List<Loaded> {
 }
 
 pub fn Loaded.standing(self) -> Standing {
-  standing.of(@originals.map(original => original.to_count()), @answer)
+  standing.of(@originals.map(original => original.to_count()), @answer, @trip.has_settled_part)
 }
 
 // ## Showing
@@ -210,7 +222,7 @@ fn list_trips(
   if filter.doubtful is some(doubtful) {
     // This has to agree with `standing.of`.
     rows = rows.where("""
-      {doubtful} = (not is_settled and (is_flagged or not exists (
+      {doubtful} = (not is_settled and (is_flagged or has_settled_part or not exists (
         select 1 from {access.members(recorder)}
           join {access.reports(recorder)} on report.id = member.report_id
         where member.trip_id = trip.id and report.scope = 'boat_total')))
