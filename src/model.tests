@@ -4,7 +4,7 @@ import keys
 import server/scenarios { TestClient }
 import ./plain_count { Flag, PlainCount, PlainReport, described }
 import ./samples { Name }
-import ./village { Told, with_server }
+import ./village { Ruling, Told, with_server }
 
 with scenarios
 with Keys, keys.KeyChecks = village.fake_keys()
@@ -14,13 +14,21 @@ const months: List<Text> = ["2027-01", "2027-02"]
 
 // ## The model
 
-// `shown` is what the service said of the trip when it was made.
+data ModelSettlement { figures: List<(Int, Name)>, day: Text, ground: Int, reason: Text }
+
+fn fish_of(figures: [(Int, Name)]) -> List<Name> {
+  figures.flat_map(((count, name)) => List.filled(count, name))
+}
+
+// `shown` is what the service said of the trip when it was made, or last settled or reopened.
 data ModelTrip {
   id: Int,
   boat: Int,
   reports: List<PlainReport>,
   parts: List<ModelTrip>,
   shown: Text,
+  settlements: List<ModelSettlement> = [],
+  is_settled: Bool = false,
 }
 
 // `trips` has the current ones, and `dismissed` has the pairs that the recorder named.
@@ -28,8 +36,33 @@ data Model { trips: List<ModelTrip> = [], dismissed: List<(Int, Int)> = [] }
 
 fn ModelTrip.count(self) -> PlainCount { plain_count.count(@reports) }
 fn ModelTrip.lead(self) -> PlainReport { plain_count.lead(@reports) }
-fn ModelTrip.is_disputed(self) -> Bool { not @count().flags.is_empty() }
+fn ModelTrip.is_disputed(self) -> Bool { not @is_settled and not @count().flags.is_empty() }
 fn ModelTrip.report_ids(self) -> List<Int> { @reports.map(report => report.id).sorted() }
+
+fn ModelTrip.settlement(self) -> ModelSettlement? {
+  if @is_settled { @settlements.last() } else { none }
+}
+
+fn ModelTrip.fish(self) -> List<Name> {
+  settlement = @settlement() else return @count().fish
+  plain_count.count_settled(@reports, fish_of(settlement.figures)).0
+}
+
+fn ModelTrip.day(self) -> Text { @settlement()?.day else @lead().day }
+fn ModelTrip.ground(self) -> Int { @settlement()?.ground else @lead().ground }
+
+fn ModelTrip.has_settled_part(self) -> Bool {
+  @parts.any(part => part.is_settled or part.has_settled_part())
+}
+
+fn ModelTrip.doubts(self) -> List<Text> {
+  var doubts = List<Text>()
+  if @is_settled { return doubts }
+  if @is_disputed() { doubts.push("disagreement") }
+  if not @reports.any(report => report.is_total) { doubts.push("shares_only") }
+  if @has_settled_part() { doubts.push("settled_part") }
+  doubts
+}
 
 fn ModelTrip.includes(self, id: Int) -> Bool { @id == id or @parts.any(part => part.includes(id)) }
 
@@ -74,6 +107,10 @@ type Day = Int where 0 <= it <= 3
 type Figures = List<(OneToThree, Name)> where it.size <= 3
 data Telling { fisher: OneToThree, ground: OneOrTwo, day: Day, is_total: Bool, figures: Figures }
 
+type OneToNine = Int where 1 <= it <= 9
+type Stated = List<(OneToNine, Name)> where it.size <= 3
+data Proposal { figures: Stated?, day: Day?, ground: OneOrTwo?, overrule: Bool }
+
 // The numbers pick among the current trips.
 type Picks = List<u8> where 2 <= it.size <= 4
 
@@ -84,6 +121,8 @@ type Action =
   | withdraw(u8)
   | dismiss(u8, u8)
   | undo(u8, u8)
+  | settle(u8, Proposal)
+  | reopen(u8)
 
 fn Model.pick(edit self, number: u8) -> ModelTrip { @trips.remove(Int(number) % @trips.size) }
 
@@ -101,7 +140,7 @@ fn Model.enter(edit self, recorder: TestClient, boat: Int, telling: Telling) {
 
   reply = recorder.post("/reports", told.body())
 
-  fish = figures.flat_map(((count, name)) => List.filled(count, name))
+  fish = fish_of(figures)
   report = PlainReport { id: reply.int_at("id"), fisher, ground, day, is_total, fish }
   id = reply.int_at("trip_id")
   @trips.push(ModelTrip {
@@ -124,6 +163,46 @@ fn Model.merge(edit self, recorder: TestClient, picks: [u8]) {
     reports = parts.flat_map(part => part.reports)
     @trips.insert(0, ModelTrip { id: reply.int_at("id"), boat, reports, parts, shown: reply.body })
   }
+}
+
+fn ModelTrip.settle(edit self, recorder: TestClient, proposal: Proposal) {
+  ruled = Ruling {
+    figures: proposal.figures.map(stated => stated.map(((count, name)) => (Int(count), name))),
+    day: proposal.day.map(at => copy days[at]),
+    ground: proposal.ground.map(ground => Int(ground)),
+    overrule: proposal.overrule,
+    reason: "answer {@settlements.size}",
+  }
+
+  settlement = ModelSettlement {
+    figures: ruled.figures else plain_count.figures(@count().fish),
+    day: ruled.day else @lead().day,
+    ground: ruled.ground else @lead().ground,
+    reason: ruled.reason,
+  }
+
+  is_told = @reports.any(report => report.day == settlement.day)
+    and @reports.any(report => report.ground == settlement.ground)
+  shares_fit = plain_count.count_settled(@reports, fish_of(settlement.figures)).1
+  reply = village.settle(recorder, @id, ruled)
+  if not is_told {
+    expect reply.status() == 400 and reply.text_at("code") == "not_told"
+  } else if not shares_fit and not ruled.overrule {
+    expect reply.status() == 409 and reply.text_at("code") == "shares_dont_fit"
+  } else {
+    expect reply.status() == 200
+    @settlements.push(settlement)
+    @is_settled = true
+    @shown = reply.body
+  }
+
+  expect recorder.get("/trips/{@id}").body == @shown
+}
+
+fn ModelTrip.reopen(edit self, recorder: TestClient) {
+  expect village.reopen(recorder, @id).status() == if @is_settled { 204 } else { 409 }
+  @is_settled = false
+  @shown = recorder.get("/trips/{@id}").body
 }
 
 fn Model.act(edit self, recorder: TestClient, action: Action) {
@@ -163,6 +242,16 @@ fn Model.act(edit self, recorder: TestClient, action: Action) {
 
       @trips = [a, b] + @trips
     }
+    :settle(number, proposal) => if not @trips.is_empty() {
+      var trip = @pick(number)
+      trip.settle(recorder, proposal)
+      @trips.insert(0, trip)
+    }
+    :reopen(number) => if not @trips.is_empty() {
+      var trip = @pick(number)
+      trip.reopen(recorder)
+      @trips.insert(0, trip)
+    }
   }
 }
 
@@ -181,7 +270,9 @@ fn get_all<T: Json + Owned + Copy>(recorder: TestClient, query: Str) -> List<T> 
 }
 
 data ShownLine is Json { fish_id: Int, count: Int }
-data ShownReport is Json { id: Int }
+data ShownReport is Json { id: Int, treatment: Text }
+data ShownSettlement { lines: List<ShownLine>, day: Text, ground_id: Int, reason: Text }
+ShownSettlement is Json { lines as "catch" }
 
 data ShownTrip {
   id: Int,
@@ -192,6 +283,10 @@ data ShownTrip {
   lines: List<ShownLine>,
   disagreements: List<Flag>,
   reports: List<ShownReport>,
+  doubts: List<Text>,
+  is_settled: Bool,
+  reported_count: Int,
+  settlements: List<ShownSettlement>,
 }
 
 ShownTrip is Json { lines as "catch" }
@@ -207,12 +302,26 @@ fn Model.expect_trips(self, recorder: TestClient, flagged: Bool) {
   for at, trip in expected {
     (shown, counted) = (listed[at], trip.count())
     expect shown.boat_id == trip.boat
-      and shown.day == trip.lead().day
-      and shown.ground_id == trip.lead().ground
-    expect shown.count == counted.fish.size and shown.lines == lines_of(counted.fish)
+      and shown.day == trip.day()
+      and shown.ground_id == trip.ground()
+    expect shown.count == trip.fish().size and shown.lines == lines_of(trip.fish())
+    expect shown.reported_count == counted.fish.size and shown.is_settled == trip.is_settled
+    expect shown.doubts == trip.doubts()
     expect described(shown.disagreements) == described(counted.flags)
     expect shown.reports.map(report => report.id) == trip.report_ids()
+    expect shown.reports.all(report => (report.treatment == "settled") == trip.is_settled)
+    expect shown.settlements == trip.settlements.map(each => ShownSettlement {
+      lines: each.figures.map(((count, name)) => ShownLine { fish_id: name.id, count }),
+      day: each.day,
+      ground_id: each.ground,
+      reason: each.reason,
+    })
   }
+}
+
+fn Model.expect_doubtful(self, recorder: TestClient, doubtful: Bool) {
+  expected = @trips.filter(trip => trip.doubts().is_empty() != doubtful).map(trip => trip.id)
+  expect village.listed(recorder, "doubtful={doubtful}") == expected.sorted().reversed()
 }
 
 data ShownSuggestion is Json {
@@ -232,13 +341,21 @@ fn Model.expect_suggestions(self, recorder: TestClient, month: Str, is_dismissed
   for at, shown in listed {
     Match { a, b, .. } = expected[at]
     merged = plain_count.count(a.reports + b.reports)
-    expect shown.count_apart == a.count().fish.size + b.count().fish.size
+    expect shown.count_apart == a.fish().size + b.fish().size
     expect shown.count_if_merged == merged.fish.size
     expect described(shown.disagreements_if_merged) == described(merged.flags)
   }
 }
 
 data ShownMark is Json { trip_id: Int, count: Int, disagreements: List<Flag> }
+data ShownDoubtful is Json { trip_id: Int, count: Int, doubts: List<Text> }
+
+data ShownSettled is Json {
+  trip_id: Int,
+  count: Int,
+  reported_count: Int,
+  disagreements: List<Flag>,
+}
 
 data ShownGround {
   ground_id: Int,
@@ -247,6 +364,8 @@ data ShownGround {
   lines: List<ShownLine>,
   has_disagreements: Bool,
   disputed: List<ShownMark>,
+  doubtful: List<ShownDoubtful>,
+  settled: List<ShownSettled>,
   counted_elsewhere: List<Int>,
 }
 
@@ -254,24 +373,31 @@ ShownGround is Json { lines as "catch" }
 
 data ShownMonth is Json { count: Int, open_suggestions: Int, grounds: List<ShownGround> }
 
+fn ModelTrip.is_at(self, month: Str, ground: Int) -> Bool {
+  @day().starts_with(month) and @ground() == ground
+}
+
+// The trips that are counted there, or that a report puts there.
 fn Model.told_at(self, month: Str, ground: Int) -> List<ModelTrip> {
   @trips
-    .filter(trip => trip.reports.any(report => is_at(report, month, ground)))
+    .filter(
+      trip => trip.is_at(month, ground) or trip.reports.any(report => is_at(report, month, ground))
+    )
     .sorted_by(trip => trip.id)
 }
 
 fn Model.expect_totals(self, council: TestClient, month: Str) {
   totals = json.decode<ShownMonth>(council.get("/totals/{month}").body)
-  in_month = @trips.filter(trip => trip.lead().day.starts_with(month))
-  expect totals.count == in_month.sum(trip => trip.count().fish.size)
+  in_month = @trips.filter(trip => trip.day().starts_with(month))
+  expect totals.count == in_month.sum(trip => trip.fish().size)
   expect totals.open_suggestions == @matches(month, is_dismissed: false).size
   expect totals.grounds.map(ground => ground.ground_id)
     == [1, 2].filter(ground => not @told_at(month, ground).is_empty())
 
   for ground in totals.grounds {
     told = @told_at(month, ground.ground_id)
-    here = told.filter(trip => is_at(trip.lead(), month, ground.ground_id))
-    fish = here.flat_map(trip => trip.count().fish)
+    here = told.filter(trip => trip.is_at(month, ground.ground_id))
+    fish = here.flat_map(trip => trip.fish())
     expect ground.trips == here.size
       and ground.count == fish.size
       and ground.lines == lines_of(fish)
@@ -281,12 +407,39 @@ fn Model.expect_totals(self, council: TestClient, month: Str) {
       == here
         .filter(trip => trip.is_disputed())
         .map(trip => (trip.id, Int(trip.count().fish.size), described(trip.count().flags)))
+    expect ground.doubtful
+      == here.filter(trip => not trip.doubts().is_empty()).map(trip => ShownDoubtful {
+        trip_id: trip.id,
+        count: trip.fish().size,
+        doubts: trip.doubts(),
+      })
+
+    settled = here.filter(trip => trip.is_settled)
+    expect ground.settled.map(mark => mark.trip_id) == settled.map(trip => trip.id)
+    for at, mark in ground.settled {
+      reported = settled[at].count()
+      expect mark.count == settled[at].fish().size and mark.reported_count == reported.fish.size
+      expect described(mark.disagreements) == described(reported.flags)
+    }
   }
+}
+
+fn Model.expect_all(self, recorder: TestClient, council: TestClient) {
+  for is_wanted in [true, false] {
+    @expect_trips(recorder, flagged: is_wanted)
+    @expect_doubtful(recorder, doubtful: is_wanted)
+  }
+
+  for month in months + [""] {
+    for is_dismissed in [false, true] { @expect_suggestions(recorder, month, is_dismissed) }
+  }
+
+  for month in months { @expect_totals(council, month) }
 }
 
 test "trips, suggestions and totals agree with a plain model" (
   tellings: [Telling; 7],
-  actions: [Action; 10],
+  actions: [Action; 13],
 ) {
   set_time_limit(5m)
   with_server(() => {
@@ -298,15 +451,45 @@ test "trips, suggestions and totals agree with a plain model" (
     opening: List<Action> = [:merge([0, 0]), :merge([0, 0])]
     for action in opening + actions {
       model.act(recorder, action)
-      for flagged in [true, false] { model.expect_trips(recorder, flagged) }
-      for month in months + [""] {
-        for is_dismissed in [false, true] {
-          model.expect_suggestions(recorder, month, is_dismissed)
-        }
-      }
-
-      for month in months { model.expect_totals(council, month) }
+      model.expect_all(recorder, council)
     }
+  })
+}
+
+// There are few trips, so steps often name one that's settled or has a settled part.
+type Turn = settle(u8, Proposal) | overrule(u8, Stated) | reopen(u8) | merge(u8, u8) | separate(u8)
+
+fn Turn.action(self) -> Action {
+  match self {
+    :settle(number, proposal) => :settle(number, proposal)
+    :overrule(number, figures) =>
+      :settle(number, Proposal { figures, day: none, ground: none, overrule: true })
+    :reopen(number) => :reopen(number)
+    :merge(one, other) => :merge([one, other])
+    :separate(number) => :separate(number)
+  }
+}
+
+test "settled trips agree with a plain model, and no report changes" (
+  tellings: [Telling; 4],
+  first: Stated,
+  turns: [Turn; 12],
+) {
+  set_time_limit(5m)
+  with_server(() => {
+    (recorder, council) = (village.set_up(), village.add_account("elder", "council"))
+    var model = Model {}
+    for telling in tellings { model.enter(recorder, 1, telling) }
+    originals = List.filled_by(4, at => recorder.get("/reports/{at + 1}").body)
+
+    // Every run starts with a merge of a settled merge.
+    opening: List<Turn> = [:merge(0, 0), :overrule(0, first), :merge(0, 0)]
+    for turn in opening + turns {
+      model.act(recorder, turn.action())
+      model.expect_all(recorder, council)
+    }
+
+    expect List.filled_by(4, at => recorder.get("/reports/{at + 1}").body) == originals
   })
 }
 

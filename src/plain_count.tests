@@ -100,6 +100,13 @@ pub fn count(reports: [PlainReport]) -> PlainCount {
   boat
 }
 
+// Counts a settled catch as the trip's only boat total. Also says whether the shares fit in it.
+pub fn count_settled(reports: [PlainReport], fish: [Name]) -> (List<Name>, Bool) {
+  only_total = PlainReport { ..reports[0], id: -1, is_total: true, fish }
+  counted = count(reports.filter(report => not report.is_total) + [only_total])
+  (counted.fish, counted.flags.all(flag => flag.problem != "shares_exceed_total"))
+}
+
 // One figure for each name, in order of id.
 pub fn figures(fish: [Name]) -> List<(Int, Name)> {
   Name.all.filter(name => fish.has(name)).map(name => (fish.count(each => each == name), name))
