@@ -1,6 +1,9 @@
 import keys
 import tasks
 import server/scenarios { Reply, TestClient }
+import server/test_db
+import ./database
+import ./main
 import ./village {
   Ruling, Told, boat_total, enter, reopen, ruling, set_up, settle, share, with_server,
 }
@@ -275,5 +278,54 @@ test "a settlement is recorded whole and once, whatever fails" {
 
     trip = recorder.get("/trips/{id}")
     expect trip.int_at("count") == 9 and trip.int_at("settlements.size") == 1
+  })
+}
+
+// ## Older trips
+
+// Trip 4 is made of a boat total of 10 and a share of 12. Trip 3 is a lone share of 2.
+const older_rows: List<Sql> = [
+  "insert into ground values (1, 'a', 'a')",
+  "insert into boat values (1, 'a', 'a')",
+  "insert into fisher values (1, 'a', 'a')",
+  """
+    with reports as (
+        insert into report (fisher_id, boat_id, ground_id, day, scope, total, note, recorded_by)
+        select 1, 1, 1, '2026-12-05', scope, total, '', 1
+        from (values ('boat_total', 10), ('share', 12), ('share', 2)) told (scope, total)
+        returning id, total),
+      lines as (insert into report_line select id, 0, 1, total from reports),
+      trips as (
+        insert into trip (id, boat_id, size, is_flagged, added_by)
+        select id, 1, 1, false, 1 from reports)
+    insert into member select id, id from reports
+    """,
+  """
+    with whole as (insert into trip (id, boat_id, size, is_flagged, added_by) values (4, 1, 2, true, 1)),
+      parts as (update trip set state = 'merged', merged_into = 4 where id <= 2)
+    insert into member values (4, 1), (4, 2)
+    """,
+]
+
+test "trips from an older build count as before, show their doubts, and can be settled" {
+  older_steps = database.Migrations.steps[..46]  // up to `report_is_not_too_old`
+  test_db.run(main.main, older_steps, inserts: older_rows, () => {
+    recorder = village.admin()
+    totals = recorder.get("/totals/2026-12")
+    expect totals.int_at("count") == 12 and totals.json_at("grounds.0.settled") == "[]"
+    expect totals.json_at("grounds.0.disputed")
+      == `[{"trip_id":4,"count":10,"disagreements":`
+        + `[{"problem":"shares_exceed_total","report_ids":[1,2],"difference":2}]}]`
+    expect recorder.get("/trips/4").json_at("doubts") == `["disagreement"]`
+    expect recorder.get("/trips/3").json_at("doubts") == `["shares_only"]`
+    expect village.listed(recorder, "doubtful=true") == [4, 3]
+
+    for id in [3, 4] {
+      expect settle(recorder, id, ruling([(15, :fish)])).status() == 200
+    }
+
+    expect recorder.get("/totals/2026-12").int_at("count") == 30
+    for id in [3, 4] { expect reopen(recorder, id).status() == 204 }
+    expect recorder.get("/totals/2026-12").body == totals.body
   })
 }
