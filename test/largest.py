@@ -9,6 +9,7 @@ from concurrent.futures import ThreadPoolExecutor
 
 TOKEN = "the-admin-token-for-this-script"
 MAX_REPORTS, MAX_LINES, MAX_COUNT, MAX_GROUPS = 40, 50, 1_000_000, 8
+MAX_SETTLEMENTS = 20
 LARGE_TRIPS = int(os.environ.get("LARGE_TRIPS", 3))
 BUSY_BOATS = int(os.environ.get("BUSY_BOATS", 20))
 
@@ -55,7 +56,7 @@ def check_largest_trips(crew, ground):
     fish = [add("/fish", name=f"fish {n}", group_id=group) for n in range(MAX_REPORTS * MAX_LINES)]
     boat = add("/boats", name="é" * 100)
 
-    expected = 0
+    expected, trips = 0, []
     for trip in range(LARGE_TRIPS):
         boat_totals = [MAX_REPORTS, 1, 0][trip % 3]
         parts = [
@@ -66,7 +67,7 @@ def check_largest_trips(crew, ground):
             )
             for n in range(MAX_REPORTS)
         ]
-        merged = add("/merges", trip_ids=parts)
+        trips.append(add("/merges", trip_ids=parts))
         expected += MAX_LINES * MAX_COUNT * (1 if boat_totals else MAX_REPORTS)
 
     assert get("/totals/2020-01")["count"] == expected
@@ -81,7 +82,28 @@ def check_largest_trips(crew, ground):
         call("/dismissals/undo", {"trip_ids": pair["trip_ids"]})
     assert get("/suggestions")["items"] == suggested
 
-    assert call(f"/trips/{merged}/separate", {})["trip_ids"] == parts
+    check_largest_settlements(trips, fish)
+    assert call(f"/trips/{trips[-1]}/separate", {})["trip_ids"] == parts
+
+
+def check_largest_settlements(trips, fish):
+    """Each trip gets the largest catch that can be sent, and then its reports' own, which may be larger."""
+    unsettled, suggested = call("/totals/2020-01"), call("/suggestions")
+    stated = [{"fish_id": each, "count": MAX_COUNT} for each in fish[:MAX_LINES]]
+    for trip in trips:
+        for catch in [stated] + [None] * (MAX_SETTLEMENTS - 1):
+            call(f"/trips/{trip}/settle", {"reason": "é" * 500, "catch": catch, "overrule": True})
+
+    totals = get("/totals/2020-01")
+    assert totals["count"] == unsettled["count"]
+    assert [mark["trip_id"] for mark in totals["grounds"][0]["settled"]] == trips
+    listed = get("/trips?doubtful=false")["items"]
+    assert [len(trip["settlements"]) for trip in listed] == [MAX_SETTLEMENTS] * min(len(trips), 50)
+    assert get("/suggestions")["items"] == suggested["items"]
+
+    for trip in trips:
+        call(f"/trips/{trip}/reopen", {})
+    assert call("/totals/2020-01") == unsettled
 
 
 def check_busy_month(crew, ground):
@@ -103,6 +125,8 @@ def check_busy_month(crew, ground):
     totals = get("/totals/2020-04")
     assert totals["count"] == BUSY_BOATS * 30 * 10
     assert not totals["grounds"][0]["has_disagreements"]
+    assert not totals["grounds"][0]["doubtful"]
+    assert all(trip["day"] == "2020-01-15" for trip in get("/trips?doubtful=true")["items"])
     assert get("/suggestions?month=2020-04")["items"][0]["likeness"] == "next_day"
 
 
