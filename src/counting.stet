@@ -167,6 +167,20 @@ pub data Recount { lines: Catch, shares_fit: Bool }
 
 // Counts a catch that a recorder has stated, as if it were the trip's only boat total.
 pub fn recount(reports: [Report], stated: Catch) -> Recount {
+  // No share is added on top of it, and shares that outnumber it never pass as fitting.
+  claim size_of(result.lines) == size_of(stated)
+  claim if result.shares_fit {
+    sum_of_shares(reports, sharers_in(reports)) <= size_of(stated)
+  }
+
+  // These two are about kinds of fish. counting_terms.stet spells them out.
+  claim every register: List<Fish> {
+    if are_registered(reports, register) and is_registered(stated, register) {
+      result.keeps_every_kind(stated, reports, sharers_in(reports))
+        and result.fits_an_honest_crew(stated, reports, sharers_in(reports), register)
+    }
+  }
+
   figure = absorb(Figure { lines: stated }, Figure { lines: pool(reports).lines })
   Recount { lines: catches.by_name(figure.lines), shares_fit: figure.disagreements.is_empty() }
 }

@@ -1,4 +1,4 @@
-// The terms in which `tally` says what it does with kinds of fish. None of this runs.
+// The terms in which `tally` and `recount` say what they do with kinds of fish. None of this runs.
 part of counting
 
 // The count has every kind that the largest boat total tells of. It has room for the crew's shares
@@ -49,6 +49,38 @@ spec fn Tally.flags_no_honest_crew(
         and truth.bears_out(reports, crew, register)
         and truth.is_told_in_full(reports) {
       @disagreements.size == 0
+    }
+  }
+}
+
+// The count has every kind that was stated. If the shares fit it has theirs too, and otherwise it
+// has nothing else.
+spec fn Recount.keeps_every_kind(
+  self,
+  stated: [Line],
+  reports: [Report],
+  crew: [FisherId],
+) -> Bool {
+  covers(@lines, stated)
+    and if @shares_fit {
+      covers(@lines, heap_of_shares(reports, crew))
+    } else {
+      covers(stated, @lines)
+    }
+}
+
+// If nobody overstates, no fish is counted as a kind that it wasn't. And if the stated number is
+// right too, the shares fit.
+spec fn Recount.fits_an_honest_crew(
+  self,
+  stated: [Line],
+  reports: [Report],
+  crew: [FisherId],
+  register: [Fish],
+) -> Bool {
+  every truth: Truth {
+    if truth.bears_out(reports, crew, register) and covers(truth.caught, stated) {
+      covers(truth.caught, @lines) and (@shares_fit or size_of(stated) < size_of(truth.caught))
     }
   }
 }

@@ -104,12 +104,56 @@ spec fn names_those_elsewhere(ground: GroundTotal, month: YearMonth, trips: [Cou
       .map(trip => trip.id)
 }
 
+// `settled` has the ground's settled trips and no others, in order, each with both of its counts.
+spec fn tells_of_settled(ground: GroundTotal, month: YearMonth, trips: [CountedTrip]) -> Bool {
+  settled =
+    trips.filter(trip => belongs(trip, month, ground.ground_id) and trip.standing.is_settled)
+  ground.settled.size == settled.size
+    and every at in 0..settled.size { ground.settled[at].is_of(settled[at]) }
+}
+
+spec fn SettledMark.is_of(self, trip: CountedTrip) -> Bool {
+  @trip_id == trip.id
+    and @count == size_of(trip.standing.tally.lines)
+    and @reported_count == trip.standing.reported_count
+    and identical(@disagreements, trip.standing.tally.disagreements)
+}
+
+// `doubtful` has the ground's trips that have doubts and no others, in order.
+spec fn tells_of_doubts(ground: GroundTotal, month: YearMonth, trips: [CountedTrip]) -> Bool {
+  doubtful =
+    trips.filter(trip => belongs(trip, month, ground.ground_id) and trip.standing.doubts.size > 0)
+  ground.doubtful.size == doubtful.size
+    and every at in 0..doubtful.size { ground.doubtful[at].is_of(doubtful[at]) }
+}
+
+spec fn DoubtfulMark.is_of(self, trip: CountedTrip) -> Bool {
+  @trip_id == trip.id
+    and @count == size_of(trip.standing.tally.lines)
+    and identical(@doubts, trip.standing.doubts)
+}
+
+// Only an unsettled trip marks a ground, by being disputed there or by being counted elsewhere.
+spec fn is_marked_rightly(ground: GroundTotal, month: YearMonth, trips: [CountedTrip]) -> Bool {
+  ground.has_disagreements == trips.any(trip => {
+    not trip.standing.is_settled
+      and if belongs(trip, month, ground.ground_id) {
+        trip.standing.tally.disagreements.size > 0
+      } else {
+        trip.told.has(Cell { month, ground_id: ground.ground_id })
+      }
+  })
+}
+
 // Returns a total for each ground that a report names in this month.
 pub fn totals(month: YearMonth, trips: [CountedTrip]) -> List<GroundTotal> {
   claim every ground in result { is_right(ground, month, trips) }
   claim every ground in result { has_right_kinds(ground, month, trips) }
   claim every ground in result { has_true_marks(ground, month, trips) }
   claim every ground in result { names_those_elsewhere(ground, month, trips) }
+  claim every ground in result { tells_of_settled(ground, month, trips) }
+  claim every ground in result { tells_of_doubts(ground, month, trips) }
+  claim every ground in result { is_marked_rightly(ground, month, trips) }
 
   // A ground that a report names is listed, even if that trip is counted elsewhere.
   claim every trip in trips {
@@ -169,6 +213,8 @@ fn total_of(cell: Cell, trips: [CountedTrip]) -> GroundTotal {
   claim result.ground_id == cell.ground_id and is_right(result, cell.month, trips)
   claim has_right_kinds(result, cell.month, trips) and has_true_marks(result, cell.month, trips)
   claim names_those_elsewhere(result, cell.month, trips)
+    and is_marked_rightly(result, cell.month, trips)
+  claim tells_of_settled(result, cell.month, trips) and tells_of_doubts(result, cell.month, trips)
 
   var ground = GroundTotal { ground_id: cell.ground_id }
   for at, trip in trips {

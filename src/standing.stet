@@ -1,7 +1,7 @@
 // How a trip stands: what it counts for, and what's in doubt about that.
 import json { Json }
 import time { Date }
-import ./catches { Catch, total }
+import ./catches { Catch, size_of, total }
 import ./counting { Report, Tally, Treatment }
 import ./ids { GroundId, ReportId }
 
@@ -23,6 +23,26 @@ pub data Standing {
 // `answer` is none unless the trip is settled.
 pub fn of(reports: [Report], answer: Answer?, has_settled_part: Bool) -> Standing {
   require not reports.is_empty()
+
+  // Settling never hides what the reports alone give.
+  claim result.is_settled == (answer is not none)
+  claim result.reported_count == size_of(counting.tally(reports).lines)
+  claim identical(result.tally.disagreements, counting.tally(reports).disagreements)
+
+  claim if answer is some(settled) {
+    result.tally.day == settled.day
+      and result.tally.ground_id == settled.ground_id
+      and identical(result.tally.lines, counting.recount(reports, settled.lines).lines)
+      and result.doubts.is_empty()
+  }
+
+  // So a trip that's reopened stands as if it had never been settled.
+  claim if answer is none {
+    identical(result.tally, counting.tally(reports))
+      and result.doubts.has(:disagreement) == (result.tally.disagreements.size > 0)
+      and result.doubts.has(:shares_only) != (any report in reports { report.scope == :boat_total })
+      and result.doubts.has(:settled_part) == has_settled_part
+  }
 
   reported = counting.tally(reports)
   reported_count = total(reported.lines)
