@@ -1,6 +1,6 @@
 # One Boat, Several Reports
 
-A community catch log, as an HTTP service on Postgres. Several people from one boat may report the same outing: one gives the whole boat's catch, another only their share, and a third just says "reef fish". The service suggests which reports match, and merges those that the recorder confirms, so that each fish is counted once. The council gets monthly totals by fishing ground, with disagreements marked.
+A community catch log, as an HTTP service on Postgres. Several people from one boat may report the same outing: one gives the whole boat's catch, another only their share, and a third just says "reef fish". The service suggests which reports match, and merges those that the recorder confirms, so that each fish is counted once. Where a trip is in doubt, the recorder asks the crew and settles it. The council gets monthly totals by fishing ground, with disputed, doubtful and settled trips marked.
 
 ## Running it
 It needs Postgres 14 or later, and creates its tables in the database that `DATABASE_URL` names.
@@ -29,7 +29,7 @@ It needs Postgres 14 or later, and creates its tables in the database that `DATA
     api /totals/2026-12                   # 25 again
 
 ## How a trip is counted
-A boat total is the trip's count, and the shares are contained in it. Without one, different fishers' shares are added up. If the same fish are told twice, as two boat totals or one fisher's share, the larger figure is counted.
+Until a trip is settled, a boat total is its count, and the shares are contained in it. Without one, different fishers' shares are added up. If the same fish are told twice, as two boat totals or one fisher's share, the larger figure is counted.
 
 Fish are registered in nested groups, under fish 1, which is just "fish". A broad name in one report can contain exact names in another, but the lines of a single report are always different fish. Each report in a trip is shown as `counted`, or else as `disputed` if a disagreement about the catch names it, or else as `contained`, which means that all its fish are in the count.
 
@@ -39,6 +39,34 @@ Fish are registered in nested groups, under fish 1, which is just "fish". A broa
 | `boat_totals_differ` | The boat totals can't all be the same catch | The fish that the smallest one lacks |
 | `own_shares_differ` | The same, for one fisher's reports of their share | The same |
 | `grounds_differ`, `days_differ` | The reports name different grounds or days | Left out |
+
+## From doubt to settlement
+A trip's `doubts` say why to ask its crew, and `GET /trips?doubtful=true` lists the trips that have any.
+
+| Doubt | Means |
+|-|-|
+| `disagreement` | Its reports disagree |
+| `shares_only` | It has no boat total. **The service doesn't know a crew's size, and never guesses at missing shares,** so the count may be short |
+| `settled_part` | A trip that went into it, however many merges back, is settled. That settlement isn't counted while the trip is merged |
+
+Going on from the example above, Mata tells of a share from another day, and nobody gives the boat's total:
+
+    api /reports '{"fisher_id": 2, "boat_id": 1, "ground_id": 1, "day": "2026-11-10",
+                   "scope": "share", "catch": [{"fish_id": 3, "count": 4}]}'
+    api '/trips?doubtful=true'            # trip 4 comes first: 4 fish, and "shares_only"
+    api /totals/2026-11                   # 4, with trip 4 in "doubtful"
+    api /trips/4/settle '{"reason": "Asked the crew", "catch": [{"fish_id": 2, "count": 30}]}'
+    api /trips/4                          # 4 parrotfish and 26 more reef fish, and no doubts
+    api /totals/2026-11                   # 30, with trip 4 in "settled", and its "reported_count" of 4
+    api /trips/4/reopen '{}'
+    api /totals/2026-11                   # 4 again
+
+- A settlement needs a `reason`, which the council never sees. Its `catch`, `day` and `ground_id` default to what the reports alone give, and not to the last settlement.
+- The catch is counted as if it were the trip's only boat total. If the shares don't fit in it, in number or kind, it gets 409 `shares_dont_fit`, unless it has `"overrule": true`. That goes for the default catch too.
+- The day and the ground must each be named by one of the trip's reports, or it gets 400 `not_told`.
+- Settling again replaces the last settlement. A trip takes 20, and then gets 409 `too_many_settlements`. Its `settlements` lists them all, oldest first, each with its `catch`, `day`, `ground_id`, `reason`, `recorded_by` and `recorded_at`.
+- A trip that `is_settled` has the settled `count`, `catch`, `day` and `ground_id`, has no doubts and isn't flagged. Its `reported_count` and `disagreements` are still those of its reports, and each of those is shown as `settled`.
+- Merging a settled trip makes an unsettled one, which is counted from its reports. Separating brings each part back with its own settlement.
 
 ## When two names are the same
 A register refuses a name that it already has, with 409 `name_taken`. In comparing them:
@@ -57,18 +85,20 @@ Send a bearer token. The roles are `council`, `recorder` and `admin`, and each m
 
 | Route | Role | What it does |
 |-|-|-|
-| `GET /totals/YYYY-MM` | council | Each ground's `count` and `catch`, its `disputed` trips, and trips that a report puts there but are `counted_elsewhere`. While there are `open_suggestions`, some fish may still be counted twice |
+| `GET /totals/YYYY-MM` | council | Each ground's `count` and `catch`, its `disputed`, `doubtful` and `settled` trips, and trips that a report puts there but are `counted_elsewhere`. `disputed` and `has_disagreements` cover only unsettled trips. While there are `open_suggestions`, some fish may still be counted twice |
 | `GET /grounds`, `/fish` | council | Lists a register |
 | `GET /boats`, `/fishers` | recorder | Lists a register |
 | `POST /grounds`, `/boats`, `/fishers`, `/fish` | recorder | Registers `{name}`. A fish may have a `group_id` |
 | `POST /reports` | recorder | Enters a report as above, with an optional `note`. Returns its `id` and `trip_id`. A day before 1950-01-01 gets 400 `too_old` |
 | `GET /reports/:id` | recorder | The original report |
-| `GET /suggestions` | recorder | Pairs of one boat's trips, likeliest first: on the `same_day_and_ground`, on the `same_day`, or on one ground on the `next_day`. Each shows what a merge would count. Takes `month`. **`?dismissed=true` lists instead the pairs that would be suggested but for a dismissal** |
+| `GET /suggestions` | recorder | Pairs of one boat's trips, likeliest first: on the `same_day_and_ground`, on the `same_day`, or on one ground on the `next_day`. Each shows what they count apart, with any settlements, and what a merge would count. Takes `month`. **`?dismissed=true` lists instead the pairs that would be suggested but for a dismissal** |
 | `POST /merges` | recorder | Merges `{trip_ids}` into a new trip, and returns it |
 | `POST /dismissals` | recorder | Stops suggesting two `{trip_ids}` that were different outings, until either is separated |
 | `POST /dismissals/undo` | recorder | Ends every dismissal that keeps two current `{trip_ids}` apart, including those about their parts. It's harmless if there's none |
-| `GET /trips` | recorder | Current trips, newest first. **`?flagged=true` lists those with disagreements.** Also takes `boat_id`, `report_id` and `state` |
-| `GET /trips/:id` | recorder | A trip's count, disagreements and reports. Its `state` is `current`, `merged`, `separated` or `withdrawn` |
+| `GET /trips` | recorder | Current trips, newest first. **`?doubtful=true` lists those with doubts, and `?flagged=true` the unsettled ones with disagreements.** Also takes `boat_id`, `report_id` and `state` |
+| `GET /trips/:id` | recorder | A trip's count, disagreements, doubts, reports and settlements. Its `state` is `current`, `merged`, `separated` or `withdrawn` |
+| `POST /trips/:id/settle` | recorder | Settles a current trip, for a `{reason}` and an optional `catch`, `day`, `ground_id` and `overrule`. Returns the trip |
+| `POST /trips/:id/reopen` | recorder | Ends a current trip's settlement. An unsettled trip gets 409 `not_settled` |
 | `POST /trips/:id/separate` | recorder | Undoes the merge that made this trip, and returns the earlier `trip_ids` |
 | `POST /trips/:id/withdraw` | recorder | Stops counting a trip of one report, for a `{reason}`. To correct a report, separate it, withdraw it and enter a new one |
 | `POST /accounts` | admin | Adds `{name, role}` |
@@ -81,9 +111,9 @@ A list has `items` and `next`, and takes `limit` and `after`. Send an `Idempoten
 The numbers are those of the rules in NOTES.md.
 
 ### Proved
-The proofs are about the reports and trips that were loaded, and about calls that return. They can't see what a SQL statement does, and stop before a reply is put together. They're about one trip at a time: until a recorder merges a share with its boat total, the two are separate trips, and both are counted.
+The proofs are about the reports, trips and settlements that were loaded, and about calls that return. They can't see what a SQL statement does, and stop before a reply is put together. They're about one trip at a time: until a recorder merges a share with its boat total, the two are separate trips, and both are counted.
 
-For any reports of a trip:
+For what any reports of a trip count on their own:
 - If there's a boat total, the number of fish counted is that of the largest boat total, whatever the shares say (1).
 - If there's none, it's the sum of each fisher's largest share (2).
 - If that sum is more than the number counted, the trip is flagged as `shares_exceed_total` (3).
@@ -97,11 +127,19 @@ Kind by kind, supposing that the registered fish form one tree, which the databa
 - If nobody overstates, the count has no more of any kind than was really caught (1, 2).
 - If everyone gives the right number, day and ground, and a right name however broad, the trip has no disagreement.
 
+For a trip and its settlement, if it has one:
+- A settled trip has the settled day, ground and number of fish, whatever the shares say, and no doubts (1).
+- Shares that outnumber a settled catch are never found to fit in it (3). Refusing that settlement is only tested.
+- Supposing the same tree, the count has every kind that the settlement tells of. If the shares fit it also has every kind in the fishers' largest shares, and otherwise it has nothing else. If nobody overstates and the settled number is right, they do fit.
+- Settled or not, its `reported_count` and disagreements are those of its reports alone (12).
+- An unsettled trip is counted from its reports alone (13). It has the doubt `disagreement` just if they have one, and `shares_only` just if none is a boat total.
+
 When a trip is made, the flag that's handed to its `insert` says whether its tally has a disagreement (3). Only entering a report and merging call that code, and entering gives it just one report (5).
 
 For a month (7):
 - Each ground that a report names in that month is listed once. It has the fish of exactly those trips that are counted there, kind by kind, and none of the month's trips is left out.
-- Its trips that have a disagreement are marked, and no others. `counted_elsewhere` has exactly the trips that are told there and counted somewhere else.
+- `disputed` has its unsettled trips that have a disagreement, and no others. `counted_elsewhere` has exactly the trips that are told there and counted somewhere else. `has_disagreements` says whether either of those has an unsettled trip.
+- `settled` has exactly its settled trips, each with its count, its `reported_count` and its disagreements (12). `doubtful` has exactly its trips that have doubts.
 - What a trip adds to the totals doesn't depend on its boat or its reports' notes (8).
 
 ### Checked by the database at every commit
@@ -111,14 +149,17 @@ These are checked at run time, and aren't proved. They hold for any route or pro
 - Each report is in exactly one trip that's current or withdrawn (5).
 - A trip is never deleted, and its reports, boat and flag never change. Its boat is the one that all its reports name (5, 6).
 - A trip whose shares outnumber its boat total can't be saved without its flag. The database doesn't work out an excess that's only in kind, or the other disagreements (3).
-- A merged trip is made of whole earlier trips, which stay set aside until it's separated. The commit that separates it makes exactly those trips current again. A trip's count comes from its reports alone, so the earlier counts come back too (6).
+- A merged trip is made of whole earlier trips, which stay set aside until it's separated. The commit that separates it makes exactly those trips current again. A trip's count comes from its reports and its own settlement, and only a current trip is settled or reopened, so the earlier counts come back too (6).
 - Only a trip of one report can be withdrawn, and a withdrawn or separated trip never comes back.
+- A settlement is never updated or deleted (14). Its day and its ground are each named by one of its trip's reports, its fish are registered, and a trip has at most 20.
+- A new trip is unsettled, and records whether a trip that went into it is settled.
 
 ### Only tested
-- Loading trips, handing their reports to the count, finding the months and grounds that those reports name, the list of flagged trips, suggestions, dismissals, `open_suggestions` and writing replies. src/model.tests compares them with a plain model after each random report, merge, separation, withdrawal, dismissal and undo. It also checks that a trip reads byte for byte the same once it's back from a merge. Another test checks that of the suggestions and totals, whatever was dismissed in between.
+- Loading trips, handing their reports to the count, finding the months and grounds that those reports name, the lists of flagged and doubtful trips, which settlement is counted, its defaults and refusals, the doubt `settled_part`, the order of doubts and marks, suggestions, dismissals, `open_suggestions` and writing replies. src/model.tests compares them with a plain model after each random report, merge, separation, withdrawal, dismissal, undo, settlement and reopening. It also checks that a trip reads byte for byte the same once it's back from a merge. Another test checks that of the suggestions and totals, whatever was dismissed in between.
+- That settling changes no report, and that reopening brings back the trip and the totals as they were (13).
 - That each matching pair is in just one of the two lists (9), and that a dismissal or an undo changes no report, trip or count (10). A generated test checks both after every step.
 - The size of a `difference`, which reports a disagreement names, which of them are `counted`, and that a disputed trip has just the right disagreements. The same model covers these. Other generated tests check that a `contained` report fits in the count, and that the reports a disagreement names are enough to show it.
 - That no new name counts as the same as one in its register (11), including those that an older build stored. A test types the same names in random ways, and another tries every mark, space and invisible character.
-- That the council's replies are the same for another boat, another crew and other notes (8). The counts do depend on whether two reports are from the same fisher or boat.
+- That the council's replies are the same for another boat, another crew, other notes and another reason for a settlement (8). The counts do depend on whether two reports are from the same fisher or boat.
 - Roles, tokens, limits, recorders who act at once, and retries after crashes.
-- The largest trips and a busy month, which test/largest.py sends to the built server. slow/full_batch.sh does so with 101 of the largest trips, and has to be run by hand.
+- The largest trips, with 20 settlements each, and a busy month, which test/largest.py sends to the built server. slow/full_batch.sh does so with 101 of the largest trips, and has to be run by hand.
