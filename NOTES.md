@@ -1,7 +1,8 @@
 # Notes
 
 ## Open questions
-- Should an entry in `settlements` show the catch as the recorder gave it, or as it's counted? For now it's as given: 23 reef fish, while the trip counts 18 reef fish and 5 parrotfish. If none was given, it shows what the reports counted.
+- Should the council be able to ask for one boat's totals? Those would show which boat made a catch, against rule 8. So for now only a recorder or an admin may give a `boat_id`, and the council gets 403.
+- Should a boat's month list a ground that none of its reports names in that month? A settlement can put a trip there, by taking its day from one report and its ground from another. For now it's listed, as in the whole month, since leaving it out would lose those fish, against rules 7 and 15.
 
 ## Rules that must always hold
 1. My share is never added on top of our boat's total, or of a settled catch.
@@ -18,6 +19,7 @@
 12. Wherever a counted trip is settled, the council is told so, and what its reports alone would count.
 13. Settling never changes a report, and reopening brings back the reports' own count and doubts exactly.
 14. What a settlement recorded is never changed or deleted.
+15. All the boats' totals for a month add up to the month's own, ground by ground and fish by fish.
 
 ## Other rules
 - When shares exceed an unsettled trip's boat total, the boat total is counted. The excess is flagged and shown to the council, but isn't counted.
@@ -37,12 +39,14 @@
 - A dismissal follows its two trips into later merges, and ends if either of those two is separated. It doesn't forbid a merge.
 - A dismissal that's been taken back stays ended, even if it was about a part of a trip that's separated later. The pair can be dismissed again.
 - A month's suggestions are the pairs in which either trip has a report from that month.
+- An empty `boat_id` on a month's totals gets 400, so that the whole village's fish aren't taken for one boat's.
 - Separated trips are suggested again until they're dismissed.
 - Suggestions go by the days and grounds that reports name, and not by the settled ones.
 - A settlement may take its day from one report and its ground from another. Any other day or ground is `not_told`, even a future day or an unregistered ground.
 - `overrule` only matters if the shares don't fit. Shares that fit still make the names more exact.
 - A catch that's left out of a settlement is taken whole from the reports, even if it's more than one report may hold. An empty catch settles the trip at no fish.
 - Settlements that were replaced or reopened count toward a trip's 20. A trip that has had 20 can still be reopened, and then stays unsettled.
+- An entry in `settlements` shows the catch as the recorder gave it: 23 reef fish, while the trip counts 18 reef fish and 5 parrotfish. If none was given, it shows what the reports counted.
 - A trip that's no longer current shows the settlement and the doubts that it had when it last was.
 - Two fishers of the same name need something to tell them apart. A name is shown as it was typed, without the white space at its ends.
 - Nothing is renamed or removed, and a fish never changes groups. Older names that count as one stay apart, each with its own id and spelling.
