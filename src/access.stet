@@ -1,6 +1,7 @@
 // Who is calling, and which tables they may reach. A statement takes each table from one of these
 // functions, which asks for a caller of the right role, so a handler can't forget the check.
 
+import error
 import json { Json }
 import keys
 import sql { Row }
@@ -79,6 +80,16 @@ pub type Boats {}
 Boats is tables.Shared { name = "boat" }
 
 pub fn boats(_: Recorder) -> sql.Writable<Boats, sql.Everyone> { Boats.rows() }
+
+// For a route that the council may also call. It refuses them, since they aren't shown which boat
+// made a catch.
+pub fn boats_to_single_out(reader: Reader) -> sql.Rows<Boats> {
+  if reader.role < Int(Role.recorder) {
+    fail error.forbidden("Only a recorder may ask about one boat.")
+  }
+
+  Boats.rows().read_only()
+}
 
 pub type Fishers {}
 Fishers is tables.Shared { name = "fisher" }

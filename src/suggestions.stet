@@ -11,7 +11,7 @@ import server/verbs { Verbs }
 import ./access { Reader, Recorder }
 import ./catches { total }
 import ./counting { Disagreement }
-import ./ids { ReportId, TripId }
+import ./ids { BoatId, ReportId, TripId }
 import ./trips { Trip }
 
 pub fn add_routes(edit router: http.Router<Text>) {
@@ -32,13 +32,13 @@ data Candidate is Row { outing: trips.Outing, is_wanted: Bool? }
 data Span is Row { first_day: Date, last_day: Date }
 
 // The days that a month's trips are told under. A merged trip may have reports from other months.
-fn span_of(edit tx: Tx, reader: Reader, month: YearMonth) -> Span {
+fn span_of(edit tx: Tx, reader: Reader, month: YearMonth, boat_id: BoatId?) -> Span {
   row.required(tx.one<Span>("""
     select least(min(report.day), {month.first_day()}) as first_day,
       greatest(max(report.day), {month.last_day()}) as last_day
     from {access.reports_to_read(reader)} join {access.members_to_read(reader)} on report_id = report.id
     where member.trip_id in (
-      select outing.trip_id from {trips.outings(reader)} outing
+      select outing.trip_id from {trips.outings(reader, boat_id)} outing
       where outing.day between {month.first_day()} and {month.last_day()})
     """))
 }
@@ -47,14 +47,20 @@ type Existence {}
 
 // The matching pairs that are dismissed, or else all the others. With a month, it has only those in
 // which either trip has a report from that month. Those include every pair whose merge could change
-// that month's totals.
-fn pairs(edit tx: Tx, reader: Reader, month: YearMonth?, is_dismissed: Bool) -> sql.Rows<Pair> {
+// that month's totals. With a boat, it has only that boat's.
+fn pairs(
+  edit tx: Tx,
+  reader: Reader,
+  month: YearMonth?,
+  boat_id: BoatId?,
+  is_dismissed: Bool,
+) -> sql.Rows<Pair> {
   existence: sql.Fragment<Existence> = if is_dismissed { "exists" } else { "not exists" }
   (from, to) = (month?.first_day(), month?.last_day())
-  span = month.map(each => span_of(edit tx, reader, each))
+  span = month.map(each => span_of(edit tx, reader, each, boat_id))
   (earliest, latest) = (span?.first_day, span?.last_day)
   members = access.members_to_read(reader)
-  nearby = trips.outings(reader)
+  nearby = trips.outings(reader, boat_id)
     .where("{earliest}::date is null or day between {earliest}::date - 1 and {latest}::date + 1")
   outings: sql.Rows<Candidate> = """
     select trip_id, boat_id, ground_id, day,
@@ -83,8 +89,8 @@ fn pairs(edit tx: Tx, reader: Reader, month: YearMonth?, is_dismissed: Bool) -> 
     """
 }
 
-pub fn count_in(edit tx: Tx, reader: Reader, month: YearMonth) -> Int {
-  open = pairs(edit tx, reader, month, is_dismissed: false)
+pub fn count_in(edit tx: Tx, reader: Reader, month: YearMonth, boat_id: BoatId?) -> Int {
+  open = pairs(edit tx, reader, month, boat_id, is_dismissed: false)
   row.required(tx.one<Int>("select count(*) from {open} pair"))
 }
 
@@ -104,7 +110,8 @@ fn list_suggestions(
   filter: Filter,
   paging: owned.Wanted<25>,
 ) -> Page<Suggestion> {
-  listed = pairs(edit tx, recorder.caller, filter.month, filter.dismissed)
+  listed =
+    pairs(edit tx, recorder.caller, filter.month, boat_id: none, is_dismissed: filter.dismissed)
   page = tx.page<Pair>(listed, "rank, first_id, second_id", paging.page())
   ids = page.items.flat_map(pair => pair.trip_ids())
   named = tx.all<Trip>("select * from {access.trips(recorder)} where id = any({ids})")

@@ -1,5 +1,6 @@
 // The council's monthly totals. They name no fisher and no boat, and give no reason for a
-// settlement.
+// settlement. A recorder can also ask for one boat's part of them.
+import error
 import json { Json }
 import sql { Row }
 import time { YearMonth }
@@ -8,7 +9,7 @@ import server/http
 import server/verbs { Verbs }
 import ./access { Reader }
 import ./catches
-import ./ids { GroundId, TripId }
+import ./ids { BoatId, GroundId, TripId }
 import ./monthly { CountedTrip, DoubtfulMark, GroundTotal, Mark, SettledMark }
 import ./reports { Heading, LineView, Original }
 import ./suggestions
@@ -37,6 +38,7 @@ GroundView is Json { lines as "catch" }
 // While a month has `open_suggestions`, some of its fish may still be counted twice.
 data MonthView is Json {
   month: YearMonth,
+  boat_id: BoatId?,
   count: Int,
   open_suggestions: Int,
   grounds: List<GroundView>,
@@ -44,8 +46,13 @@ data MonthView is Json {
 
 data GroundName is Row { id: GroundId, name: Text }
 
-fn show_totals(reader: Reader, edit tx: Tx, month: YearMonth) -> MonthView {
-  totals = monthly.totals(month, count_trips(edit tx, reader, month))
+// An empty `boat_id` is refused, so that the whole village's fish aren't taken for one boat's.
+data Filter { boat_id: Int? = none }
+Filter is http.Query { null_is_none = false }
+
+fn show_totals(reader: Reader, edit tx: Tx, month: YearMonth, filter: Filter) -> MonthView {
+  boat_id = filter.boat_id.map(id => find_boat(edit tx, reader, id))
+  totals = monthly.totals(month, count_trips(edit tx, reader, month, boat_id))
   by_ground = Map.of(totals, ground => (ground.ground_id, ground))
   names = tx.all<GroundName>("""
     select * from {access.grounds_to_read(reader)} where id = any({by_ground.keys()}) order by id
@@ -55,17 +62,28 @@ fn show_totals(reader: Reader, edit tx: Tx, month: YearMonth) -> MonthView {
     names.map(ground => view(by_ground.get(ground.id) else panic("it was asked for"), ground.name))
   MonthView {
     month,
+    boat_id,
     count: grounds.sum(ground => ground.count),
-    open_suggestions: suggestions.count_in(edit tx, reader, month),
+    open_suggestions: suggestions.count_in(edit tx, reader, month, boat_id),
     grounds,
   }
 }
 
+fn find_boat(edit tx: Tx, reader: Reader, id: Int) -> BoatId {
+  found = tx.one<BoatId>("select id from {access.boats_to_single_out(reader)} where id = {id}")
+  error.check_field("boat_id", found, "isn't registered")
+}
+
 // Counts each current trip that has a report from this month. A settled day is always a report's.
-fn count_trips(edit tx: Tx, reader: Reader, month: YearMonth) -> List<CountedTrip> {
+fn count_trips(
+  edit tx: Tx,
+  reader: Reader,
+  month: YearMonth,
+  boat_id: BoatId?,
+) -> List<CountedTrip> {
   told_here = tx.all<Trip>("""
     select * from {access.trips_to_read(reader)} where id in (
-      select outing.trip_id from {trips.outings(reader)} outing
+      select outing.trip_id from {trips.outings(reader, boat_id)} outing
       where outing.day between {month.first_day()} and {month.last_day()})
     order by id
     """)

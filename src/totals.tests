@@ -162,6 +162,121 @@ fn lines_in(reader: TestClient, month: Str) -> List<Text> {
   })
 }
 
+// ## One boat
+
+// Describes a month's count and open suggestions, and then each of its grounds.
+fn outline(reader: TestClient, query: Str) -> List<Text> {
+  totals = reader.get("/totals/{query}")
+  grounds = List.filled_by(totals.int_at("grounds.size"), at => {
+    ground = "grounds.{at}"
+    (id, count) = (totals.int_at("{ground}.ground_id"), totals.int_at("{ground}.count"))
+    trips = totals.int_at("{ground}.trips")
+    "ground {id}: {count} in {trips}"
+  })
+
+  (count, open) = (totals.int_at("count"), totals.int_at("open_suggestions"))
+  ["{count} fish, {open} open"] + grounds
+}
+
+fn reef_total(fisher: Int, count: Int, boat: Int, day: Str) -> Told {
+  Told { ..boat_total(fisher, [(count, :reef_fish)]), boat, day }
+}
+
+test "a boat's month follows its own trips as they're merged, settled and withdrawn" {
+  with_server(() => {
+    recorder = set_up()
+    (vaka_ura, moana) = ("2026-12?boat_id=1", "2026-12?boat_id=2")
+    teinas = enter(recorder, reef_total(1, 20, boat: 1, day: "2026-12-05"))
+    matas = enter(recorder, Told { ..share(2, [(5, :parrotfish)]), day: "2026-12-05" })
+    _ = enter(recorder, reef_total(3, 12, boat: 2, day: "2026-12-05"))
+    expect outline(recorder, "2026-12") == ["37 fish, 1 open", "ground 1: 37 in 3"]
+    expect outline(recorder, vaka_ura) == ["25 fish, 1 open", "ground 1: 25 in 2"]
+    expect recorder.get("/totals/{vaka_ura}").json_at("grounds.0.doubtful")
+      == `[{"trip_id":2,"count":5,"doubts":["shares_only"]}]`
+    moanas_first = recorder.get("/totals/{moana}")
+    expect outline(recorder, moana) == ["12 fish, 0 open", "ground 1: 12 in 1"]
+    expect moanas_first.json_at("grounds.0.doubtful") == "[]"
+
+    _ = village.merge(recorder, [teinas, matas])
+    expect outline(recorder, vaka_ura) == ["20 fish, 0 open", "ground 1: 20 in 1"]
+    expect recorder.get("/totals/{vaka_ura}").json_at("grounds.0.catch")
+      == `[{"fish_id":4,"count":15},{"fish_id":5,"count":5}]`
+    expect recorder.get("/totals/{moana}").body == moanas_first.body
+    expect recorder.get("/totals/2026-12").int_at("count") == 32
+
+    b = enter(recorder, Told {
+      ..share(3, [(4, :reef_fish)]),
+      boat: 2,
+      ground: 2,
+      day: "2026-12-10",
+    })
+
+    expect outline(recorder, moana) == ["16 fish, 0 open", "ground 1: 12 in 1", "ground 2: 4 in 1"]
+    expect recorder.get("/totals/{moana}").int_at("grounds.1.doubtful.0.trip_id") == b
+    _ = settle(recorder, b, ruling([(9, :reef_fish)]))
+    expect outline(recorder, moana) == ["21 fish, 0 open", "ground 1: 12 in 1", "ground 2: 9 in 1"]
+    expect recorder.get("/totals/{moana}").json_at("grounds.1.settled")
+      == `[{"trip_id":5,"count":9,"reported_count":4,"disagreements":[]}]`
+    expect outline(recorder, vaka_ura) == ["20 fish, 0 open", "ground 1: 20 in 1"]
+    expect recorder.get("/totals/2026-12").int_at("count") == 41
+
+    c = village.enter_trip(recorder, [
+      reef_total(1, 10, boat: 1, day: "2026-11-30"),
+      reef_total(2, 8, boat: 1, day: "2026-12-01"),
+    ])
+    november = recorder.get("/totals/2026-11?boat_id=1")
+    expect november.int_at("count") == 10 and november.int_at("grounds.0.disputed.0.trip_id") == c
+    (own, other) = (recorder.get("/totals/{vaka_ura}"), recorder.get("/totals/{moana}"))
+    expect own.int_at("count") == 20 and own.json_at("grounds.0.counted_elsewhere") == "[{c}]"
+    expect own.json_at("grounds.0.has_disagreements") == "true"
+    expect other.json_at("grounds.0.counted_elsewhere") == "[]"
+    expect other.json_at("grounds.0.has_disagreements") == "false"
+    expect outline(recorder, "2026-11?boat_id=2") == ["0 fish, 0 open"]
+
+    _ = village.withdraw(recorder, b)
+    expect outline(recorder, moana) == ["12 fish, 0 open", "ground 1: 12 in 1"]
+    expect recorder.get("/totals/2026-12?boat_id=3").body
+      == `{"month":"2026-12","boat_id":3,"count":0,"open_suggestions":0,"grounds":[]}`
+    whole = recorder.get("/totals/2026-12")
+    expect whole.int_at("count") == 32 and not whole.contains("boat_id")
+  })
+}
+
+test "a boat_id that isn't a registered boat's number is refused" {
+  with_server(() => {
+    recorder = set_up()
+    for id in ["999", "abc", "", "0", "-1", "1.5", "9223372036854775807", "9223372036854775808"] {
+      reply = recorder.get("/totals/2026-12?boat_id={id}")
+      expect reply.status() == 400 and reply.text_at("field") == "boat_id"
+    }
+  })
+}
+
+test "the council can't ask for one boat's month, or find out which boats are registered" {
+  with_server(() => {
+    (recorder, council) = (set_up(), add_account("elder", "council"))
+    _ = enter(recorder, boat_total(1, [(10, :tuna)]))
+    replies = [1, 2, 999].map(id => council.get("/totals/2027-02?boat_id={id}"))
+    expect replies.all(reply => reply.status() == 403 and reply.body == replies[0].body)
+    expect village.admin().get("/totals/2027-02?boat_id=1").int_at("count") == 10
+  })
+}
+
+test "a boat's month lists the ground where a trip is settled, though it's told in another month" {
+  with_server(() => {
+    recorder = set_up()
+    id = village.enter_trip(recorder, [
+      reef_total(1, 12, boat: 1, day: "2026-10-31"),
+      Told { ..share(2, [(3, :reef_fish)]), day: "2026-11-01", ground: 2 },
+    ])
+    _ = settle(recorder, id, Ruling { day: "2026-11-01", ground: 1 })
+    expect outline(recorder, "2026-11?boat_id=1")
+      == ["12 fish, 0 open", "ground 1: 12 in 1", "ground 2: 0 in 0"]
+  })
+}
+
+// ## What the council isn't shown
+
 // Makes a trip with every kind of disagreement, an open suggestion, a withdrawn report and a
 // settled trip, whose reason is the note.
 fn enter_dispute(recorder: TestClient, skipper: Int, hand: Int, boat: Int, note: Str) -> Reply {
@@ -195,6 +310,8 @@ test "the council can't tell which fishers or boat made a catch, or what was not
       _ = village.reopen(outsider, 6)
     }
 
-    worlds.also_get(["/totals/2027-01", "/totals/2027-02"])
+    for month in ["2027-01", "2027-02"] {
+      worlds.also_get(["", "?boat_id=1", "?boat_id=2"].map(query => "/totals/{month}{query}"))
+    }
   })
 }

@@ -102,15 +102,17 @@ pub fn find_current(edit tx: Tx, recorder: Recorder, id: TripId) -> Trip {
 // When and where a report says that its trip went.
 pub data Outing is Row { trip_id: TripId, boat_id: BoatId, ground_id: GroundId, day: Date }
 
-// Has a row for each report of each current trip.
-pub fn outings(reader: Reader) -> sql.Rows<Outing> {
-  """
+// Has a row for each report of each current trip, or of just one boat's.
+pub fn outings(reader: Reader, boat_id: BoatId?) -> sql.Rows<Outing> {
+  rows: sql.Rows<Outing> = """
     select trip_id, report.boat_id, ground_id, day
     from {access.reports_to_read(reader)}
       join {access.members_to_read(reader)} on report_id = report.id
       join {access.trips_to_read(reader)} on trip.id = trip_id
     where state = 'current'
     """
+
+  if boat_id is some(id) { rows.where("boat_id = {id}") } else { rows }
 }
 
 // Returns the reports of each of these trips, in the order they were entered.
