@@ -371,7 +371,16 @@ data ShownGround {
 
 ShownGround is Json { lines as "catch" }
 
-data ShownMonth is Json { count: Int, open_suggestions: Int, grounds: List<ShownGround> }
+data ShownMonth is Json {
+  boat_id: Int?,
+  count: Int,
+  open_suggestions: Int,
+  grounds: List<ShownGround>,
+}
+
+fn get_totals(reader: TestClient, query: Str) -> ShownMonth {
+  json.decode<ShownMonth>(reader.get("/totals/{query}").body)
+}
 
 fn ModelTrip.is_at(self, month: Str, ground: Int) -> Bool {
   @day().starts_with(month) and @ground() == ground
@@ -386,8 +395,7 @@ fn Model.told_at(self, month: Str, ground: Int) -> List<ModelTrip> {
     .sorted_by(trip => trip.id)
 }
 
-fn Model.expect_totals(self, council: TestClient, month: Str) {
-  totals = json.decode<ShownMonth>(council.get("/totals/{month}").body)
+fn Model.expect_totals(self, totals: ShownMonth, month: Str) {
   in_month = @trips.filter(trip => trip.day().starts_with(month))
   expect totals.count == in_month.sum(trip => trip.fish().size)
   expect totals.open_suggestions == @matches(month, is_dismissed: false).size
@@ -434,7 +442,7 @@ fn Model.expect_all(self, recorder: TestClient, council: TestClient) {
     for is_dismissed in [false, true] { @expect_suggestions(recorder, month, is_dismissed) }
   }
 
-  for month in months { @expect_totals(council, month) }
+  for month in months { @expect_totals(get_totals(council, month), month) }
 }
 
 test "trips, suggestions and totals agree with a plain model" (
@@ -490,6 +498,54 @@ test "settled trips agree with a plain model, and no report changes" (
     }
 
     expect List.filled_by(4, at => recorder.get("/reports/{at + 1}").body) == originals
+  })
+}
+
+// The log as it would be with only this boat's trips.
+fn Model.of_boat(self, boat: Int) -> Model {
+  Model { trips: @trips.filter(trip => trip.boat == boat), dismissed: @dismissed }
+}
+
+// Has a ground and a fish's id for each fish in these totals.
+fn landed(totals: [ShownMonth]) -> List<(Int, Int)> {
+  grounds = totals.flat_map(each => each.grounds)
+  fish = grounds.flat_map(ground => {
+    ground.lines.flat_map(line => List.filled(line.count, (ground.ground_id, line.fish_id)))
+  })
+
+  fish.sorted()
+}
+
+fn Model.expect_boats(self, recorder: TestClient, month: Str) {
+  whole = get_totals(recorder, month)
+  boats = [1, 2].map(boat => get_totals(recorder, "{month}?boat_id={boat}"))
+  for at, totals in boats {
+    expect totals.boat_id == at + 1
+    @of_boat(at + 1).expect_totals(totals, month)
+  }
+
+  expect landed(boats) == landed([whole])
+  expect boats.sum(totals => totals.count) == whole.count
+  expect boats.sum(totals => totals.open_suggestions) == whole.open_suggestions
+}
+
+test "each boat's totals agree with a plain model, and add up to the month's" (
+  tellings: [Telling; 8],
+  settled_at: Proposal,
+  actions: [Action; 10],
+) {
+  set_time_limit(5m)
+  with_server(() => {
+    recorder = village.set_up()
+    var model = Model {}
+    for at, telling in tellings { model.enter(recorder, 1 + at / 4, telling) }
+
+    // Every run starts with a merge for each boat, and an attempt to settle the second's.
+    opening: List<Action> = [:merge([0, 0]), :merge([3, 3]), :settle(0, settled_at)]
+    for action in opening + actions {
+      model.act(recorder, action)
+      for month in months { model.expect_boats(recorder, month) }
+    }
   })
 }
 
