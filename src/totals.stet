@@ -7,7 +7,7 @@ import time { YearMonth }
 import server/db { Tx }
 import server/http
 import server/verbs { Verbs }
-import ./access { Reader }
+import ./access { Reader, Role }
 import ./catches
 import ./ids { BoatId, GroundId, TripId }
 import ./monthly { CountedTrip, DoubtfulMark, GroundTotal, Mark, SettledMark }
@@ -51,6 +51,11 @@ data Filter { boat_id: Int? = none }
 Filter is http.Query { null_is_none = false }
 
 fn show_totals(reader: Reader, edit tx: Tx, month: YearMonth, filter: Filter) -> MonthView {
+  // The council never gets an answer about one boat.
+  claim if succeeds and reader.role == Int(Role.council) {
+    filter.boat_id is none and result.boat_id is none
+  }
+
   boat_id = filter.boat_id.map(id => find_boat(edit tx, reader, id))
   totals = monthly.totals(month, count_trips(edit tx, reader, month, boat_id))
   by_ground = Map.of(totals, ground => (ground.ground_id, ground))

@@ -70,7 +70,9 @@ def check_largest_trips(crew, ground):
         trips.append(add("/merges", trip_ids=parts))
         expected += MAX_LINES * MAX_COUNT * (1 if boat_totals else MAX_REPORTS)
 
-    assert get("/totals/2020-01")["count"] == expected
+    totals = get("/totals/2020-01")
+    assert totals["count"] == expected
+    assert get(f"/totals/2020-01?boat_id={boat}") == {**totals, "boat_id": boat}
     assert len(get("/trips")["items"]) == min(LARGE_TRIPS, 50)
     suggested = get("/suggestions")["items"]
     assert suggested[0]["likeness"] == "same_day_and_ground"
@@ -82,11 +84,11 @@ def check_largest_trips(crew, ground):
         call("/dismissals/undo", {"trip_ids": pair["trip_ids"]})
     assert get("/suggestions")["items"] == suggested
 
-    check_largest_settlements(trips, fish)
+    check_largest_settlements(boat, trips, fish)
     assert call(f"/trips/{trips[-1]}/separate", {})["trip_ids"] == parts
 
 
-def check_largest_settlements(trips, fish):
+def check_largest_settlements(boat, trips, fish):
     """Each trip gets the largest catch that can be sent, and then its reports' own, which may be larger."""
     unsettled, suggested = call("/totals/2020-01"), call("/suggestions")
     stated = [{"fish_id": each, "count": MAX_COUNT} for each in fish[:MAX_LINES]]
@@ -97,6 +99,7 @@ def check_largest_settlements(trips, fish):
     totals = get("/totals/2020-01")
     assert totals["count"] == unsettled["count"]
     assert [mark["trip_id"] for mark in totals["grounds"][0]["settled"]] == trips
+    assert get(f"/totals/2020-01?boat_id={boat}") == {**totals, "boat_id": boat}
     listed = get("/trips?doubtful=false")["items"]
     assert [len(trip["settlements"]) for trip in listed] == [MAX_SETTLEMENTS] * min(len(trips), 50)
     assert get("/suggestions")["items"] == suggested["items"]
@@ -118,6 +121,9 @@ def check_busy_month(crew, ground):
                 )
                 for fisher, (scope, count) in zip(crew, [("boat_total", 10), ("share", 4), ("share", 6)])
             ])
+        # The other recorders are still at work, and each day's trip is suggested with the next.
+        own = call(f"/totals/2020-04?boat_id={boat}")
+        assert (own["count"], own["open_suggestions"]) == (30 * 10, 29)
 
     with ThreadPoolExecutor(4) as recorders:
         list(recorders.map(enter_boat, range(BUSY_BOATS)))
