@@ -1,6 +1,6 @@
 # One Boat, Several Reports
 
-A community catch log, as an HTTP service on Postgres. Several people from one boat may report the same outing: one gives the whole boat's catch, another only their share, and a third just says "reef fish". The service suggests which reports match, and merges those that the recorder confirms, so that each fish is counted once. Where a trip is in doubt, the recorder asks the crew and settles it. The council gets monthly totals by fishing ground, with disputed, doubtful and settled trips marked.
+A community catch log, as an HTTP service on Postgres. Several people from one boat may report the same outing: one gives the whole boat's catch, another only their share, and a third just says "reef fish". The service suggests which reports match, and merges those that the recorder confirms, so that each fish is counted once. Where a trip is in doubt, the recorder asks the crew and settles it. The council gets monthly totals by fishing ground, with disputed, doubtful and settled trips marked, and the recorder can tell a crew what its own boat landed.
 
 ## Running it
 It needs Postgres 14 or later, and creates its tables in the database that `DATABASE_URL` names.
@@ -27,6 +27,13 @@ It needs Postgres 14 or later, and creates its tables in the database that `DATA
     api /totals/2026-12                   # 20
     api /trips/3/separate '{}'
     api /totals/2026-12                   # 25 again
+    api /boats '{"name": "Moana"}'
+    api /fishers '{"name": "Pua"}'
+    api /reports '{"fisher_id": 3, "boat_id": 2, "ground_id": 1, "day": "2026-12-05",
+                   "scope": "boat_total", "catch": [{"fish_id": 2, "count": 12}]}'
+    api /totals/2026-12                   # 37
+    api '/totals/2026-12?boat_id=1'       # Vaka Ura's 25, and its open suggestion
+    api '/totals/2026-12?boat_id=2'       # Moana's 12
 
 ## How a trip is counted
 Until a trip is settled, a boat total is its count, and the shares are contained in it. Without one, different fishers' shares are added up. If the same fish are told twice, as two boat totals or one fisher's share, the larger figure is counted.
@@ -53,12 +60,12 @@ Going on from the example above, Mata tells of a share from another day, and nob
 
     api /reports '{"fisher_id": 2, "boat_id": 1, "ground_id": 1, "day": "2026-11-10",
                    "scope": "share", "catch": [{"fish_id": 3, "count": 4}]}'
-    api '/trips?doubtful=true'            # trip 4 comes first: 4 fish, and "shares_only"
-    api /totals/2026-11                   # 4, with trip 4 in "doubtful"
-    api /trips/4/settle '{"reason": "Asked the crew", "catch": [{"fish_id": 2, "count": 30}]}'
-    api /trips/4                          # 4 parrotfish and 26 more reef fish, and no doubts
-    api /totals/2026-11                   # 30, with trip 4 in "settled", and its "reported_count" of 4
-    api /trips/4/reopen '{}'
+    api '/trips?doubtful=true'            # trip 5 comes first: 4 fish, and "shares_only"
+    api /totals/2026-11                   # 4, with trip 5 in "doubtful"
+    api /trips/5/settle '{"reason": "Asked the crew", "catch": [{"fish_id": 2, "count": 30}]}'
+    api /trips/5                          # 4 parrotfish and 26 more reef fish, and no doubts
+    api /totals/2026-11                   # 30, with trip 5 in "settled", and its "reported_count" of 4
+    api /trips/5/reopen '{}'
     api /totals/2026-11                   # 4 again
 
 - A settlement needs a `reason`, which the council never sees. Its `catch`, `day` and `ground_id` default to what the reports alone give, and not to the last settlement.
@@ -86,6 +93,7 @@ Send a bearer token. The roles are `council`, `recorder` and `admin`, and each m
 | Route | Role | What it does |
 |-|-|-|
 | `GET /totals/YYYY-MM` | council | Each ground's `count` and `catch`, its `disputed`, `doubtful` and `settled` trips, and trips that a report puts there but are `counted_elsewhere`. `disputed` and `has_disagreements` cover only unsettled trips. While there are `open_suggestions`, some fish may still be counted twice |
+| `GET /totals/YYYY-MM?boat_id=N` | recorder | The same, as if the log held only that boat's trips, with the `boat_id` at its top. One that isn't a registered boat's number gets 400. **The council gets 403,** since it isn't shown which boat made a catch |
 | `GET /grounds`, `/fish` | council | Lists a register |
 | `GET /boats`, `/fishers` | recorder | Lists a register |
 | `POST /grounds`, `/boats`, `/fishers`, `/fish` | recorder | Registers `{name}`. A fish may have a `group_id` |
@@ -136,11 +144,12 @@ For a trip and its settlement, if it has one:
 
 When a trip is made, the flag that's handed to its `insert` says whether its tally has a disagreement (3). Only entering a report and merging call that code, and entering gives it just one report (5).
 
-For a month (7):
+For a month, of the whole village or of one boat (7):
 - Each ground that a report names in that month is listed once. It has the fish of exactly those trips that are counted there, kind by kind, and none of the month's trips is left out.
 - `disputed` has its unsettled trips that have a disagreement, and no others. `counted_elsewhere` has exactly the trips that are told there and counted somewhere else. `has_disagreements` says whether either of those has an unsettled trip.
 - `settled` has exactly its settled trips, each with its count, its `reported_count` and its disagreements (12). `doubtful` has exactly its trips that have doubts.
 - What a trip adds to the totals doesn't depend on its boat or its reports' notes (8).
+- A request from the council that gives a `boat_id` never succeeds (8).
 
 ### Checked by the database at every commit
 These are checked at run time, and aren't proved. They hold for any route or program that writes, unless it drops or disables the triggers. The rules on new reports, trips and fish weren't applied to rows that were stored before them.
@@ -156,6 +165,7 @@ These are checked at run time, and aren't proved. They hold for any route or pro
 
 ### Only tested
 - Loading trips, handing their reports to the count, finding the months and grounds that those reports name, the lists of flagged and doubtful trips, which settlement is counted, its defaults and refusals, the doubt `settled_part`, the order of doubts and marks, suggestions, dismissals, `open_suggestions` and writing replies. src/model.tests compares them with a plain model after each random report, merge, separation, withdrawal, dismissal, undo, settlement and reopening. It also checks that a trip reads byte for byte the same once it's back from a merge. Another test checks that of the suggestions and totals, whatever was dismissed in between.
+- Finding one boat's trips and pairs, and that the boats' totals add up to the month's, ground by ground and fish by fish (15). A generated test checks that after every step, and compares each boat's totals with the model of a log that has only its trips.
 - That settling changes no report, and that reopening brings back the trip and the totals as they were (13).
 - That each matching pair is in just one of the two lists (9), and that a dismissal or an undo changes no report, trip or count (10). A generated test checks both after every step.
 - The size of a `difference`, which reports a disagreement names, which of them are `counted`, and that a disputed trip has just the right disagreements. The same model covers these. Other generated tests check that a `contained` report fits in the count, and that the reports a disagreement names are enough to show it.
