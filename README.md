@@ -119,7 +119,9 @@ A list has `items` and `next`, and takes `limit` and `after`. Send an `Idempoten
 The numbers are those of the rules in NOTES.md.
 
 ### Proved
-The proofs are about the reports, trips and settlements that were loaded, and about calls that return. They can't see what a SQL statement does, and stop before a reply is put together. They're about one trip at a time: until a recorder merges a share with its boat total, the two are separate trips, and both are counted.
+The proofs cover the counting. Finding the right reports, trips and settlements in the database, saving them, and writing the reply are only tested. The proofs say what an answer is, and not that a request always gets one. And they take the trips as they stand: until a recorder merges a share with its boat total, the two are separate trips, and both are counted.
+
+What's proved about kinds of fish supposes that each fish is in one group and those above it, which the database checks.
 
 For what any reports of a trip count on their own:
 - If there's a boat total, the number of fish counted is that of the largest boat total, whatever the shares say (1).
@@ -128,28 +130,33 @@ For what any reports of a trip count on their own:
 - If the reports differ on the day, the ground or the size of the boat total, the trip has a disagreement (7).
 - The day and ground are those of the largest boat total, or else of the largest share (7).
 
-Kind by kind, supposing that the registered fish form one tree, which the database checks:
+Kind by kind:
 - The count has at least as many of each species and group as the largest boat total tells of.
-- It also has as many as the fishers' largest shares together tell of, or else there's a boat total and the trip is flagged as `shares_exceed_total`. So 3 snapper beside a total of 10 tuna are flagged (3).
+- It also has as many as the fishers' largest shares together tell of, unless the trip is flagged because they exceed its boat total. So 3 snapper beside a total of 10 tuna are flagged (3).
 - If the boat totals can't all be the same fish, or one fisher's shares can't, the trip has a disagreement (7).
 - If nobody overstates, the count has no more of any kind than was really caught (1, 2).
 - If everyone gives the right number, day and ground, and a right name however broad, the trip has no disagreement.
 
 For a trip and its settlement, if it has one:
 - A settled trip has the settled day, ground and number of fish, whatever the shares say, and no doubts (1).
-- Shares that outnumber a settled catch are never found to fit in it (3). Refusing that settlement is only tested.
-- Supposing the same tree, the count has every kind that the settlement tells of. If the shares fit it also has every kind in the fishers' largest shares, and otherwise it has nothing else. If nobody overstates and the settled number is right, they do fit.
+- If the fishers' largest shares together don't fit in a settled catch, in number or in kind, they're never accepted as fitting (3). Refusing that settlement is only tested.
+- The count has at least as many of each kind as the settlement tells of. If those shares are accepted, it has as many as they tell of too. If not, it's just the settled catch.
+- The shares are accepted if the settled number is right, and neither the settlement nor any report overstates. Accepting them when a report does overstate, as when a boat total of 40 is settled at 30, is only tested.
 - Settled or not, its `reported_count` and disagreements are those of its reports alone (12).
-- An unsettled trip is counted from its reports alone (13). It has the doubt `disagreement` just if they have one, and `shares_only` just if none is a boat total.
+- An unsettled trip is counted from its reports alone (13). It has the doubt `disagreement` exactly when they disagree, and `shares_only` exactly when none is a boat total.
 
-When a trip is made, the flag that's handed to its `insert` says whether its tally has a disagreement (3). Only entering a report and merging call that code, and entering gives it just one report (5).
+For a new trip:
+- It's flagged exactly when its reports disagree (3).
+- Only entering a report and merging use the code that makes a trip, and entering puts just one report in it (5).
 
-For a month, of the whole village or of one boat (7):
-- Each ground that a report names in that month is listed once. It has the fish of exactly those trips that are counted there, kind by kind, and none of the month's trips is left out.
-- `disputed` has its unsettled trips that have a disagreement, and no others. `counted_elsewhere` has exactly the trips that are told there and counted somewhere else. `has_disagreements` says whether either of those has an unsettled trip.
+For a month's totals (7), given the trips that were found. **Finding all of the month's trips, or just one boat's, is only tested,** and so is the rule that the boats add up to the month (15).
+- Each ground that a report names in that month is listed once. It has the fish of exactly those trips that are counted there, kind by kind, and no trip that's counted in the month is left out.
+- A ground's `disputed` has its unsettled trips that have a disagreement, and no others. `counted_elsewhere` has exactly the trips that a report puts there but that are counted somewhere else. `has_disagreements` says whether either list has an unsettled trip.
 - `settled` has exactly its settled trips, each with its count, its `reported_count` and its disagreements (12). `doubtful` has exactly its trips that have doubts.
-- What a trip adds to the totals doesn't depend on its boat or its reports' notes (8).
-- A request from the council that gives a `boat_id` never succeeds (8).
+
+For what the council is shown (8):
+- What a trip adds to the totals doesn't depend on its boat or its reports' notes. That the totals don't give away a fisher, or the reason for a settlement, is only tested.
+- The council is always refused one boat's totals. Telling a caller's role from their token is only tested.
 
 ### Checked by the database at every commit
 These are checked at run time, and aren't proved. They hold for any route or program that writes, unless it drops or disables the triggers. The rules on new reports, trips and fish weren't applied to rows that were stored before them.
