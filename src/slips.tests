@@ -1,0 +1,66 @@
+// A recorder's small slips, each of which is refused or leaves the count right.
+import keys
+import server/scenarios { Reply, TestClient }
+import ./village { Told, boat_total, enter, reopen, ruling, set_up, settle, share, with_server }
+
+with scenarios
+with Keys, keys.KeyChecks = village.fake_keys()
+
+fn refusal(reply: Reply) -> Text { "{reply.status()} {reply.text_at("code")}" }
+
+fn count_in(recorder: TestClient, month: Str) -> Int {
+  recorder.get("/totals/{month}").int_at("count")
+}
+
+// Trip 3 is made of a boat total of 20 and a share of 5. Trip 4 has report 3, of 15 fish, and trip
+// 5 has report 4, a mistaken 70. Returns trips 1 and 2 as they read before their merge.
+fn enter_december(recorder: TestClient) -> List<Text> {
+  parts = [boat_total(1, [(20, :reef_fish)]), share(2, [(5, :reef_fish)])].map(
+    told => enter(recorder, Told { ..told, day: "2026-12-05" })
+  )
+  unmerged = parts.map(id => recorder.get("/trips/{id}").body)
+  _ = village.merge(recorder, parts)
+  _ = enter(recorder, Told { ..boat_total(1, [(15, :reef_fish)]), day: "2026-12-10" })
+  _ = enter(recorder, Told { ..boat_total(1, [(70, :reef_fish)]), day: "2026-12-20" })
+  unmerged
+}
+
+// ## Correcting a settled trip
+
+test "a settled trip has to be reopened before it's separated or withdrawn, but its parts needn't" {
+  with_server(() => {
+    recorder = set_up()
+    unmerged = enter_december(recorder)
+    _ = village.withdraw(recorder, 5)
+
+    settled = settle(recorder, 3, ruling([(30, :reef_fish)])).body
+    expect count_in(recorder, "2026-12") == 45
+    refused = village.separate(recorder, 3)
+    expect refused.status() == 409 and refused.text_at("code") == "settled"
+    expect refused.text_at("error").contains("reopen it first")
+    expect refusal(village.withdraw(recorder, 3)) == "409 merged"
+    expect recorder.get("/trips/3").body == settled
+    _ = reopen(recorder, 3)
+    expect count_in(recorder, "2026-12") == 35
+    _ = village.separate(recorder, 3)
+    expect [1, 2].map(id => recorder.get("/trips/{id}").body) == unmerged
+    expect count_in(recorder, "2026-12") == 40
+
+    history = settle(recorder, 4, ruling([(18, :reef_fish)])).json_at("settlements")
+    expect refusal(village.separate(recorder, 4)) == "409 not_merged"
+    expect refusal(village.withdraw(recorder, 4)) == "409 settled"
+    expect count_in(recorder, "2026-12") == 43
+    _ = reopen(recorder, 4)
+    expect village.withdraw(recorder, 4).status() == 204
+    expect count_in(recorder, "2026-12") == 25
+    expect recorder.get("/trips/4").json_at("settlements") == history
+
+    _ = settle(recorder, 2, ruling([(25, :reef_fish)]))
+    expect count_in(recorder, "2026-12") == 45
+    merged = village.merge(recorder, [1, 2])
+    expect merged.int_at("count") == 20 and merged.json_at("doubts") == `["settled_part"]`
+    expect refusal(village.withdraw(recorder, 2)) == "409 not_current"
+    expect village.separate(recorder, merged.int_at("id")).status() == 200
+    expect count_in(recorder, "2026-12") == 45
+  })
+}
