@@ -392,5 +392,11 @@ pub Migrations is db.Schema {
       "trip",
       "new.has_settled_part = old.has_settled_part",
     ),
+    // A settled trip is counted, or else is a part of one that `trip_knows_of_settled_parts`.
+    db_rules.on_update(
+      "settled_trip_is_not_dropped",
+      "trip",
+      "not new.is_settled or new.state = old.state or new.state in ('current', 'merged')",
+    ),
   ]
 }

@@ -299,12 +299,24 @@ test "only a current trip is settled or reopened, and it's never settled without
     expect_refusal("settlement_settles_a_current_trip", add_settlement)
     write([add_settlement, settle_4])
 
-    expect village.withdraw(village.admin(), 4).status() == 204
+    expect village.merge(village.admin(), [4, 6]).status() == 201
     expect_refusal("trip_is_settled_while_current", "update trip set is_settled = false")
     expect_refusal(
       "settlement_settles_a_current_trip",
       "insert into settlement values (4, 2, '2027-02-10', 1, array[2], array[8], 'asked', 1)",
     )
+  })
+}
+
+test "a settled trip can't be separated or withdrawn until it's reopened" {
+  with_nested_merge(() => {
+    for id in [4, 6] { _ = village.settle(village.admin(), id, village.Ruling {}) }
+    withdraw_4: Sql = "update trip set state = 'withdrawn', withdrawn_because = 'no' where id = 4"
+    expect_refusal("settled_trip_is_not_dropped", withdraw_4)
+    expect_refusal_of_all("settled_trip_is_not_dropped", [free_3_and_5, end_6])
+
+    write(["update trip set is_settled = false"])
+    expect write([withdraw_4, free_3_and_5, end_6]) succeeds
   })
 }
 

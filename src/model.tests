@@ -4,7 +4,7 @@ import keys
 import server/scenarios { TestClient }
 import ./plain_count { Flag, PlainCount, PlainReport, described }
 import ./samples { Name }
-import ./village { Ruling, Told, with_server }
+import ./village { Ruling, Told, refusal, with_server }
 
 with scenarios
 with Keys, keys.KeyChecks = village.fake_keys()
@@ -205,26 +205,43 @@ fn ModelTrip.reopen(edit self, recorder: TestClient) {
   @shown = recorder.get("/trips/{@id}").body
 }
 
+fn Model.separate(edit self, recorder: TestClient, number: u8) {
+  trip = @pick(number)
+  reply = village.separate(recorder, trip.id)
+  if trip.parts.is_empty() or trip.is_settled {
+    expect refusal(reply) == if trip.parts.is_empty() { "409 not_merged" } else { "409 settled" }
+    return @trips.push(trip)
+  }
+
+  expect reply.status() == 200
+  for earlier in trip.parts {
+    expect recorder.get("/trips/{earlier.id}").body == earlier.shown
+  }
+
+  @trips += trip.parts
+}
+
+fn Model.withdraw(edit self, recorder: TestClient, number: u8) {
+  trip = @pick(number)
+  reply = village.withdraw(recorder, trip.id)
+  if not trip.parts.is_empty() {
+    expect refusal(reply) == "409 merged"
+  } else if trip.is_settled {
+    expect refusal(reply) == "409 settled"
+  } else {
+    expect reply.status() == 204
+    return
+  }
+
+  @trips.push(trip)
+}
+
 fn Model.act(edit self, recorder: TestClient, action: Action) {
   match action {
     :enter(boat, telling) => @enter(recorder, boat, telling)
     :merge(picks) => if @trips.size >= 2 { @merge(recorder, picks) }
-    :separate(number) => if not @trips.is_empty() {
-      trip = @pick(number)
-      expect village.separate(recorder, trip.id).status()
-        == if trip.parts.is_empty() { 409 } else { 200 }
-      for earlier in trip.parts {
-        expect recorder.get("/trips/{earlier.id}").body == earlier.shown
-      }
-
-      if trip.parts.is_empty() { @trips.push(trip) } else { @trips += trip.parts }
-    }
-    :withdraw(number) => if not @trips.is_empty() {
-      trip = @pick(number)
-      expect village.withdraw(recorder, trip.id).status()
-        == if trip.parts.is_empty() { 204 } else { 409 }
-      if not trip.parts.is_empty() { @trips.push(trip) }
-    }
+    :separate(number) => if not @trips.is_empty() { @separate(recorder, number) }
+    :withdraw(number) => if not @trips.is_empty() { @withdraw(recorder, number) }
     :dismiss(one, other) => if @trips.size >= 2 {
       a = @pick(one)
       b = @pick(other)

@@ -5,13 +5,11 @@ import server/test_db
 import ./database
 import ./main
 import ./village {
-  Ruling, Told, boat_total, enter, reopen, ruling, set_up, settle, share, with_server,
+  Ruling, Told, boat_total, enter, refusal, reopen, ruling, set_up, settle, share, with_server,
 }
 
 with scenarios
 with Keys, keys.KeyChecks = village.fake_keys()
-
-fn refusal(reply: Reply) -> Text { "{reply.status()} {reply.text_at("code")}" }
 
 test "a settled trip counts the crew's answer, and still shows what its reports say" {
   with_server(() => {

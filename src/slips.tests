@@ -1,12 +1,12 @@
 // A recorder's small slips, each of which is refused or leaves the count right.
 import keys
 import server/scenarios { Reply, TestClient }
-import ./village { Told, boat_total, enter, reopen, ruling, set_up, settle, share, with_server }
+import ./village {
+  Told, boat_total, enter, refusal, reopen, ruling, set_up, settle, share, with_server,
+}
 
 with scenarios
 with Keys, keys.KeyChecks = village.fake_keys()
-
-fn refusal(reply: Reply) -> Text { "{reply.status()} {reply.text_at("code")}" }
 
 fn count_in(recorder: TestClient, month: Str) -> Int {
   recorder.get("/totals/{month}").int_at("count")
