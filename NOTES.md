@@ -20,6 +20,7 @@
 13. Settling never changes a report, and reopening brings back the reports' own count and doubts exactly.
 14. What a settlement recorded is never changed or deleted.
 15. All the boats' totals for a month add up to the month's own, ground by ground and fish by fish.
+16. A settled catch stops being counted only when I reopen the trip, give another catch, or merge it, which leaves a doubt.
 
 ## Other rules
 - When shares exceed an unsettled trip's boat total, the boat total is counted. The excess is flagged and shown to the council, but isn't counted.

@@ -74,6 +74,14 @@ Going on from the example above, Mata tells of a share from another day, and nob
 - Settling again replaces the last settlement. A trip takes 20, and then gets 409 `too_many_settlements`. Its `settlements` lists them all, oldest first, each with its `catch`, `day`, `ground_id`, `reason`, `recorded_by` and `recorded_at`.
 - A trip that `is_settled` has the settled `count`, `catch`, `day` and `ground_id`, has no doubts and isn't flagged. Its `reported_count` and `disagreements` are still those of its reports, and each of those is shown as `settled`.
 - Merging a settled trip makes an unsettled one, which is counted from its reports. Separating brings each part back with its own settlement.
+- Separating or withdrawing a trip that is itself settled gets 409 `settled`, so reopen it first.
+
+## Correcting a report
+1. Find its trip, by `GET /trips?report_id=N`.
+2. Reopen that trip if it's settled, and separate it if it's merged. Repeat that until the report is in an unsettled trip of its own.
+3. Withdraw that trip, and enter the right report.
+4. Merge the outing's trips again.
+5. If you reopened a trip, settle the new one again, and give the crew's answer in full. The old trip's `settlements` still show it.
 
 ## When two names are the same
 A register refuses a name that it already has, with 409 `name_taken`. In comparing them:
@@ -108,7 +116,7 @@ Send a bearer token. The roles are `council`, `recorder` and `admin`, and each m
 | `POST /trips/:id/settle` | recorder | Settles a current trip, for a `{reason}` and an optional `catch`, `day`, `ground_id` and `overrule`. Returns the trip |
 | `POST /trips/:id/reopen` | recorder | Ends a current trip's settlement. An unsettled trip gets 409 `not_settled` |
 | `POST /trips/:id/separate` | recorder | Undoes the merge that made this trip, and returns the earlier `trip_ids` |
-| `POST /trips/:id/withdraw` | recorder | Stops counting a trip of one report, for a `{reason}`. To correct a report, separate it, withdraw it and enter a new one |
+| `POST /trips/:id/withdraw` | recorder | Stops counting a trip of one report, for a `{reason}`. It can't be undone |
 | `POST /accounts` | admin | Adds `{name, role}` |
 | `POST /accounts/:id/token` | admin | Returns a new token, and ends the account's last one. Account 1 is refused, since its token is `ADMIN_TOKEN`: change that, and restart |
 | `GET /healthz` | anyone | Says whether the server is ready |
@@ -168,7 +176,7 @@ These are checked at run time, and aren't proved. They hold for any route or pro
 - A merged trip is made of whole earlier trips, which stay set aside until it's separated. The commit that separates it makes exactly those trips current again. A trip's count comes from its reports and its own settlement, and only a current trip is settled or reopened, so the earlier counts come back too (6).
 - Only a trip of one report can be withdrawn, and a withdrawn or separated trip never comes back.
 - A settlement is never updated or deleted (14). Its day and its ground are each named by one of its trip's reports, its fish are registered, and a trip has at most 20.
-- A new trip is unsettled, and records whether a trip that went into it is settled.
+- A new trip is unsettled, and records whether a trip that went into it is settled. A settled trip is never separated or withdrawn, though an older build may have done that (16).
 
 ### Only tested
 - Loading trips, handing their reports to the count, finding the months and grounds that those reports name, the lists of flagged and doubtful trips, which settlement is counted, its defaults and refusals, the doubt `settled_part`, the order of doubts and marks, suggestions, dismissals, `open_suggestions` and writing replies. src/model.tests compares them with a plain model after each random report, merge, separation, withdrawal, dismissal, undo, settlement and reopening. It also checks that a trip reads byte for byte the same once it's back from a merge. Another test checks that of the suggestions and totals, whatever was dismissed in between.

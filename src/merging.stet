@@ -8,7 +8,7 @@ import server/verbs { Verbs }
 import ./access { Recorder }
 import ./ids { ReportId, TripId }
 import ./suggestions
-import ./trips { TripView }
+import ./trips { Trip, TripView }
 
 pub fn add_routes(edit router: http.Router<Text>) {
   router.change("POST /merges", merge)
@@ -65,7 +65,7 @@ fn separate(recorder: Recorder, edit tx: Tx, id: TripId) -> Restored {
     fail error.conflict("That trip has only one report.", code: "not_merged")
   }
 
-  end_trip(edit tx, recorder, trip.id, :separated)
+  end_trip(edit tx, recorder, trip, :separated)
   suggestions.forget_dismissals(edit tx, recorder, trip.id)
   Restored { trip_ids: part_ids.sorted() }
 }
@@ -81,7 +81,7 @@ fn withdraw(recorder: Recorder, edit tx: Tx, id: TripId, withdrawal: Withdrawal)
     fail error.conflict("That trip has several reports, so separate it first.", code: "merged")
   }
 
-  end_trip(edit tx, recorder, trip.id, :withdrawn, withdrawal.reason)
+  end_trip(edit tx, recorder, trip, :withdrawn, withdrawal.reason)
 }
 
 fn report_ids_of(edit tx: Tx, recorder: Recorder, trip_ids: [TripId]) -> List<ReportId> {
@@ -90,11 +90,16 @@ fn report_ids_of(edit tx: Tx, recorder: Recorder, trip_ids: [TripId]) -> List<Re
   )
 }
 
-fn end_trip(edit tx: Tx, recorder: Recorder, id: TripId, state: trips.State, reason: Str? = none) {
+fn end_trip(edit tx: Tx, recorder: Recorder, trip: Trip, state: trips.State, reason: Str? = none) {
+  // Its settlement would stop being counted, and leave no doubt behind.
+  if trip.is_settled {
+    fail error.conflict("That trip is settled, so reopen it first.", code: "settled")
+  }
+
   tx.must_change("""
     update {access.trips(recorder)}
     set state = {state}, withdrawn_because = {reason},
       ended_by = {access.account_id(recorder)}, ended_at = now()
-    where id = {id}
+    where id = {trip.id}
     """)
 }

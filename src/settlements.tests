@@ -152,6 +152,7 @@ test "a withdrawn trip keeps its settlement, but isn't counted and can't be reop
     expect council.get("/totals/2026-09").int_at("count") == 9
     expect reopen(council, id).status() == 403 and reopen(recorder, 99).status() == 404
 
+    expect reopen(recorder, id).status() == 204
     expect village.withdraw(recorder, id).status() == 204
     totals = council.get("/totals/2026-09")
     expect totals.int_at("count") == 0 and totals.json_at("grounds") == "[]"
@@ -192,12 +193,13 @@ test "a merge sets a settlement aside, and separating brings back just that one"
 
     _ = settle(recorder, d, ruling([(31, :reef_fish)]))
     expect recorder.get("/totals/2026-12").int_at("count") == 56
+    expect reopen(recorder, d).status() == 204
     expect village.separate(recorder, d).status() == 200
     expect recorder.get("/trips/{b}").body == settled
     late = recorder.get("/trips/{c}")
     expect late.int_at("count") == 7 and late.json_at("is_settled") == "false"
     expect recorder.get("/totals/2026-12").body == apart.body
-    expect recorder.get("/trips/{d}").int_at("count") == 31
+    expect recorder.get("/trips/{d}").int_at("settlements.0.catch.0.count") == 31
   })
 }
 
@@ -240,6 +242,27 @@ test "a merge knows of a settlement or a reopening that races it, in any order o
     is_settled = was_settled != came_first
     expect recorder.get("/trips/{parts[0]}").json_at("is_settled") == "{is_settled}"
     expect replies[0].json_at("doubts") == if is_settled { `["settled_part"]` } else { "[]" }
+  })
+}
+
+test "a settlement that races a separation or a withdrawal is counted or refused, and never lost" {
+  set_time_limit(5m)
+  is_merged = each(false, true)
+  with_server(() => {
+    recorder = set_up()
+    told = boat_total(1, [(3, :tuna)])
+    id = if is_merged { village.enter_trip(recorder, [told, told]) } else { enter(recorder, told) }
+    replies = simulate(only: [], () => tasks.map_index(2, at => {
+      if at == 0 { return settle(recorder, id, ruling([(9, :tuna)])) }
+      if is_merged { village.separate(recorder, id) } else { village.withdraw(recorder, id) }
+    }))
+
+    count = recorder.get("/totals/2027-02").int_at("count")
+    if replies[0].status() == 200 {
+      expect refusal(replies[1]) == "409 settled" and count == 9
+    } else {
+      expect refusal(replies[0]) == "409 not_current" and count == if is_merged { 6 } else { 0 }
+    }
   })
 }
 
@@ -325,5 +348,27 @@ test "trips from an older build count as before, show their doubts, and can be s
     expect recorder.get("/totals/2026-12").int_at("count") == 30
     for id in [3, 4] { expect reopen(recorder, id).status() == 204 }
     expect recorder.get("/totals/2026-12").body == totals.body
+  })
+}
+
+const up_to_settled_parts = 57  // The last of these steps is `trip_remembers_settled_parts`.
+
+test "a trip that an older build separated or withdrew while it was settled still reads as it did" {
+  ended: List<Sql> = [
+    """
+      with settled as (update trip set is_settled = true where id >= 3 returning id)
+      insert into settlement select id, 1, '2026-12-05', 1, array[1], array[31], 'asked', 1 from settled
+      """,
+    "update trip set state = 'withdrawn', withdrawn_because = ' ' where id = 3",
+    """
+      with parts as (update trip set state = 'current', merged_into = null where id <= 2)
+      update trip set state = 'separated' where id = 4
+      """,
+  ]
+  older_steps = database.Migrations.steps[..up_to_settled_parts]
+  test_db.run(main.main, older_steps, inserts: older_rows + ended, () => {
+    recorder = village.admin()
+    for id in [3, 4] { expect recorder.get("/trips/{id}").int_at("count") == 31 }
+    expect recorder.get("/totals/2026-12").int_at("count") == 22
   })
 }

@@ -233,6 +233,7 @@ test "a boat's month follows its own trips as they're merged, settled and withdr
     expect other.json_at("grounds.0.has_disagreements") == "false"
     expect outline(recorder, "2026-11?boat_id=2") == ["0 fish, 0 open"]
 
+    _ = village.reopen(recorder, b)
     _ = village.withdraw(recorder, b)
     expect outline(recorder, moana) == ["12 fish, 0 open", "ground 1: 12 in 1"]
     expect recorder.get("/totals/2026-12?boat_id=3").body
