@@ -64,3 +64,44 @@ test "a settled trip has to be reopened before it's separated or withdrawn, but 
     expect count_in(recorder, "2026-12") == 45
   })
 }
+
+// ## Withdrawing the wrong report
+
+test "a report's number, sent as a trip's, withdraws nothing" {
+  with_server(() => {
+    recorder = set_up()
+    _ = enter_december(recorder)
+    unnamed = recorder.post("/trips/4/withdraw", `{"reason":"misheard"}`)
+    expect count_in(recorder, "2026-12") == 105
+    expect unnamed.status() == 400 and unnamed.text_at("field") == "report_id"
+    for report_id in [4, 999] {
+      expect refusal(village.withdraw_report(recorder, 4, report_id)) == "409 wrong_report"
+    }
+
+    expect refusal(village.withdraw_report(recorder, 3, report_id: 1)) == "409 merged"
+    expect count_in(recorder, "2026-12") == 105
+    expect village.withdraw_report(recorder, 5, report_id: 4).status() == 204
+    expect count_in(recorder, "2026-12") == 35
+
+    _ = settle(recorder, 4, ruling([(18, :reef_fish)]))
+    expect refusal(village.withdraw_report(recorder, 4, report_id: 4)) == "409 wrong_report"
+    expect refusal(village.withdraw_report(recorder, 4, report_id: 3)) == "409 settled"
+  })
+}
+
+test "a settlement or a withdrawal is refused if its reason is blank" {
+  with_server(() => {
+    recorder = set_up()
+    _ = enter_december(recorder)
+    for reason in [" ", "\u{200b}"] {
+      for reply in [
+        settle(recorder, 5, village.Ruling { reason }),
+        village.withdraw_report(recorder, 5, report_id: 4, reason: reason),
+      ] {
+        expect reply.status() == 400 and reply.text_at("field") == "reason"
+      }
+    }
+
+    expect count_in(recorder, "2026-12") == 105
+  })
+}

@@ -151,6 +151,16 @@ pub fn withdraw(recorder: TestClient, trip_id: Int) -> Reply {
   recorder.post("/trips/{trip_id}/withdraw", `{"reason":"misheard"}`)
 }
 
+pub fn withdraw_report(
+  recorder: TestClient,
+  trip_id: Int,
+  report_id: Int,
+  reason: Str = "misheard",
+) -> Reply {
+  body = json.object().put("reason", reason).put("report_id", report_id).finish()
+  recorder.post("/trips/{trip_id}/withdraw", body)
+}
+
 pub fn dismiss(recorder: TestClient, trip_ids: [Int]) -> Reply {
   recorder.post("/dismissals", json.object().put("trip_ids", trip_ids).finish())
 }
