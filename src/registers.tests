@@ -205,6 +205,33 @@ test "every mark, space and invisible character is seen through, in an older nam
   })
 }
 
+test "a reason is kept as it's typed, unless it would be blank as a name" (
+  drawn: [List<Sound>; 4],
+) {
+  set_time_limit(120s)
+  with_server(() => {
+    recorder = village.set_up()
+    for sounds in drawn.flat_map(each => [copy each.first_items(3), [:gap, :gap]]) {
+      reason = sim.one_of(each_char(invisibles) + spaces()) + type_somehow(sounds)
+      added = recorder.post("/reports", village.share(1, []).body())
+      id = added.int_at("trip_id")
+      settled = village.settle(recorder, id, village.Ruling { reason })
+      _ = village.reopen(recorder, id)
+      withdrawn = village.withdraw_report(recorder, id, added.int_at("id"), reason)
+
+      if words_of(sounds).is_empty() {
+        for reply in [settled, withdrawn] {
+          expect reply.status() == 400 and reply.text_at("field") == "reason"
+        }
+      } else {
+        trip = recorder.get("/trips/{id}")
+        expect trip.text_at("settlements.0.reason") == reason
+        expect trip.text_at("withdrawn_because") == reason
+      }
+    }
+  })
+}
+
 test "when recorders type one name in six ways at once, it's registered once" {
   with_server(() => {
     names = each_char(marks).map(mark => "Ta{mark}a")
