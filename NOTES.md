@@ -21,6 +21,7 @@
 14. What a settlement recorded is never changed or deleted.
 15. All the boats' totals for a month add up to the month's own, ground by ground and fish by fish.
 16. A settled catch stops being counted only when I reopen the trip, give another catch, or merge it, which leaves a doubt.
+17. A withdrawal takes out the report that I named, and no other.
 
 ## Other rules
 - When shares exceed an unsettled trip's boat total, the boat total is counted. The excess is flagged and shown to the council, but isn't counted.

@@ -79,7 +79,7 @@ Going on from the example above, Mata tells of a share from another day, and nob
 ## Correcting a report
 1. Find its trip, by `GET /trips?report_id=N`.
 2. Reopen that trip if it's settled, and separate it if it's merged. Repeat that until the report is in an unsettled trip of its own.
-3. Withdraw that trip, and enter the right report.
+3. Withdraw that trip, giving the report's `report_id`, and enter the right report. A trip's number often isn't its report's.
 4. Merge the outing's trips again.
 5. If you reopened a trip, settle the new one again, and give the crew's answer in full. The old trip's `settlements` still show it.
 
@@ -88,6 +88,8 @@ A register refuses a name that it already has, with 409 `name_taken`. In compari
 - Case doesn't count, and nor does whether an accented letter was typed as one character or two.
 - The marks ' (U+0027), \` (U+0060), ʻ (U+02BB), ʼ (U+02BC), ‘ (U+2018) and ’ (U+2019) are one and the same.
 - The invisible characters U+00AD, U+200B to U+200D, U+2060 and U+FEFF are ignored. Then any run of white space is one space, or none at either end. A name with nothing left gets 400.
+
+A `reason` that would be blank as a name gets 400 too. Any other is kept as it was typed.
 
 ## What a recorder has to watch for
 The service gives no warning of these.
@@ -116,7 +118,7 @@ Send a bearer token. The roles are `council`, `recorder` and `admin`, and each m
 | `POST /trips/:id/settle` | recorder | Settles a current trip, for a `{reason}` and an optional `catch`, `day`, `ground_id` and `overrule`. Returns the trip |
 | `POST /trips/:id/reopen` | recorder | Ends a current trip's settlement. An unsettled trip gets 409 `not_settled` |
 | `POST /trips/:id/separate` | recorder | Undoes the merge that made this trip, and returns the earlier `trip_ids` |
-| `POST /trips/:id/withdraw` | recorder | Stops counting a trip of one report, for a `{reason}`. It can't be undone |
+| `POST /trips/:id/withdraw` | recorder | Stops counting a trip of one report, for a `{report_id, reason}`. **It can't be undone.** It gets 409 `merged` if the trip has several reports, or else `wrong_report` if that isn't its one report, or else `settled` |
 | `POST /accounts` | admin | Adds `{name, role}` |
 | `POST /accounts/:id/token` | admin | Returns a new token, and ends the account's last one. Account 1 is refused, since its token is `ADMIN_TOKEN`: change that, and restart |
 | `GET /healthz` | anyone | Says whether the server is ready |

@@ -7,6 +7,7 @@ import server/http { Created }
 import server/verbs { Verbs }
 import ./access { Recorder }
 import ./ids { ReportId, TripId }
+import ./registers
 import ./suggestions
 import ./trips { Trip, TripView }
 
@@ -70,15 +71,24 @@ fn separate(recorder: Recorder, edit tx: Tx, id: TripId) -> Restored {
   Restored { trip_ids: part_ids.sorted() }
 }
 
-pub type Reason = Text where 1 <= it.char_count() <= 500
-data Withdrawal is Json { reason: Reason }
+pub type Reason = Text where is_reason(it), "must have 1 to 500 characters, and not be blank"
+
+fn is_reason(text: Str) -> Bool { text.char_count() <= 500 and not registers.is_blank(text) }
+
+// The report is named too, since its number is easily taken for its trip's.
+data Withdrawal is Json { reason: Reason, report_id: ReportId }
 
 // Takes a mistaken report out of the counts, and keeps it. A merged trip has to be separated first,
 // so that nobody else's report goes with it.
 fn withdraw(recorder: Recorder, edit tx: Tx, id: TripId, withdrawal: Withdrawal) {
   trip = trips.find_current(edit tx, recorder, id)
-  if report_ids_of(edit tx, recorder, [trip.id]).size > 1 {
+  report_ids = report_ids_of(edit tx, recorder, [trip.id])
+  if report_ids.size > 1 {
     fail error.conflict("That trip has several reports, so separate it first.", code: "merged")
+  }
+
+  if report_ids != [withdrawal.report_id] {
+    fail error.conflict("That report isn't in that trip.", code: "wrong_report")
   }
 
   end_trip(edit tx, recorder, trip, :withdrawn, withdrawal.reason)

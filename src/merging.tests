@@ -207,7 +207,7 @@ test "when a trip is merged and withdrawn at once, only one happens, in any orde
       reply = if at == 0 {
         village.merge(recorder, parts)
       } else {
-        village.withdraw(recorder, parts[0])
+        village.withdraw_report(recorder, parts[0], report_id: 1)
       }
 
       reply.status()

@@ -223,7 +223,11 @@ fn Model.separate(edit self, recorder: TestClient, number: u8) {
 
 fn Model.withdraw(edit self, recorder: TestClient, number: u8) {
   trip = @pick(number)
-  reply = village.withdraw(recorder, trip.id)
+  report_id = trip.reports[0].id
+  expect refusal(village.withdraw_report(recorder, trip.id, report_id + 1))
+    == if trip.parts.is_empty() { "409 wrong_report" } else { "409 merged" }
+
+  reply = village.withdraw_report(recorder, trip.id, report_id)
   if not trip.parts.is_empty() {
     expect refusal(reply) == "409 merged"
   } else if trip.is_settled {

@@ -27,7 +27,10 @@ pub fn add_routes(edit router: http.Router<Text>) {
 type Paging = owned.Wanted<500>
 type Name = Text where is_name(it), "must have 1 to 100 characters, and not be blank"
 
-fn is_name(text: Str) -> Bool { text.char_count() <= 100 and not key_of(text).is_empty() }
+fn is_name(text: Str) -> Bool { text.char_count() <= 100 and not is_blank(text) }
+
+// It has only white space and invisible characters, if any.
+pub fn is_blank(text: Str) -> Bool { key_of(text).is_empty() }
 
 // Two names count as one if they have the same key.
 fn key_of(name: Str) -> Text {

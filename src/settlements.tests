@@ -254,7 +254,8 @@ test "a settlement that races a separation or a withdrawal is counted or refused
     id = if is_merged { village.enter_trip(recorder, [told, told]) } else { enter(recorder, told) }
     replies = simulate(only: [], () => tasks.map_index(2, at => {
       if at == 0 { return settle(recorder, id, ruling([(9, :tuna)])) }
-      if is_merged { village.separate(recorder, id) } else { village.withdraw(recorder, id) }
+      if is_merged { return village.separate(recorder, id) }
+      village.withdraw_report(recorder, id, report_id: 1)
     }))
 
     count = recorder.get("/totals/2027-02").int_at("count")

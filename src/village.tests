@@ -147,8 +147,9 @@ pub fn separate(recorder: TestClient, trip_id: Int) -> Reply {
   recorder.post("/trips/{trip_id}/separate", "")
 }
 
+// Names the trip's first report.
 pub fn withdraw(recorder: TestClient, trip_id: Int) -> Reply {
-  recorder.post("/trips/{trip_id}/withdraw", `{"reason":"misheard"}`)
+  withdraw_report(recorder, trip_id, recorder.get("/trips/{trip_id}").int_at("reports.0.id"))
 }
 
 pub fn withdraw_report(
