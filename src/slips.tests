@@ -2,7 +2,7 @@
 import keys
 import server/scenarios { Reply, TestClient }
 import ./village {
-  Told, boat_total, enter, refusal, reopen, ruling, set_up, settle, share, with_server,
+  Ruling, Told, boat_total, enter, refusal, reopen, ruling, set_up, settle, share, with_server,
 }
 
 with scenarios
@@ -95,7 +95,7 @@ test "a settlement or a withdrawal is refused if its reason is blank" {
     _ = enter_december(recorder)
     for reason in [" ", "\u{200b}"] {
       for reply in [
-        settle(recorder, 5, village.Ruling { reason }),
+        settle(recorder, 5, Ruling { reason }),
         village.withdraw_report(recorder, 5, report_id: 4, reason: reason),
       ] {
         expect reply.status() == 400 and reply.text_at("field") == "reason"
@@ -103,5 +103,61 @@ test "a settlement or a withdrawal is refused if its reason is blank" {
     }
 
     expect count_in(recorder, "2026-12") == 105
+  })
+}
+
+// ## Settling again
+
+// Describes each ground that has fish in this month.
+fn landed(recorder: TestClient, month: Str) -> List<Text> {
+  totals = recorder.get("/totals/{month}")
+  List
+    .filled_by(totals.int_at("grounds.size"), at => "grounds.{at}")
+    .filter(ground => totals.int_at("{ground}.count") > 0)
+    .map(ground => "{totals.json_at("{ground}.catch")} at {totals.int_at("{ground}.ground_id")}")
+}
+
+// Its reports differ on the month and the ground.
+fn enter_overnight(recorder: TestClient) -> Int {
+  village.enter_trip(recorder, [
+    Told { ..boat_total(1, [(12, :reef_fish)]), day: "2026-10-31" },
+    Told { ..share(2, [(3, :parrotfish)]), day: "2026-11-01", ground: 2 },
+  ])
+}
+
+test "settling again keeps whatever is left out, until the trip is reopened" {
+  with_server(() => {
+    recorder = set_up()
+    id = enter_overnight(recorder)
+    thirty = `[{"fish_id":4,"count":27},{"fish_id":5,"count":3}]`
+    _ = settle(recorder, id, Ruling { ..ruling([(30, :reef_fish)]), day: "2026-11-01" })
+    expect landed(recorder, "2026-11") == ["{thirty} at 1"]
+
+    moved = settle(recorder, id, Ruling { ground: 2 })
+    expect moved.int_at("count") == 30
+    expect landed(recorder, "2026-11") == ["{thirty} at 2"] and count_in(recorder, "2026-10") == 0
+    expect moved.json_at("settlements.1.catch") == `[{"fish_id":4,"count":30}]`
+    expect moved.text_at("settlements.1.day") == "2026-11-01"
+    expect moved.int_at("settlements.1.ground_id") == 2
+
+    _ = reopen(recorder, id)
+    _ = settle(recorder, id, Ruling {})
+    expect landed(recorder, "2026-10") == [`[{"fish_id":4,"count":9},{"fish_id":5,"count":3}] at 1`]
+    expect count_in(recorder, "2026-11") == 0
+  })
+}
+
+test "settling again doesn't keep the overruling or the reason" {
+  with_server(() => {
+    recorder = set_up()
+    id = enter_overnight(recorder)
+    _ = settle(recorder, id, Ruling { ..ruling([(10, :tuna)]), overrule: true })
+    expect refusal(settle(recorder, id, Ruling { day: "2026-11-01" })) == "409 shares_dont_fit"
+    expect recorder.post("/trips/{id}/settle", `{"overrule":true}`).text_at("field") == "reason"
+    expect count_in(recorder, "2026-10") == 10
+
+    _ = settle(recorder, id, Ruling { day: "2026-11-01", overrule: true })
+    expect landed(recorder, "2026-11") == [`[{"fish_id":2,"count":10}] at 1`]
+    expect count_in(recorder, "2026-10") == 0
   })
 }
