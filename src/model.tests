@@ -175,9 +175,9 @@ fn ModelTrip.settle(edit self, recorder: TestClient, proposal: Proposal) {
   }
 
   settlement = ModelSettlement {
-    figures: ruled.figures else plain_count.figures(@count().fish),
-    day: ruled.day else @lead().day,
-    ground: ruled.ground else @lead().ground,
+    figures: ruled.figures else @settlement()?.figures else plain_count.figures(@count().fish),
+    day: ruled.day else @day(),
+    ground: ruled.ground else @ground(),
     reason: ruled.reason,
   }
 

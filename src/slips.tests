@@ -1,6 +1,8 @@
 // A recorder's small slips, each of which is refused or leaves the count right.
 import keys
 import server/scenarios { Reply, TestClient }
+import server/test_db
+import ./samples { Name }
 import ./village {
   Ruling, Told, boat_total, enter, refusal, reopen, ruling, set_up, settle, share, with_server,
 }
@@ -159,5 +161,88 @@ test "settling again doesn't keep the overruling or the reason" {
     _ = settle(recorder, id, Ruling { day: "2026-11-01", overrule: true })
     expect landed(recorder, "2026-11") == [`[{"fish_id":2,"count":10}] at 1`]
     expect count_in(recorder, "2026-10") == 0
+  })
+}
+
+// ## Whatever the recorder does
+
+type Few = Int where 1 <= it <= 9
+type Stated = List<(Few, Name)> where it.size <= 2
+
+// A step is about one of the current trips, and a merge joins it with the next.
+type Step =
+  | settle(Stated, overrule: Bool)
+  | amend(is_later: Bool?, is_lagoon: Bool?, overrule: Bool)
+  | reopen
+  | merge
+  | separate
+  | withdraw
+
+fn Step.send(self, recorder: TestClient, id: Int, next_id: Int) -> Reply {
+  match self {
+    :settle(stated, overrule) => settle(recorder, id, Ruling {
+      figures: stated.map(((count, name)) => (Int(count), name)),
+      overrule,
+    })
+    :amend(is_later, is_lagoon, overrule) => settle(recorder, id, Ruling {
+      day: is_later.map(later => if later { copy "2026-11-01" } else { copy "2026-10-31" }),
+      ground: is_lagoon.map(lagoon => if lagoon { 2 } else { 1 }),
+      overrule,
+    })
+    :reopen => reopen(recorder, id)
+    :merge => village.merge(recorder, [id, next_id])
+    :separate => village.separate(recorder, id)
+    :withdraw => village.withdraw(recorder, id)
+  }
+}
+
+// Each settled trip that's counted, with its catch.
+fn settled_catches(recorder: TestClient) -> List<(Int, Text)> {
+  page = recorder.get("/trips")
+  List
+    .filled_by(page.int_at("items.size"), at => "items.{at}")
+    .filter(trip => page.json_at("{trip}.is_settled") == "true")
+    .map(trip => (page.int_at("{trip}.id"), page.json_at("{trip}.catch")))
+}
+
+fn stored_rows() -> List<List<Text?>> {
+  test_db.rows("""
+    select trip::text from trip union all select member::text from member
+    union all select settlement::text from settlement
+    union all select dismissal::text from dismissal order by 1
+    """)
+}
+
+test "a settled catch stays until it's reopened, replaced or merged, and a refusal changes nothing" (
+  steps: [(u8, Step); 14],
+) {
+  set_time_limit(5m)
+  with_server(() => {
+    recorder = set_up()
+    lone = enter(recorder, Told { ..share(3, [(2, :reef_fish)]), day: "2026-10-31" })
+    ids = [lone, enter_overnight(recorder), enter_overnight(recorder)]
+    _ = village.dismiss(recorder, ids[1..])
+    for id in ids { _ = settle(recorder, id, ruling([(30, :reef_fish)])) }
+
+    for (pick, step) in steps {
+      current = village.listed(recorder, "")
+      if current.is_empty() { break }
+      (id, next_id) = (current[Int(pick) % current.size], current[(Int(pick) + 1) % current.size])
+      (rows, earlier) = (stored_rows(), settled_catches(recorder))
+      reply = step.send(recorder, id, next_id)
+      if reply.status() >= 400 {
+        expect reply.status() < 500 and stored_rows() == rows
+        continue
+      }
+
+      later = settled_catches(recorder)
+      for (lost_id, _) in earlier.filter(each => not later.has(each)) {
+        if step is :merge {
+          expect [id, next_id].has(lost_id) and reply.json_at("doubts").contains("settled_part")
+        } else {
+          expect lost_id == id and step is :reopen | :settle(_, _)
+        }
+      }
+    }
   })
 }
