@@ -22,6 +22,7 @@
 15. All the boats' totals for a month add up to the month's own, ground by ground and fish by fish.
 16. A settled catch stops being counted only when I reopen the trip, give another catch, or merge it, which leaves a doubt.
 17. A withdrawal takes out the report that I named, and no other.
+18. A request that's refused changes nothing.
 
 ## Other rules
 - When shares exceed an unsettled trip's boat total, the boat total is counted. The excess is flagged and shown to the council, but isn't counted.
@@ -46,9 +47,9 @@
 - Suggestions go by the days and grounds that reports name, and not by the settled ones.
 - A settlement may take its day from one report and its ground from another. Any other day or ground is `not_told`, even a future day or an unregistered ground.
 - `overrule` only matters if the shares don't fit. Shares that fit still make the names more exact.
-- A catch that's left out of a settlement is taken whole from the reports, even if it's more than one report may hold. An empty catch settles the trip at no fish.
+- A catch that's left out of a settlement is taken whole, from the present settlement or else the reports, even if it's more than one report may hold. An empty catch settles the trip at no fish.
 - Settlements that were replaced or reopened count toward a trip's 20. A trip that has had 20 can still be reopened, and then stays unsettled.
-- An entry in `settlements` shows the catch as the recorder gave it: 23 reef fish, while the trip counts 18 reef fish and 5 parrotfish. If none was given, it shows what the reports counted.
+- An entry in `settlements` shows the catch as the recorder gave it: 23 reef fish, while the trip counts 18 reef fish and 5 parrotfish. If none was given, it shows the catch of the settlement that it replaced, or else what the reports counted.
 - A trip that's no longer current shows the settlement and the doubts that it had when it last was.
 - Two fishers of the same name need something to tell them apart. A name is shown as it was typed, without the white space at its ends.
 - Nothing is renamed or removed, and a fish never changes groups. Older names that count as one stay apart, each with its own id and spelling.

@@ -68,8 +68,8 @@ Going on from the example above, Mata tells of a share from another day, and nob
     api /trips/5/reopen '{}'
     api /totals/2026-11                   # 4 again
 
-- A settlement needs a `reason`, which the council never sees. Its `catch`, `day` and `ground_id` default to what the reports alone give, and not to the last settlement.
-- The catch is counted as if it were the trip's only boat total. If the shares don't fit in it, in number or kind, it gets 409 `shares_dont_fit`, unless it has `"overrule": true`. That goes for the default catch too.
+- A settlement needs a `reason`, which the council never sees. While a trip is settled, a `catch`, `day` or `ground_id` that's left out stays as its present settlement recorded it. For an unsettled trip, reopened or not, it comes from the reports.
+- The catch is counted as if it were the trip's only boat total. If the shares don't fit in it, in number or kind, it gets 409 `shares_dont_fit`, unless it has `"overrule": true`. That goes for a catch that's left out too, and `overrule` has to be sent each time.
 - The day and the ground must each be named by one of the trip's reports, or it gets 400 `not_told`.
 - Settling again replaces the last settlement. A trip takes 20, and then gets 409 `too_many_settlements`. Its `settlements` lists them all, oldest first, each with its `catch`, `day`, `ground_id`, `reason`, `recorded_by` and `recorded_at`.
 - A trip that `is_settled` has the settled `count`, `catch`, `day` and `ground_id`, has no doubts and isn't flagged. Its `reported_count` and `disagreements` are still those of its reports, and each of those is shown as `settled`.

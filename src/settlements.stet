@@ -40,15 +40,18 @@ NewSettlement is Json { lines as "catch" }
 
 fn settle_trip(recorder: Recorder, edit tx: Tx, id: TripId, new: NewSettlement) -> TripView {
   trip = trips.find_current(edit tx, recorder, id)
-  told = trips.reports_of(edit tx, recorder.caller, [trip.id])[0].map(each => each.to_count())
-  reported = counting.tally(told)
+  loaded = trips.load(edit tx, recorder.caller, [trip])[0]
+  told = loaded.originals.map(each => each.to_count())
+
+  // What's left out stays as it is.
+  present = loaded.answer else as_reported(told)
   answer = Answer {
-    day: new.day else reported.day,
-    ground_id: new.ground_id else reported.ground_id,
+    day: new.day else present.day,
+    ground_id: new.ground_id else present.ground_id,
     lines: if new.lines is some(lines) {
       catch_of(edit tx, recorder, lines)
     } else {
-      reported.lines
+      present.lines
     },
   }
 
@@ -57,6 +60,11 @@ fn settle_trip(recorder: Recorder, edit tx: Tx, id: TripId, new: NewSettlement) 
   insert(edit tx, recorder, trip.id, number, answer, new.reason)
   tx.must_change("update {access.trips(recorder)} set is_settled = true where id = {trip.id}")
   trips.show_trip(recorder, edit tx, trip.id)
+}
+
+fn as_reported(told: [Report]) -> Answer {
+  reported = counting.tally(told)
+  Answer { day: reported.day, ground_id: reported.ground_id, lines: reported.lines }
 }
 
 fn catch_of(edit tx: Tx, recorder: Recorder, lines: ToldCatch) -> Catch {

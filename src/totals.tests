@@ -139,8 +139,8 @@ test "a settled trip is counted in its settled month and ground, and named in th
     expect lines_in(recorder, "2026-11") == ["ground 2: 12 fish, 1 settled, [] elsewhere"]
     expect lines_in(recorder, "2026-10") == ["ground 1: 0 fish, 0 settled, [{id}] elsewhere"]
 
-    // The ground goes back to the reports' own, though no report has it on that day.
-    _ = settle(recorder, id, Ruling { day: "2026-11-01" })
+    // The day stays, though no report has this ground on it.
+    _ = settle(recorder, id, Ruling { ground: 1 })
     expect lines_in(recorder, "2026-11") == [
       "ground 1: 12 fish, 1 settled, [] elsewhere",
       "ground 2: 0 fish, 0 settled, [{id}] elsewhere",

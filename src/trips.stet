@@ -116,7 +116,7 @@ pub fn outings(reader: Reader, boat_id: BoatId?) -> sql.Rows<Outing> {
 }
 
 // Returns the reports of each of these trips, in the order they were entered.
-pub fn reports_of(edit tx: Tx, reader: Reader, trip_ids: [TripId]) -> List<List<Original>> {
+fn reports_of(edit tx: Tx, reader: Reader, trip_ids: [TripId]) -> List<List<Original>> {
   members = tx.all<Member>("""
     select * from {access.members_to_read(reader)} where trip_id = any({trip_ids}) order by report_id
     """)
