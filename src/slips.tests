@@ -1,6 +1,6 @@
 // A recorder's small slips, each of which is refused or leaves the count right.
 import keys
-import server/scenarios { Reply, TestClient }
+import server/scenarios { Reply, TestClient, anonymous }
 import server/test_db
 import ./samples { Name }
 import ./village {
@@ -161,6 +161,47 @@ test "settling again doesn't keep the overruling or the reason" {
     _ = settle(recorder, id, Ruling { day: "2026-11-01", overrule: true })
     expect landed(recorder, "2026-11") == [`[{"fish_id":2,"count":10}] at 1`]
     expect count_in(recorder, "2026-10") == 0
+  })
+}
+
+// ## Misspelt filters
+
+test "a query name that the route doesn't take is refused, as in a body" {
+  with_server(() => {
+    recorder = set_up()
+    _ = enter_december(recorder)
+    for (path, name) in [
+      ("/totals/2026-12?boat=1", "boat"),
+      ("/totals/2026-12?boat_id=1&limit=5", "limit"),
+      ("/trips?month=2026-11", "month"),
+      ("/suggestions?boat_id=1", "boat_id"),
+      ("/fish?name=tuna", "name"),
+    ] {
+      reply = recorder.get(path)
+      expect reply.status() == 400 and reply.text_at("code") == "unknown_name"
+      expect reply.text_at("field") == name
+    }
+
+    expect recorder.get("/trips?month=2026-11").body
+      == recorder.post("/merges", `{"trip_ids":[4,5],"month":"2026-11"}`).body
+    expect count_in(recorder, "2026-12?boat_id=1") == 105
+    expect village.listed(recorder, "doubtful=false&limit=1") == [5]
+    next = recorder.get("/trips?doubtful=false&limit=1").text_at("next")
+    expect village.listed(recorder, "doubtful=false&limit=1&after={next}") == [4]
+  })
+}
+
+test "a caller who may not ask is refused for that, whatever else the query names" {
+  with_server(() => {
+    _ = set_up()
+    council = village.add_account("elder", "council")
+    for path in [
+      "/totals/2026-12?boat_id=1", "/totals/2026-12?boat_id=1&limit=5", "/trips?month=1",
+    ] {
+      expect council.get(path).status() == 403 and anonymous().get(path).status() == 401
+    }
+
+    expect council.get("/totals/2026-12?boat=1").status() == 400
   })
 }
 
