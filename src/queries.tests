@@ -1,0 +1,81 @@
+import keys
+import server/scenarios { Reply }
+import ./village { set_up, with_server }
+
+with scenarios
+with Keys, keys.KeyChecks = village.fake_keys()
+
+// Each route that takes a query, with the names that README.md gives it.
+const routes: List<(Text, List<Text>)> = [
+  ("/totals/2027-02", ["boat_id"]),
+  ("/trips", ["limit", "after", "state", "flagged", "doubtful", "boat_id", "report_id"]),
+  ("/suggestions", ["limit", "after", "month", "dismissed"]),
+  ("/grounds", ["limit", "after"]),
+  ("/boats", ["limit", "after"]),
+  ("/fishers", ["limit", "after"]),
+  ("/fish", ["limit", "after"]),
+]
+
+table good_value(name: Str) -> Str {
+  "after"                                => ""
+  "state"                                => "current"
+  "month"                                => "2027-02"
+  "flagged" or "doubtful" or "dismissed" => "true"
+  else                                   => "1"
+}
+
+fn is_unknown(reply: Reply, name: Str) -> Bool {
+  reply.status() == 400
+    and reply.text_at("code") == "unknown_name"
+    and reply.text_at("field") == name
+}
+
+type Letter = u8 where 'a' <= it <= 'z'
+type Word = List<Letter> where 1 <= it.size <= 12
+
+test "each route takes its own query names, and refuses any other" (drawn: [Word; 3]) {
+  set_time_limit(120s)
+  with_server(() => {
+    recorder = set_up()
+    known = Set.of(routes.flat_map(((_, names)) => names)).keys()
+    others = drawn.map(word => word.map(letter => "{Char(letter)}").join(""))
+    for (path, taken) in routes {
+      for name in known + others {
+        (pair, good) = ("{name}={good_value(name)}", "{taken[0]}=1")
+        if taken.has(name) {
+          expect recorder.get("{path}?{pair}").status() == 200
+          continue
+        }
+
+        for query in [pair, name, "{good}&{pair}", "{pair}&{good}"] {
+          expect is_unknown(recorder.get("{path}?{query}"), name)
+        }
+      }
+    }
+  })
+}
+
+test "a filter is either applied or refused, however it's spelt" {
+  with_server(() => {
+    recorder = set_up()
+    for query in ["boat%5Fid=1", "boat_id=1&", "&boat_id=1"] {
+      expect recorder.get("/totals/2027-02?{query}").int_at("boat_id") == 1
+    }
+
+    for (query, name) in [
+      ("BOAT_ID=1", "BOAT_ID"),
+      ("boat-id=1", "boat-id"),
+      ("boat+id=1", "boat id"),
+      ("boat_id%5B%5D=1", "boat_id[]"),
+      ("?boat_id=1", "?boat_id"),
+      ("x=2;boat_id=1", "x"),
+      ("b%C5%8Dat=1", "bōat"),
+    ] {
+      expect is_unknown(recorder.get("/totals/2027-02?{query}"), name)
+    }
+
+    for query in ["=1", "%ff=1", "%zz=1", "%00=1"] {
+      expect recorder.get("/totals/2027-02?{query}").text_at("code") == "unknown_name"
+    }
+  })
+}
