@@ -43,6 +43,7 @@
 - A dismissal that's been taken back stays ended, even if it was about a part of a trip that's separated later. The pair can be dismissed again.
 - A month's suggestions are the pairs in which either trip has a report from that month.
 - An empty `boat_id` on a month's totals gets 400, so that the whole village's fish aren't taken for one boat's.
+- The council gets 403 for a `boat_id` even if the query also has an unknown name.
 - Separated trips are suggested again until they're dismissed.
 - Suggestions go by the days and grounds that reports name, and not by the settled ones.
 - A settlement may take its day from one report and its ground from another. Any other day or ground is `not_told`, even a future day or an unregistered ground.

@@ -123,7 +123,7 @@ Send a bearer token. The roles are `council`, `recorder` and `admin`, and each m
 | `POST /accounts/:id/token` | admin | Returns a new token, and ends the account's last one. Account 1 is refused, since its token is `ADMIN_TOKEN`: change that, and restart |
 | `GET /healthz` | anyone | Says whether the server is ready |
 
-A list has `items` and `next`, and takes `limit` and `after`. Send an `Idempotency-Key` header with a write, so that a retry can't do it twice. An error is `{error}`, with a `code` or a `field` where one helps.
+A list has `items` and `next`, and takes `limit` and `after`. On a list or a month's totals, a query name that the route doesn't take gets 400 `unknown_name`, with that name as its `field`, as in a body. Send an `Idempotency-Key` header with a write, so that a retry can't do it twice. An error is `{error}`, with a `code` or a `field` where one helps.
 
 ## What's proved, and what's tested
 The numbers are those of the rules in NOTES.md.

@@ -8,3 +8,6 @@ limits src/main.stet
   // One file says which rows a statement can reach. Plain SQL can reach any (stet doc POSTGRES).
   only src/access may use server/tables
   nobody may use db.unchecked
+
+  // A list gets its page from queries.page, which refuses a misspelt filter.
+  only src/queries may use server/owned.Wanted.page

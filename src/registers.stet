@@ -12,6 +12,7 @@ import ./access { Reader, Recorder }
 import ./catches { Fish }
 import ./database
 import ./ids { FishId }
+import ./queries
 
 pub fn add_routes(edit router: http.Router<Text>) {
   router.read("GET /grounds", list_grounds)
@@ -69,24 +70,24 @@ data NewEntry is Json { name: Name }
 data Entry is Json, Row { id: Int, name: Text }
 data Added is Json, Row { id: Int }
 
-fn list_grounds(reader: Reader, paging: Paging) -> Page<Entry> {
-  db.page<Entry>(access.grounds_to_read(reader), "id", paging.page())
+fn list_grounds(reader: Reader, request: http.Request, paging: Paging) -> Page<Entry> {
+  db.page<Entry>(access.grounds_to_read(reader), "id", queries.page(request, paging))
 }
 
 fn add_ground(recorder: Recorder, edit tx: Tx, new: NewEntry) -> Created<Added> {
   add_entry(edit tx, access.grounds(recorder), new.name)
 }
 
-fn list_boats(recorder: Recorder, paging: Paging) -> Page<Entry> {
-  db.page<Entry>(access.boats(recorder), "id", paging.page())
+fn list_boats(recorder: Recorder, request: http.Request, paging: Paging) -> Page<Entry> {
+  db.page<Entry>(access.boats(recorder), "id", queries.page(request, paging))
 }
 
 fn add_boat(recorder: Recorder, edit tx: Tx, new: NewEntry) -> Created<Added> {
   add_entry(edit tx, access.boats(recorder), new.name)
 }
 
-fn list_fishers(recorder: Recorder, paging: Paging) -> Page<Entry> {
-  db.page<Entry>(access.fishers(recorder), "id", paging.page())
+fn list_fishers(recorder: Recorder, request: http.Request, paging: Paging) -> Page<Entry> {
+  db.page<Entry>(access.fishers(recorder), "id", queries.page(request, paging))
 }
 
 fn add_fisher(recorder: Recorder, edit tx: Tx, new: NewEntry) -> Created<Added> {
@@ -111,8 +112,8 @@ const max_groups = 8
 data NewFish is Json { name: Name, group_id: FishId = catches.any_fish.id }
 data FishEntry is Json, Row { id: FishId, name: Text, groups: List<FishId> }
 
-fn list_fish(reader: Reader, paging: Paging) -> Page<FishEntry> {
-  db.page<FishEntry>(access.fish_to_read(reader), "id", paging.page())
+fn list_fish(reader: Reader, request: http.Request, paging: Paging) -> Page<FishEntry> {
+  db.page<FishEntry>(access.fish_to_read(reader), "id", queries.page(request, paging))
 }
 
 // Returns those of the fish that are registered.

@@ -12,6 +12,7 @@ import ./access { Reader, Recorder }
 import ./catches { total }
 import ./counting { Disagreement }
 import ./ids { BoatId, ReportId, TripId }
+import ./queries
 import ./trips { Trip }
 
 pub fn add_routes(edit router: http.Router<Text>) {
@@ -107,12 +108,14 @@ data Filter is http.Query { month: YearMonth? = none, dismissed: Bool = false }
 fn list_suggestions(
   recorder: Recorder,
   edit tx: Tx,
+  request: http.Request,
   filter: Filter,
   paging: owned.Wanted<25>,
 ) -> Page<Suggestion> {
+  wanted = queries.page(request, paging, queries.names_of<Filter>)
   listed =
     pairs(edit tx, recorder.caller, filter.month, boat_id: none, is_dismissed: filter.dismissed)
-  page = tx.page<Pair>(listed, "rank, first_id, second_id", paging.page())
+  page = tx.page<Pair>(listed, "rank, first_id, second_id", wanted)
   ids = page.items.flat_map(pair => pair.trip_ids())
   named = tx.all<Trip>("select * from {access.trips(recorder)} where id = any({ids})")
   Page { items: page.items.map(pair => preview(edit tx, recorder, pair, named)), next: page.next }

@@ -11,6 +11,7 @@ import ./access { Reader, Role }
 import ./catches
 import ./ids { BoatId, GroundId, TripId }
 import ./monthly { CountedTrip, DoubtfulMark, GroundTotal, Mark, SettledMark }
+import ./queries
 import ./reports { Heading, LineView, Original }
 import ./suggestions
 import ./trips { Loaded, Trip }
@@ -50,13 +51,21 @@ data GroundName is Row { id: GroundId, name: Text }
 data Filter { boat_id: Int? = none }
 Filter is http.Query { null_is_none = false }
 
-fn show_totals(reader: Reader, edit tx: Tx, month: YearMonth, filter: Filter) -> MonthView {
+fn show_totals(
+  reader: Reader,
+  edit tx: Tx,
+  request: http.Request,
+  month: YearMonth,
+  filter: Filter,
+) -> MonthView {
   // The council never gets an answer about one boat.
   claim if succeeds and reader.role == Int(Role.council) {
     filter.boat_id is none and result.boat_id is none
   }
 
+  // The boat comes first, so that the council gets its 403 whatever else the query names.
   boat_id = filter.boat_id.map(id => find_boat(edit tx, reader, id))
+  queries.check_names(request, queries.names_of<Filter>)
   totals = monthly.totals(month, count_trips(edit tx, reader, month, boat_id))
   by_ground = Map.of(totals, ground => (ground.ground_id, ground))
   names = tx.all<GroundName>("""

@@ -15,6 +15,7 @@ import ./access { Reader, Recorder }
 import ./catches
 import ./counting { Disagreement, Tally, Treatment }
 import ./ids { BoatId, GroundId, ReportId, TripId }
+import ./queries
 import ./reports { LineView, Original, ReportView }
 import ./settlements { SettlementView }
 import ./standing { Answer, Doubt, Standing }
@@ -213,9 +214,11 @@ data Filter is http.Query {
 fn list_trips(
   recorder: Recorder,
   edit tx: Tx,
+  request: http.Request,
   filter: Filter,
   paging: owned.Wanted<50>,
 ) -> Page<TripView> {
+  wanted = queries.page(request, paging, queries.names_of<Filter>)
   var rows = access.trips(recorder).where("state = {filter.state}")
   if filter.flagged is some(flagged) {
     rows = rows.where("(is_flagged and not is_settled) = {flagged}")
@@ -238,6 +241,6 @@ fn list_trips(
     )
   }
 
-  page = tx.page<Trip>(rows, "id desc", paging.page())
+  page = tx.page<Trip>(rows, "id desc", wanted)
   Page { items: views_of(edit tx, recorder, page.items), next: page.next }
 }
