@@ -398,5 +398,22 @@ pub Migrations is db.Schema {
       "trip",
       "not new.is_settled or new.state = old.state or new.state in ('current', 'merged')",
     ),
+    // These two aren't constraints, since older rows stay as they are. A settlement may keep the
+    // catch of the one before it.
+    db_rules.on_insert(
+      "report_names_each_fish_once",
+      "report",
+      "(select count(*) = count(distinct fish_id) from report_line where report_id = new.id)",
+    ),
+    db_rules.on_insert(
+      "settlement_names_each_fish_once",
+      "settlement",
+      """
+        cardinality(new.fish_ids) = (select count(distinct named.id) from unnest(new.fish_ids) named (id))
+          or exists (select 1 from settlement earlier
+            where earlier.trip_id = new.trip_id and earlier.number = new.number - 1
+              and earlier.fish_ids = new.fish_ids and earlier.counts = new.counts)
+        """,
+    ),
   ]
 }

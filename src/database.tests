@@ -293,6 +293,33 @@ test "a settlement has registered fish, and a day and a ground that were told" {
   })
 }
 
+test "a new report or settlement can't have one fish on two lines" {
+  with_nested_merge(() => {
+    for second in [2, 3] {
+      report: Sql = """
+        with reports as (
+            insert into report (fisher_id, boat_id, ground_id, day, scope, total, note, recorded_by)
+            values (1, 1, 1, '2027-02-10', 'share', 9, '', 1) returning id),
+          trips as (
+            insert into trip (boat_id, size, is_flagged, added_by) values (1, 1, false, 1) returning id),
+          members as (insert into member select trips.id, reports.id from trips, reports)
+        insert into report_line
+        select id, 0, 2, 4 from reports union all select id, 1, {second}::bigint, 5 from reports
+        """
+      settlement: Sql = """
+        insert into settlement
+        values (4, 1, '2027-02-10', 1, array[2, {second}::bigint], array[4, 5], 'asked', 1)
+        """
+      if second == 2 {
+        expect_refusal("report_names_each_fish_once", report)
+        expect_refusal_of_all("settlement_names_each_fish_once", [settlement, settle_4])
+      } else {
+        expect write([report, settlement, settle_4]) succeeds
+      }
+    }
+  })
+}
+
 test "only a current trip is settled or reopened, and it's never settled without a settlement" {
   with_nested_merge(() => {
     expect_refusal("trip_is_settled_while_current", settle_4)

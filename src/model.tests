@@ -20,6 +20,10 @@ fn fish_of(figures: [(Int, Name)]) -> List<Name> {
   figures.flat_map(((count, name)) => List.filled(count, name))
 }
 
+fn has_repeats(figures: [(Int, Name)]) -> Bool {
+  figures.any(((_, name)) => figures.count(((_, other)) => other == name) > 1)
+}
+
 // `shown` is what the service said of the trip when it was made, or last settled or reopened.
 data ModelTrip {
   id: Int,
@@ -129,7 +133,7 @@ fn Model.pick(edit self, number: u8) -> ModelTrip { @trips.remove(Int(number) % 
 fn Model.enter(edit self, recorder: TestClient, boat: Int, telling: Telling) {
   Telling { fisher, ground, is_total, .. } = telling
   (day, figures) = (days[telling.day], telling.figures.map(((count, name)) => (Int(count), name)))
-  told = Told {
+  var told = Told {
     fisher,
     scope: if is_total { :boat_total } else { :share },
     figures,
@@ -138,9 +142,14 @@ fn Model.enter(edit self, recorder: TestClient, boat: Int, telling: Telling) {
     day,
   }
 
-  reply = recorder.post("/reports", told.body())
-
+  // A recorder who's refused for repeating a fish adds up its lines, and tries again.
   fish = fish_of(figures)
+  if has_repeats(figures) {
+    expect refusal(recorder.post("/reports", told.body())) == "400 repeated_fish"
+    told.figures = plain_count.figures(fish)
+  }
+
+  reply = recorder.post("/reports", told.body())
   report = PlainReport { id: reply.int_at("id"), fisher, ground, day, is_total, fish }
   id = reply.int_at("trip_id")
   @trips.push(ModelTrip {
@@ -166,12 +175,17 @@ fn Model.merge(edit self, recorder: TestClient, picks: [u8]) {
 }
 
 fn ModelTrip.settle(edit self, recorder: TestClient, proposal: Proposal) {
-  ruled = Ruling {
+  var ruled = Ruling {
     figures: proposal.figures.map(stated => stated.map(((count, name)) => (Int(count), name))),
     day: proposal.day.map(at => copy days[at]),
     ground: proposal.ground.map(ground => Int(ground)),
     overrule: proposal.overrule,
     reason: "answer {@settlements.size}",
+  }
+
+  if ruled.figures is some(figures) and has_repeats(figures) {
+    expect refusal(village.settle(recorder, @id, ruled)) == "400 repeated_fish"
+    ruled.figures = plain_count.figures(fish_of(figures))
   }
 
   settlement = ModelSettlement {
