@@ -37,6 +37,7 @@
 - A catch may be empty, and that still counts as a trip.
 - A report's day can't be in the future. The service knows no time zone, so it goes by the earliest, UTC+14.
 - A report from before 1950 that's already stored stays as it is, and can still be read, merged and withdrawn.
+- A report or a settlement that's already stored with one fish on two lines stays as it is, and both lines are counted.
 - Two trips are suggested only if they name one boat, and either the same day, or one ground a day apart.
 - Only trips of the same boat can be merged, but they needn't have been suggested.
 - A dismissal follows its two trips into later merges, and ends if either of those two is separated. It doesn't forbid a merge.
@@ -48,7 +49,7 @@
 - Suggestions go by the days and grounds that reports name, and not by the settled ones.
 - A settlement may take its day from one report and its ground from another. Any other day or ground is `not_told`, even a future day or an unregistered ground.
 - `overrule` only matters if the shares don't fit. Shares that fit still make the names more exact.
-- A catch that's left out of a settlement is taken whole, from the present settlement or else the reports, even if it's more than one report may hold. An empty catch settles the trip at no fish.
+- A catch that's left out of a settlement is taken whole, from the present settlement or else the reports, even if it's more than one report may hold, or has a fish on two lines. An empty catch settles the trip at no fish.
 - Settlements that were replaced or reopened count toward a trip's 20. A trip that has had 20 can still be reopened, and then stays unsettled.
 - An entry in `settlements` shows the catch as the recorder gave it: 23 reef fish, while the trip counts 18 reef fish and 5 parrotfish. If none was given, it shows the catch of the settlement that it replaced, or else what the reports counted.
 - A trip that's no longer current shows the settlement and the doubts that it had when it last was.

@@ -38,7 +38,7 @@ It needs Postgres 14 or later, and creates its tables in the database that `DATA
 ## How a trip is counted
 Until a trip is settled, a boat total is its count, and the shares are contained in it. Without one, different fishers' shares are added up. If the same fish are told twice, as two boat totals or one fisher's share, the larger figure is counted.
 
-Fish are registered in nested groups, under fish 1, which is just "fish". A broad name in one report can contain exact names in another, but the lines of a single report are always different fish. Each report in a trip is shown as `counted`, or else as `disputed` if a disagreement about the catch names it, or else as `contained`, which means that all its fish are in the count.
+Fish are registered in nested groups, under fish 1, which is just "fish". A broad name in one report can contain exact names in another, but the lines of a single report are always different fish. So a report or a settlement that gives one `fish_id` on two lines gets 400 `repeated_fish`, though a group beside one of its own species is fine. Each report in a trip is shown as `counted`, or else as `disputed` if a disagreement about the catch names it, or else as `contained`, which means that all its fish are in the count.
 
 | Disagreement | Means | Its `difference` is |
 |-|-|-|
@@ -172,6 +172,7 @@ For what the council is shown (8):
 These are checked at run time, and aren't proved. They hold for any route or program that writes, unless it drops or disables the triggers. The rules on new reports, trips and fish weren't applied to rows that were stored before them.
 - A report and its lines are never updated, deleted or added to. Nor is a fisher, boat, ground or fish ever changed or deleted, and a new fish is in one group and those above it (4).
 - A new report's day isn't before 1950.
+- A new report or settlement has no fish on two lines, unless it's a settlement that keeps the catch of the one before it.
 - Each report is in exactly one trip that's current or withdrawn (5).
 - A trip is never deleted, and its reports, boat and flag never change. Its boat is the one that all its reports name (5, 6).
 - A trip whose shares outnumber its boat total can't be saved without its flag. The database doesn't work out an excess that's only in kind, or the other disagreements (3).

@@ -62,6 +62,8 @@ fn add_report(recorder: Recorder, edit tx: Tx, new: NewReport) -> Created<Added>
     check_registered(edit tx, access.fish(recorder), "catch[{at}].fish_id", Int(line.fish_id))
   }
 
+  check_no_repeats(new.lines)
+
   total = new.lines.sum(line => Int(line.count))
   id = row.required(tx.execute_one<ReportId>("""
     insert into {access.reports(recorder)}
@@ -83,6 +85,16 @@ fn add_report(recorder: Recorder, edit tx: Tx, new: NewReport) -> Created<Added>
   _ = tx.insert_all(access.report_lines(recorder), lines)
   trip = trips.add(edit tx, recorder, new.boat_id, [id], has_settled_part: false)
   Created(Added { id, trip_id: trip.id })
+}
+
+// A catch's lines are added up, so one that's entered twice would be counted twice.
+pub fn check_no_repeats(lines: ToldCatch) {
+  for at, line in lines {
+    if lines[..at].any(earlier => earlier.fish_id == line.fish_id) {
+      repeat = error.bad_request("is on an earlier line too", code: "repeated_fish")
+      fail error.with_field(repeat, "catch[{at}].fish_id")
+    }
+  }
 }
 
 // The service doesn't know the atoll's time zone, so it goes by the earliest, which is UTC+14.

@@ -14,7 +14,7 @@ test "a report reads back as it was told, even after a restart" {
   with_server(() => {
     recorder = set_up()
     told = Told {
-      ..share(2, [(4, :snapper), (1, :tuna), (2, :snapper)]),
+      ..share(2, [(4, :snapper), (1, :tuna), (2, :reef_fish)]),
       ground: 3,
       note: " at dawn",
     }
@@ -155,13 +155,15 @@ test "a retry doesn't add a report twice, even if a reply is lost" {
 test "a report may have 50 lines and a note of 500 characters, and no more" {
   with_server(() => {
     recorder = set_up()
-    for (lines, letters, status) in [(50, 500, 201), (51, 500, 400), (50, 501, 400)] {
-      told = Told {
-        ..share(1, List.filled(lines, (1, samples.Name.tuna))),
-        note: "é".repeat(letters),
-      }
+    lines = List.filled_by(51, at => {
+      id = recorder.post("/fish", json.object().put("name", "fish {at}").finish()).int_at("id")
+      json.object().put("fish_id", id).put("count", 1).finish()
+    })
 
-      expect recorder.post("/reports", told.body()).status() == status
+    for (size, letters, status) in [(50, 500, 201), (51, 500, 400), (50, 501, 400)] {
+      told = Told { ..share(1, []), note: "é".repeat(letters) }
+      body = told.body().replace("[]", "[{lines[..size].join(",")}]")
+      expect recorder.post("/reports", body).status() == status
     }
   })
 }

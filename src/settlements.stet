@@ -69,10 +69,13 @@ fn as_reported(told: [Report]) -> Answer {
 
 fn catch_of(edit tx: Tx, recorder: Recorder, lines: ToldCatch) -> Catch {
   fish = registers.load_fish(edit tx, recorder.caller, lines.map(line => line.fish_id))
-  List.filled_by(lines.size, at => Line {
+  stated = List.filled_by(lines.size, at => Line {
     fish: error.check_field("catch[{at}].fish_id", fish.get(lines[at].fish_id), "isn't registered"),
     count: lines[at].count,
   })
+
+  reports.check_no_repeats(lines)
+  stated
 }
 
 fn next_number(edit tx: Tx, recorder: Recorder, id: TripId) -> Int {

@@ -80,10 +80,12 @@ test "a settlement needs a recorder, a reason, a current trip and a catch that a
       Ruling { reason: "é".repeat(501) },
       ruling([(0, :reef_fish)]),
       ruling([(1_000_001, :reef_fish)]),
-      ruling(List.filled(51, (1, :reef_fish))),
     ] {
       expect settle(recorder, id, bad).status() == 400
     }
+
+    too_long = settle(recorder, id, ruling(List.filled(51, (1, :reef_fish))))
+    expect too_long.status() == 400 and too_long.text_at("field") == "catch"
 
     unknown_fish = `{"reason":"asked","catch":[{"fish_id":1,"count":9},{"fish_id":99,"count":1}]}`
     expect recorder.post("/trips/{id}/settle", unknown_fish).text_at("field") == "catch[1].fish_id"

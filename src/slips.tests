@@ -257,7 +257,7 @@ test "lines that an older build stored twice count as before, and can be left ou
 
     _ = reopen(recorder, 1)
     expect count_in(recorder, "2026-09") == 40
-    expect settle(recorder, 1, Ruling {}).int_at("count") == 40
+    expect settle(recorder, 1, Ruling {}).json_at("catch") == `[{"fish_id":1,"count":40}]`
   })
 }
 

@@ -8,10 +8,12 @@ with Keys, keys.KeyChecks = village.fake_keys()
 test "a new report is counted as a trip of its own" {
   with_server(() => {
     recorder = set_up()
-    trip =
-      recorder.get("/trips/{enter(recorder, share(1, [(4, :snapper), (1, :tuna), (2, :snapper)]))}")
+    trip = recorder.get(
+      "/trips/{enter(recorder, share(1, [(4, :snapper), (1, :tuna), (2, :reef_fish)]))}"
+    )
     expect trip.text_at("state") == "current" and trip.int_at("count") == 7
-    expect trip.json_at("catch") == `[{"fish_id":2,"count":1},{"fish_id":6,"count":6}]`
+    expect trip.json_at("catch")
+      == `[{"fish_id":2,"count":1},{"fish_id":4,"count":2},{"fish_id":6,"count":4}]`
     expect trip.int_at("reports.0.catch.size") == 3
       and trip.text_at("reports.0.treatment") == "counted"
     expect recorder.get("/trips/2").status() == 404
