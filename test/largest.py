@@ -86,6 +86,9 @@ def check_largest_trips(crew, ground):
 
     check_largest_settlements(boat, trips, fish)
     assert call(f"/trips/{trips[-1]}/separate", {})["trip_ids"] == parts
+    report = call(f"/trips/{parts[0]}")["reports"][0]["id"]
+    call(f"/trips/{parts[0]}/withdraw", {"report_id": report, "reason": "é" * 500})
+    assert call(f"/trips/{parts[0]}")["state"] == "withdrawn"
 
 
 def check_largest_settlements(boat, trips, fish):
@@ -95,6 +98,8 @@ def check_largest_settlements(boat, trips, fish):
     for trip in trips:
         for catch in [stated] + [None] * (MAX_SETTLEMENTS - 1):
             call(f"/trips/{trip}/settle", {"reason": "é" * 500, "catch": catch, "overrule": True})
+            if catch:  # or the later settlements would keep it
+                call(f"/trips/{trip}/reopen", {})
 
     totals = get("/totals/2020-01")
     assert totals["count"] == unsettled["count"]
