@@ -1,8 +1,7 @@
 # Notes
 
 ## Open questions
-- Should the council be able to ask for one boat's totals? Those would show which boat made a catch, against rule 8. So for now only a recorder or an admin may give a `boat_id`, and the council gets 403.
-- Should a boat's month list a ground that none of its reports names in that month? A settlement can put a trip there, by taking its day from one report and its ground from another. For now it's listed, as in the whole month, since leaving it out would lose those fish, against rules 7 and 15.
+- Should an empty filter on a list be refused, as an empty `boat_id` on a month's totals is? For now `GET /trips?boat_id=` and `GET /suggestions?month=` filter nothing.
 
 ## Rules that must always hold
 1. My share is never added on top of our boat's total, or of a settled catch.
@@ -43,6 +42,7 @@
 - A dismissal follows its two trips into later merges, and ends if either of those two is separated. It doesn't forbid a merge.
 - A dismissal that's been taken back stays ended, even if it was about a part of a trip that's separated later. The pair can be dismissed again.
 - A month's suggestions are the pairs in which either trip has a report from that month.
+- A boat's month lists a ground that only a settlement puts it on, as the whole month does.
 - An empty `boat_id` on a month's totals gets 400, so that the whole village's fish aren't taken for one boat's.
 - The council gets 403 for a `boat_id` even if the query also has an unknown name.
 - Separated trips are suggested again until they're dismissed.
@@ -54,6 +54,7 @@
 - An entry in `settlements` shows the catch as the recorder gave it: 23 reef fish, while the trip counts 18 reef fish and 5 parrotfish. If none was given, it shows the catch of the settlement that it replaced, or else what the reports counted.
 - A trip that's no longer current shows the settlement and the doubts that it had when it last was.
 - Two fishers of the same name need something to tell them apart. A name is shown as it was typed, without the white space at its ends.
+- Ids may skip numbers, as after a name that's refused as taken.
 - Nothing is renamed or removed, and a fish never changes groups. Older names that count as one stay apart, each with its own id and spelling.
 - Accounts aren't listed or removed. To shut someone out, give their account a new token and don't hand it on.
 - A trip has at most 40 reports, a report 50 lines, and a line 1 to 1,000,000 fish. A fish is in at most 8 nested groups. A name has at most 100 characters, and a note or a reason 500.

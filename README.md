@@ -96,6 +96,9 @@ The service gives no warning of these.
 - **A share told under another boat, two or more days off, or the next day on another ground isn't suggested.** It's counted on top of its boat total. Merge the two yourself, or if the boat is wrong, withdraw the share and enter it again.
 - **A wrong but plausible year isn't noticed.** Only a day before 1950 or in the future is refused, so 2025 for 2026 puts the fish in the wrong year. Withdraw the report, and enter it again.
 - **Names that differ in any other way are different names,** even by just a mark or a macron, as Ta'a and Taa do. Look in the register before you add one, since names can't be corrected or joined, and two boats' trips can't be merged.
+- **Register a group before its species,** and give each species its `group_id`. A fish can't be moved or registered again. If snapper isn't within reef fish, an honest share of snapper beside a total of reef fish is flagged from then on.
+- **A dismissal also covers what its trips are later merged into.** Dismiss two shares as different outings, and merge one with the boat's total, and the other is no longer suggested with that trip. Look in `GET /suggestions?dismissed=true`.
+- **Accounts outlast a change of `ADMIN_TOKEN`,** including any that were made with a leaked one. They aren't listed, so to shut them out, an admin has to give each account number from 2 up a new token.
 
 ## Routes
 Send a bearer token. The roles are `council`, `recorder` and `admin`, and each may also do what those before it may.
@@ -169,7 +172,7 @@ For what the council is shown (8):
 - The council is always refused one boat's totals. Telling a caller's role from their token is only tested.
 
 ### Checked by the database at every commit
-These are checked at run time, and aren't proved. They hold for any route or program that writes, unless it drops or disables the triggers. The rules on new reports, trips and fish weren't applied to rows that were stored before them.
+These are checked at run time, and aren't proved. They hold for any route or program that writes, unless it drops or disables the triggers. The rules on new reports, trips, settlements and fish weren't applied to rows that were stored before them.
 - A report and its lines are never updated, deleted or added to. Nor is a fisher, boat, ground or fish ever changed or deleted, and a new fish is in one group and those above it (4).
 - A new report's day isn't before 1950.
 - A new report or settlement has no fish on two lines, unless it's a settlement that keeps the catch of the one before it.
@@ -185,6 +188,9 @@ These are checked at run time, and aren't proved. They hold for any route or pro
 - Loading trips, handing their reports to the count, finding the months and grounds that those reports name, the lists of flagged and doubtful trips, which settlement is counted, its defaults and refusals, the doubt `settled_part`, the order of doubts and marks, suggestions, dismissals, `open_suggestions` and writing replies. src/model.tests compares them with a plain model after each random report, merge, separation, withdrawal, dismissal, undo, settlement and reopening. It also checks that a trip reads byte for byte the same once it's back from a merge. Another test checks that of the suggestions and totals, whatever was dismissed in between.
 - Finding one boat's trips and pairs, and that the boats' totals add up to the month's, ground by ground and fish by fish (15). A generated test checks that after every step, and compares each boat's totals with the model of a log that has only its trips.
 - That settling changes no report, and that reopening brings back the trip and the totals as they were (13).
+- That a settled catch stays counted until it's reopened, replaced or merged (16), and that a refused settlement, reopening, merge, separation or withdrawal changes nothing (18). A generated test checks both after every step. Other refusals have only example tests.
+- That a withdrawal takes out the report that's named, and no other (17). A generated test sends any trip's number with any report's.
+- That blank reasons and a query's unknown names are refused, and that repeated lines which an older build stored count as before.
 - That each matching pair is in just one of the two lists (9), and that a dismissal or an undo changes no report, trip or count (10). A generated test checks both after every step.
 - The size of a `difference`, which reports a disagreement names, which of them are `counted`, and that a disputed trip has just the right disagreements. The same model covers these. Other generated tests check that a `contained` report fits in the count, and that the reports a disagreement names are enough to show it.
 - That no new name counts as the same as one in its register (11), including those that an older build stored. A test types the same names in random ways, and another tries every mark, space and invisible character.
