@@ -155,17 +155,17 @@ For a trip and its settlement, if it has one:
 - If the fishers' largest shares together don't fit in a settled catch, in number or in kind, they're never accepted as fitting (3). Refusing that settlement is only tested.
 - The count has at least as many of each kind as the settlement tells of. If those shares are accepted, it has as many as they tell of too. If not, it's just the settled catch.
 - The shares are accepted if the settled number is right, and neither the settlement nor any report overstates. Accepting them when a report does overstate, as when a boat total of 40 is settled at 30, is only tested.
-- Settled or not, its `reported_count` and disagreements are those of its reports alone (12).
-- An unsettled trip is counted from its reports alone (13). It has the doubt `disagreement` exactly when they disagree, and `shares_only` exactly when none is a boat total.
+- Settled or not, its `reported_count` and disagreements are those of its reports alone (7).
+- An unsettled trip is counted from its reports alone (12). It has the doubt `disagreement` exactly when they disagree, and `shares_only` exactly when none is a boat total.
 
 For a new trip:
 - It's flagged exactly when its reports disagree (3).
 - Only entering a report and merging use the code that makes a trip, and entering puts just one report in it (5).
 
-For a month's totals (7), given the trips that were found. **Finding all of the month's trips, or just one boat's, is only tested,** and so is the rule that the boats add up to the month (15).
+For a month's totals (7), given the trips that were found. **Finding all of the month's trips, or just one boat's, is only tested,** and so is the rule that the boats add up to the month (13).
 - Each ground that a report names in that month is listed once. It has the fish of exactly those trips that are counted there, kind by kind, and no trip that's counted in the month is left out.
 - A ground's `disputed` has its unsettled trips that have a disagreement, and no others. `counted_elsewhere` has exactly the trips that a report puts there but that are counted somewhere else. `has_disagreements` says whether either list has an unsettled trip.
-- `settled` has exactly its settled trips, each with its count, its `reported_count` and its disagreements (12). `doubtful` has exactly its trips that have doubts.
+- `settled` has exactly its settled trips, each with its count, its `reported_count` and its disagreements (7). `doubtful` has exactly its trips that have doubts.
 
 For what the council is shown (8):
 - What a trip adds to the totals doesn't depend on its boat or its reports' notes. That the totals don't give away a fisher, or the reason for a settlement, is only tested.
@@ -181,15 +181,15 @@ These are checked at run time, and aren't proved. They hold for any route or pro
 - A trip whose shares outnumber its boat total can't be saved without its flag. The database doesn't work out an excess that's only in kind, or the other disagreements (3).
 - A merged trip is made of whole earlier trips, which stay set aside until it's separated. The commit that separates it makes exactly those trips current again. A trip's count comes from its reports and its own settlement, and only a current trip is settled or reopened, so the earlier counts come back too (6).
 - Only a trip of one report can be withdrawn, and a withdrawn or separated trip never comes back.
-- A settlement is never updated or deleted (14). Its day and its ground are each named by one of its trip's reports, its fish are registered, and a trip has at most 20.
-- A new trip is unsettled, and records whether a trip that went into it is settled. A settled trip is never separated or withdrawn, though an older build may have done that (16).
+- A settlement is never updated or deleted (4). Its day and its ground are each named by one of its trip's reports, its fish are registered, and a trip has at most 20.
+- A new trip is unsettled, and records whether a trip that went into it is settled. A settled trip is never separated or withdrawn, though an older build may have done that (14).
 
 ### Only tested
 - Loading trips, handing their reports to the count, finding the months and grounds that those reports name, the lists of flagged and doubtful trips, which settlement is counted, its defaults and refusals, the doubt `settled_part`, the order of doubts and marks, suggestions, dismissals, `open_suggestions` and writing replies. src/model.tests compares them with a plain model after each random report, merge, separation, withdrawal, dismissal, undo, settlement and reopening. It also checks that a trip reads byte for byte the same once it's back from a merge. Another test checks that of the suggestions and totals, whatever was dismissed in between.
-- Finding one boat's trips and pairs, and that the boats' totals add up to the month's, ground by ground and fish by fish (15). A generated test checks that after every step, and compares each boat's totals with the model of a log that has only its trips.
-- That settling changes no report, and that reopening brings back the trip and the totals as they were (13).
-- That a settled catch stays counted until it's reopened, replaced or merged (16), and that a refused settlement, reopening, merge, separation or withdrawal changes nothing (18). A generated test checks both after every step. Other refusals have only example tests.
-- That a withdrawal takes out the report that's named, and no other (17). A generated test sends any trip's number with any report's.
+- Finding one boat's trips and pairs, and that the boats' totals add up to the month's, ground by ground and fish by fish (13). A generated test checks that after every step, and compares each boat's totals with the model of a log that has only its trips.
+- That settling changes no report (4), and that reopening brings back the trip and the totals as they were (12).
+- That a settled catch stays counted until it's reopened, replaced or merged (14), and that a refused settlement, reopening, merge, separation or withdrawal changes nothing (16). A generated test checks both after every step. Other refusals have only example tests.
+- That a withdrawal takes out the report that's named, and no other (15). A generated test sends any trip's number with any report's.
 - That blank reasons and a query's unknown names are refused, and that repeated lines which an older build stored count as before.
 - That each matching pair is in just one of the two lists (9), and that a dismissal or an undo changes no report, trip or count (10). A generated test checks both after every step.
 - The size of a `difference`, which reports a disagreement names, which of them are `counted`, and that a disputed trip has just the right disagreements. The same model covers these. Other generated tests check that a `contained` report fits in the count, and that the reports a disagreement names are enough to show it.
