@@ -41,6 +41,24 @@ test "the recorder finds shares that exceed the boat total among the flagged tri
   })
 }
 
+test "a share that its teller contradicts is disputed, but still names the boat's fish" {
+  with_server(() => {
+    recorder = set_up()
+    id = village.enter_trip(recorder, [
+      boat_total(1, [(20, :reef_fish)]),
+      share(2, [(5, :parrotfish)]),
+      share(2, [(5, :snapper)]),
+    ])
+
+    trip = recorder.get("/trips/{id}")
+    expect trip.json_at("catch") == `[{"fish_id":4,"count":15},{"fish_id":5,"count":5}]`
+    expect trip.json_at("disagreements")
+      == `[{"problem":"own_shares_differ","report_ids":[2,3],"difference":5}]`
+    expect [0, 1, 2].map(at => trip.text_at("reports.{at}.treatment"))
+      == ["counted", "disputed", "disputed"]
+  })
+}
+
 test "separating undoes one merge at a time, and restores every byte" {
   with_server(() => {
     recorder = set_up()

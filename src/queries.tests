@@ -79,3 +79,17 @@ test "a filter is either applied or refused, however it's spelt" {
     }
   })
 }
+
+test "an empty filter on a list filters nothing, but an empty boat_id on the totals is refused" {
+  with_server(() => {
+    recorder = set_up()
+    for _ in 1..=2 { _ = village.enter(recorder, village.share(1, [])) }
+    for (path, name) in [("/trips", "boat_id"), ("/suggestions", "month")] {
+      whole = recorder.get(path)
+      expect whole.int_at("items.size") > 0 and recorder.get("{path}?{name}=").body == whole.body
+    }
+
+    expect village.listed(recorder, "boat_id=999").is_empty()
+    expect recorder.get("/totals/2027-02?boat_id=").status() == 400
+  })
+}

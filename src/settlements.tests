@@ -122,6 +122,25 @@ test "a trip takes 20 settlements, and lists them oldest first" {
   })
 }
 
+test "a settlement is refused for its lines, then the limit, then its day, and then the shares" {
+  with_server(() => {
+    recorder = set_up()
+    id = village.enter_trip(recorder, [
+      boat_total(1, [(20, :reef_fish)]),
+      share(2, [(5, :parrotfish)]),
+      share(2, [(5, :snapper)]),
+    ])
+
+    untold_and_unfit = Ruling { ..ruling([(1, :tuna)]), day: "2027-02-11" }
+    expect refusal(settle(recorder, id, untold_and_unfit)) == "400 not_told"
+    for _ in 1..=20 { expect settle(recorder, id, Ruling {}).status() == 200 }
+    expect refusal(settle(recorder, id, untold_and_unfit)) == "409 too_many_settlements"
+    repeated = ruling([(1, :tuna), (2, :reef_fish), (3, :tuna)])
+    expect refusal(settle(recorder, id, repeated)) == "400 repeated_fish"
+    expect recorder.get("/totals/2027-02").int_at("count") == 20
+  })
+}
+
 test "reopening brings back the reports' own count, and keeps the settlements" {
   with_server(() => {
     recorder = set_up()
@@ -222,6 +241,27 @@ test "a settled part is a doubt however many merges back it is, but a reopened o
         == if is_reopened { "[]" } else { `["settled_part"]` }
       expect village.listed(recorder, "doubtful=true") == if is_reopened { [] } else { [id] }
     }
+  })
+}
+
+test "a separated trip keeps its doubt about a settled part, even once that part is reopened" {
+  with_server(() => {
+    recorder = set_up()
+    parts = [boat_total(1, [(10, :reef_fish)]), share(2, [(4, :reef_fish)])].map(
+      told => enter(recorder, told)
+    )
+    _ = settle(recorder, parts[1], ruling([(12, :reef_fish)]))
+    id = village.merge(recorder, parts).int_at("id")
+    _ = village.separate(recorder, id)
+    expect recorder.get("/totals/2027-02").int_at("count") == 22
+    _ = reopen(recorder, parts[1])
+    expect recorder.get("/totals/2027-02").int_at("count") == 14
+
+    trip = recorder.get("/trips/{id}")
+    expect trip.text_at("state") == "separated" and trip.int_at("count") == 10
+    expect trip.json_at("doubts") == `["settled_part"]`
+    expect village.listed(recorder, "state=separated&doubtful=true") == [id]
+    expect village.merge(recorder, parts).json_at("doubts") == "[]"
   })
 }
 

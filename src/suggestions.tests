@@ -62,6 +62,24 @@ test "a late report is suggested once for a merged trip, until it's withdrawn" {
   })
 }
 
+test "a settled trip is matched by its reports' days, and counted apart at its settled catch" {
+  with_server(() => {
+    recorder = set_up()
+    settled = village.enter_trip(recorder, [
+      Told { ..boat_total(1, [(8, :reef_fish)]), day: "2026-10-10" },
+      Told { ..share(2, [(3, :reef_fish)]), day: "2026-10-20" },
+    ])
+    ruled = village.Ruling { figures: [(9, :reef_fish)], day: "2026-10-20" }
+    _ = village.settle(recorder, settled, ruled)
+    late = enter(recorder, Told { ..share(2, [(2, :reef_fish)]), day: "2026-10-10" })
+
+    expect suggested(recorder, "month=2026-10") == ["[{settled},{late}] same_day_and_ground"]
+    reply = recorder.get("/suggestions?month=2026-10")
+    expect reply.int_at("items.0.count_apart") == 11
+    expect reply.int_at("items.0.count_if_merged") == 8
+  })
+}
+
 test "a dismissal outlasts a merge with a third trip, but doesn't forbid merging" {
   with_server(() => {
     recorder = set_up()
@@ -73,6 +91,17 @@ test "a dismissal outlasts a merge with a third trip, but doesn't forbid merging
     merged = village.merge(recorder, [1, 2]).int_at("id")
     expect suggested(recorder).is_empty()
     expect village.merge(recorder, [merged, 3]).status() == 201
+  })
+}
+
+test "trips of different boats can be dismissed, which changes nothing that's shown" {
+  with_server(() => {
+    recorder = set_up()
+    for boat in [1, 1, 2] { _ = enter(recorder, Told { ..share(1, [(2, :tuna)]), boat }) }
+    totals = recorder.get("/totals/2027-02").body
+    expect village.dismiss(recorder, [2, 3]).status() == 204
+    expect recorder.get("/totals/2027-02").body == totals
+    expect suggested(recorder, "dismissed=true").is_empty()
   })
 }
 
