@@ -5,7 +5,7 @@ import server/db_rules
 import server/idempotency_sql
 
 // A register's rows never change, so an older name keeps its plain `unicode.name_key`. That can
-// only differ from `registers.key_of` if it has a glottal stop other than ', an invisible
+// only differ from `wording.key_of` if it has a glottal stop other than ', an invisible
 // character, or white space other than single spaces.
 pub const has_outdated_key: Sql = """
   (name_key ~ '[`\u{2bb}\u{2bc}\u{2018}\u{2019}\u{ad}\u{200b}-\u{200d}\u{2060}\u{feff}]'

@@ -7,9 +7,9 @@ import server/http { Created }
 import server/verbs { Verbs }
 import ./access { Recorder }
 import ./ids { ReportId, TripId }
-import ./registers
 import ./suggestions
 import ./trips { Trip, TripView }
+import ./wording { Reason }
 
 pub fn add_routes(edit router: http.Router<Text>) {
   router.change("POST /merges", merge)
@@ -70,10 +70,6 @@ fn separate(recorder: Recorder, edit tx: Tx, id: TripId) -> Restored {
   suggestions.forget_dismissals(edit tx, recorder, trip.id)
   Restored { trip_ids: part_ids.sorted() }
 }
-
-pub type Reason = Text where is_reason(it), "must have 1 to 500 characters, and not be blank"
-
-fn is_reason(text: Str) -> Bool { text.char_count() <= 500 and not registers.is_blank(text) }
 
 // The report is named too, since its number is easily taken for its trip's.
 data Withdrawal is Json { reason: Reason, report_id: ReportId }

@@ -13,6 +13,7 @@ import ./catches { Fish }
 import ./database
 import ./ids { FishId }
 import ./queries
+import ./wording { Name, key_of }
 
 pub fn add_routes(edit router: http.Router<Text>) {
   router.read("GET /grounds", list_grounds)
@@ -26,36 +27,6 @@ pub fn add_routes(edit router: http.Router<Text>) {
 }
 
 type Paging = owned.Wanted<500>
-type Name = Text where is_name(it), "must have 1 to 100 characters, and not be blank"
-
-fn is_name(text: Str) -> Bool { text.char_count() <= 100 and not is_blank(text) }
-
-// It has only white space and invisible characters, if any.
-pub fn is_blank(text: Str) -> Bool { key_of(text).is_empty() }
-
-// Two names count as one if they have the same key.
-fn key_of(name: Str) -> Text {
-  // These go first, since one could stand between a letter and its macron.
-  var visible = ""
-  for c in name.chars {
-    if not is_invisible(c) { visible.push_char(c) }
-  }
-
-  var key = ""
-  for c in unicode.name_key(visible).chars {
-    key.push_char(if is_glottal_stop(c) { '\'' } else { c })
-  }
-
-  unicode.words(key).join(" ")
-}
-
-fn is_invisible(c: Char) -> Bool {
-  c is '\u{ad}' | '\u{200b}'..='\u{200d}' | '\u{2060}' | '\u{feff}'
-}
-
-fn is_glottal_stop(c: Char) -> Bool {
-  c is '\'' | '`' | '\u{2bb}' | '\u{2bc}' | '\u{2018}' | '\u{2019}'
-}
 
 // Returns the key for a new name. The register's unique index refuses a key that's taken, but can't
 // see a name that's stored under an outdated one, so those are compared here.

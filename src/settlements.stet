@@ -13,11 +13,11 @@ import ./access { Reader, Recorder }
 import ./catches { Catch, Count, Fish, Line }
 import ./counting { Report }
 import ./ids { FishId, GroundId, TripId }
-import ./merging { Reason }
 import ./registers
 import ./reports { LineView, ToldCatch }
 import ./standing { Answer }
 import ./trips { TripView }
+import ./wording { Reason }
 
 pub fn add_routes(edit router: http.Router<Text>) {
   router.change("POST /trips/:id/settle", settle_trip)

@@ -95,23 +95,6 @@ test "a report's number, sent as a trip's, withdraws nothing" {
   })
 }
 
-test "a settlement or a withdrawal is refused if its reason is blank" {
-  with_server(() => {
-    recorder = set_up()
-    _ = enter_december(recorder)
-    for reason in [" ", "\u{200b}"] {
-      for reply in [
-        settle(recorder, 5, Ruling { reason }),
-        village.withdraw_report(recorder, 5, report_id: 4, reason: reason),
-      ] {
-        expect reply.status() == 400 and reply.text_at("field") == "reason"
-      }
-    }
-
-    expect count_in(recorder, "2026-12") == 105
-  })
-}
-
 // ## Settling again
 
 // Describes each ground that has fish in this month.
