@@ -89,6 +89,7 @@ fn list_fish(reader: Reader, request: http.Request, paging: Paging) -> Page<Fish
 
 // Returns those of the fish that are registered.
 pub fn load_fish(edit tx: Tx, reader: Reader, wanted: [FishId]) -> Map<FishId, Fish> {
+  if wanted.is_empty() { return Map() }
   entries =
     tx.all<FishEntry>("select * from {access.fish_to_read(reader)} where id = any({wanted})")
   Map.of(entries, entry => (entry.id, Fish { id: entry.id, groups: entry.groups }))

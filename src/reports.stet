@@ -13,6 +13,7 @@ import ./access { Reader, Recorder }
 import ./catches { Catch, Count, Fish, Line }
 import ./counting { Scope }
 import ./ids { BoatId, FishId, FisherId, GroundId, ReportId, TripId }
+import ./sent_catch { SentCatch }
 import ./trips
 
 pub fn add_routes(edit router: http.Router<Text>) {
@@ -22,9 +23,6 @@ pub fn add_routes(edit router: http.Router<Text>) {
 
 // ## Adding
 
-pub type ToldCount = Int where 1 <= it <= 1_000_000
-pub data ToldLine { fish_id: FishId, count: ToldCount }
-pub type ToldCatch = List<ToldLine> where it.size <= 50
 type Note = Text where it.char_count() <= 500
 
 data NewReport {
@@ -33,7 +31,7 @@ data NewReport {
   ground_id: GroundId,
   day: Date,
   scope: Scope,
-  lines: ToldCatch,
+  lines: SentCatch,
   note: Note = "",
 }
 
@@ -58,13 +56,9 @@ fn add_report(recorder: Recorder, edit tx: Tx, new: NewReport) -> Created<Added>
   check_registered(edit tx, access.fishers(recorder), "fisher_id", Int(new.fisher_id))
   check_registered(edit tx, access.boats(recorder), "boat_id", Int(new.boat_id))
   check_registered(edit tx, access.grounds(recorder), "ground_id", Int(new.ground_id))
-  for at, line in new.lines {
-    check_registered(edit tx, access.fish(recorder), "catch[{at}].fish_id", Int(line.fish_id))
-  }
+  lines = sent_catch.check(edit tx, recorder, new.lines)
 
-  check_no_repeats(new.lines)
-
-  total = new.lines.sum(line => Int(line.count))
+  total = catches.total(lines)
   id = row.required(tx.execute_one<ReportId>("""
     insert into {access.reports(recorder)}
       (fisher_id, boat_id, ground_id, day, scope, total, note, recorded_by)
@@ -73,28 +67,13 @@ fn add_report(recorder: Recorder, edit tx: Tx, new: NewReport) -> Created<Added>
     returning id
     """))
 
-  lines = List.filled_by(new.lines.size, at => {
-    NewLine {
-      report_id: id,
-      position: at,
-      fish_id: new.lines[at].fish_id,
-      count: new.lines[at].count,
-    }
+  rows = List.filled_by(lines.size, at => {
+    NewLine { report_id: id, position: at, fish_id: lines[at].fish.id, count: lines[at].count }
   })
 
-  _ = tx.insert_all(access.report_lines(recorder), lines)
+  _ = tx.insert_all(access.report_lines(recorder), rows)
   trip = trips.add(edit tx, recorder, new.boat_id, [id], has_settled_part: false)
   Created(Added { id, trip_id: trip.id })
-}
-
-// A catch's lines are added up, so one that's entered twice would be counted twice.
-pub fn check_no_repeats(lines: ToldCatch) {
-  for at, line in lines {
-    if lines[..at].any(earlier => earlier.fish_id == line.fish_id) {
-      repeat = error.bad_request("is on an earlier line too", code: "repeated_fish")
-      fail error.with_field(repeat, "catch[{at}].fish_id")
-    }
-  }
 }
 
 // The service doesn't know the atoll's time zone, so it goes by the earliest, which is UTC+14.

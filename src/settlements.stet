@@ -14,7 +14,8 @@ import ./catches { Catch, Count, Fish, Line }
 import ./counting { Report }
 import ./ids { FishId, GroundId, TripId }
 import ./registers
-import ./reports { LineView, ToldCatch }
+import ./reports { LineView }
+import ./sent_catch { SentCatch }
 import ./standing { Answer }
 import ./trips { TripView }
 import ./wording { Reason }
@@ -30,7 +31,7 @@ const max_settlements = 20
 
 data NewSettlement {
   reason: Reason,
-  lines: ToldCatch? = none,
+  lines: SentCatch? = none,
   day: Date? = none,
   ground_id: GroundId? = none,
   overrule: Bool = false,
@@ -48,8 +49,8 @@ fn settle_trip(recorder: Recorder, edit tx: Tx, id: TripId, new: NewSettlement) 
   answer = Answer {
     day: new.day else present.day,
     ground_id: new.ground_id else present.ground_id,
-    lines: if new.lines is some(lines) {
-      catch_of(edit tx, recorder, lines)
+    lines: if new.lines is some(sent) {
+      sent_catch.check(edit tx, recorder, sent)
     } else {
       present.lines
     },
@@ -65,17 +66,6 @@ fn settle_trip(recorder: Recorder, edit tx: Tx, id: TripId, new: NewSettlement) 
 fn as_reported(told: [Report]) -> Answer {
   reported = counting.tally(told)
   Answer { day: reported.day, ground_id: reported.ground_id, lines: reported.lines }
-}
-
-fn catch_of(edit tx: Tx, recorder: Recorder, lines: ToldCatch) -> Catch {
-  fish = registers.load_fish(edit tx, recorder.caller, lines.map(line => line.fish_id))
-  stated = List.filled_by(lines.size, at => Line {
-    fish: error.check_field("catch[{at}].fish_id", fish.get(lines[at].fish_id), "isn't registered"),
-    count: lines[at].count,
-  })
-
-  reports.check_no_repeats(lines)
-  stated
 }
 
 fn next_number(edit tx: Tx, recorder: Recorder, id: TripId) -> Int {

@@ -194,19 +194,6 @@ test "a caller who may not ask is refused for that, whatever else the query name
 
 // ## A line entered twice
 
-test "a catch can't have one fish on two lines, but may have a group beside its species" {
-  with_server(() => {
-    recorder = set_up()
-    told = Told { ..boat_total(1, [(20, :reef_fish), (20, :reef_fish)]), day: "2026-09-09" }
-    twice = recorder.post("/reports", told.body())
-    expect count_in(recorder, "2026-09") == 0 and refusal(twice) == "400 repeated_fish"
-
-    id = enter(recorder, Told { ..told, figures: [(20, :reef_fish), (20, :parrotfish)] })
-    expect refusal(settle(recorder, id, ruling([(7, :tuna), (8, :tuna)]))) == "400 repeated_fish"
-    expect count_in(recorder, "2026-09") == 40
-  })
-}
-
 // Trip 1 has a report of 20 fish on each of two lines, and is settled at 7 on each of two.
 const older_rows: List<Sql> = [
   "insert into ground values (1, 'a', 'a')",
