@@ -11,6 +11,7 @@ import server/http
 import ./access { Role }
 import ./accounts
 import ./database
+import ./entering
 import ./merging
 import ./registers
 import ./reports
@@ -22,11 +23,12 @@ import ./trips
 // Only a new report or a recorder's merge makes a trip, and it always gets its flag from
 // `trips.add`.
 claim never uses trips.insert except [trips.add]
-claim never uses trips.add except [reports.add_report, merging.merge]
+claim never uses trips.add except [entering.add_report, merging.merge]
 
 fn add_routes(edit router: http.Router<Text>) {
   accounts.add_routes(edit router)
   registers.add_routes(edit router)
+  entering.add_routes(edit router)
   reports.add_routes(edit router)
   trips.add_routes(edit router)
   merging.add_routes(edit router)
