@@ -15,7 +15,7 @@ import ./entering
 import ./merging
 import ./registers
 import ./reports
-import ./settlements
+import ./settling
 import ./suggestions
 import ./totals
 import ./trips
@@ -32,7 +32,7 @@ fn add_routes(edit router: http.Router<Text>) {
   reports.add_routes(edit router)
   trips.add_routes(edit router)
   merging.add_routes(edit router)
-  settlements.add_routes(edit router)
+  settling.add_routes(edit router)
   suggestions.add_routes(edit router)
   totals.add_routes(edit router)
   router.health("/healthz", () => true)

@@ -5,70 +5,21 @@ import json { Json }
 import sql { Row }
 import time { Date }
 import server/db { Tx }
-import server/http
 import server/row
 import server/row_ids
-import server/verbs { Verbs }
 import ./access { Reader, Recorder }
-import ./catches { Catch, Count, Fish, Line }
-import ./counting { Report }
+import ./catches { Count, Fish, Line }
 import ./ids { FishId, GroundId, TripId }
 import ./registers
 import ./reports { LineView }
-import ./sent_catch { SentCatch }
 import ./standing { Answer }
-import ./trips { TripView }
-import ./wording { Reason }
 
-pub fn add_routes(edit router: http.Router<Text>) {
-  router.change("POST /trips/:id/settle", settle_trip)
-  router.change("POST /trips/:id/reopen", reopen_trip)
-}
-
-// ## Settling
+// ## Adding
 
 const max_settlements = 20
 
-data NewSettlement {
-  reason: Reason,
-  lines: SentCatch? = none,
-  day: Date? = none,
-  ground_id: GroundId? = none,
-  overrule: Bool = false,
-}
-
-NewSettlement is Json { lines as "catch" }
-
-fn settle_trip(recorder: Recorder, edit tx: Tx, id: TripId, new: NewSettlement) -> TripView {
-  trip = trips.find_current(edit tx, recorder, id)
-  loaded = trips.load(edit tx, recorder.caller, [trip])[0]
-  told = loaded.originals.map(each => each.to_count())
-
-  // What's left out stays as it is.
-  present = loaded.answer else as_reported(told)
-  answer = Answer {
-    day: new.day else present.day,
-    ground_id: new.ground_id else present.ground_id,
-    lines: if new.lines is some(sent) {
-      sent_catch.check(edit tx, recorder, sent)
-    } else {
-      present.lines
-    },
-  }
-
-  number = next_number(edit tx, recorder, trip.id)
-  check_answer(answer, told, new.overrule)
-  insert(edit tx, recorder, trip.id, number, answer, new.reason)
-  tx.must_change("update {access.trips(recorder)} set is_settled = true where id = {trip.id}")
-  trips.show_trip(recorder, edit tx, trip.id)
-}
-
-fn as_reported(told: [Report]) -> Answer {
-  reported = counting.tally(told)
-  Answer { day: reported.day, ground_id: reported.ground_id, lines: reported.lines }
-}
-
-fn next_number(edit tx: Tx, recorder: Recorder, id: TripId) -> Int {
+// Refuses a trip that has had all its settlements.
+pub fn next_number(edit tx: Tx, recorder: Recorder, id: TripId) -> Int {
   last = row.required(
     tx.one<Int>(
       "select coalesce(max(number), 0) from {access.settlements(recorder)} where trip_id = {id}"
@@ -85,24 +36,7 @@ fn next_number(edit tx: Tx, recorder: Recorder, id: TripId) -> Int {
   last + 1
 }
 
-fn check_answer(answer: Answer, told: [Report], overrule: Bool) {
-  error.check(
-    told.any(report => report.day == answer.day),
-    "None of the trip's reports names that day.",
-    code: "not_told",
-  )
-  error.check(
-    told.any(report => report.ground_id == answer.ground_id),
-    "None of the trip's reports names that ground.",
-    code: "not_told",
-  )
-
-  if not overrule and not counting.recount(told, answer.lines).shares_fit {
-    fail error.conflict("The crew's shares don't fit in that catch.", code: "shares_dont_fit")
-  }
-}
-
-fn insert(edit tx: Tx, recorder: Recorder, id: TripId, number: Int, answer: Answer, reason: Str) {
+pub fn add(edit tx: Tx, recorder: Recorder, id: TripId, number: Int, answer: Answer, reason: Str) {
   fish_ids = answer.lines.map(line => line.fish.id)
   counts = answer.lines.map(line => Int(line.count))
   tx.execute("""
@@ -111,16 +45,6 @@ fn insert(edit tx: Tx, recorder: Recorder, id: TripId, number: Int, answer: Answ
     values ({id}, {number}, {answer.day}, {answer.ground_id}, {fish_ids}::bigint[],
       {counts}::bigint[], {reason}, {access.account_id(recorder)})
     """)
-}
-
-// The settlement stays in the trip's history.
-fn reopen_trip(recorder: Recorder, edit tx: Tx, id: TripId) {
-  trip = trips.find_current(edit tx, recorder, id)
-  if not trip.is_settled {
-    fail error.conflict("That trip isn't settled.", code: "not_settled")
-  }
-
-  tx.must_change("update {access.trips(recorder)} set is_settled = false where id = {trip.id}")
 }
 
 // ## Reading

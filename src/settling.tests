@@ -1,4 +1,5 @@
 import keys
+import sql
 import tasks
 import server/scenarios { Reply, TestClient }
 import server/test_db
