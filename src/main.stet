@@ -18,6 +18,7 @@ import ./reports
 import ./settling
 import ./suggestions
 import ./totals
+import ./trip_views
 import ./trips
 
 // Only a new report or a recorder's merge makes a trip, and it always gets its flag from
@@ -30,7 +31,7 @@ fn add_routes(edit router: http.Router<Text>) {
   registers.add_routes(edit router)
   entering.add_routes(edit router)
   reports.add_routes(edit router)
-  trips.add_routes(edit router)
+  trip_views.add_routes(edit router)
   merging.add_routes(edit router)
   settling.add_routes(edit router)
   suggestions.add_routes(edit router)

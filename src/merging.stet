@@ -8,7 +8,8 @@ import server/verbs { Verbs }
 import ./access { Recorder }
 import ./ids { ReportId, TripId }
 import ./suggestions
-import ./trips { Trip, TripView }
+import ./trip_views { TripView }
+import ./trips { Trip }
 import ./wording { Reason }
 
 pub fn add_routes(edit router: http.Router<Text>) {
@@ -50,7 +51,7 @@ fn merge(recorder: Recorder, edit tx: Tx, new: NewMerge) -> Created<TripView> {
     update {access.trips(recorder)} set state = 'merged', merged_into = {merged.id}
     where id = any({part_ids})
     """)
-  Created(trips.show_trip(recorder, edit tx, merged.id))
+  Created(trip_views.show_trip(recorder, edit tx, merged.id))
 }
 
 data Restored is Json { trip_ids: List<TripId> }

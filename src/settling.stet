@@ -11,7 +11,8 @@ import ./ids { GroundId, TripId }
 import ./sent_catch { SentCatch }
 import ./settlements
 import ./standing { Answer }
-import ./trips { TripView }
+import ./trip_views { TripView }
+import ./trips
 import ./wording { Reason }
 
 pub fn add_routes(edit router: http.Router<Text>) {
@@ -50,7 +51,7 @@ fn settle_trip(recorder: Recorder, edit tx: Tx, id: TripId, new: NewSettlement) 
   check_answer(answer, told, new.overrule)
   settlements.add(edit tx, recorder, trip.id, number, answer, new.reason)
   tx.must_change("update {access.trips(recorder)} set is_settled = true where id = {trip.id}")
-  trips.show_trip(recorder, edit tx, trip.id)
+  trip_views.show_trip(recorder, edit tx, trip.id)
 }
 
 fn as_reported(told: [Report]) -> Answer {

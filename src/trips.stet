@@ -1,30 +1,18 @@
-// A trip is a set of reports that tell of one outing. That set never changes, so only a
-// settlement can change the trip's count. Each report starts in a trip of its own.
+// Saves and loads trips. A trip is a set of reports that tell of one outing. That set never
+// changes, so only a settlement can change the trip's count.
 import error
-import format { Flat }
 import json { Json }
 import sql { Row }
 import time { Date }
-import server/db { Page, Tx }
-import server/http
-import server/owned
+import server/db { Tx }
 import server/row
 import server/row_ids
-import server/verbs { Verbs }
 import ./access { Reader, Recorder }
-import ./catches
-import ./counting { Disagreement, Tally, Treatment }
+import ./counting { Tally }
 import ./ids { BoatId, GroundId, ReportId, TripId }
-import ./queries
-import ./reports { LineView, Original, ReportView }
-import ./settlements { SettlementView }
-import ./standing { Answer, Doubt, Standing }
-
-pub fn add_routes(edit router: http.Router<Text>) {
-  // A full page of the largest trips comes close to the usual limit.
-  router.with(http.Options { cpu: 2s }, group => group.query("GET /trips", list_trips))
-  router.query("GET /trips/:id", show_trip)
-}
+import ./reports { Original }
+import ./settlements
+import ./standing { Answer, Standing }
 
 // Only a current trip is counted.
 pub type State = current | merged | separated | withdrawn
@@ -46,6 +34,8 @@ pub Trip is Json { skip has_settled_part }
 pub Trip is row_ids.Searchable { skip withdrawn_because }
 
 data Member is Row { trip_id: TripId, report_id: ReportId }
+
+// ## Saving
 
 pub fn add(
   edit tx: Tx,
@@ -86,7 +76,9 @@ fn insert(
   trip
 }
 
-fn find(edit tx: Tx, recorder: Recorder, id: TripId) -> Trip {
+// ## Loading
+
+pub fn find(edit tx: Tx, recorder: Recorder, id: TripId) -> Trip {
   error.found(tx.find<Trip>(access.trips(recorder), id))
 }
 
@@ -151,96 +143,4 @@ pub fn load(edit tx: Tx, reader: Reader, wanted: [Trip]) -> List<Loaded> {
 
 pub fn Loaded.standing(self) -> Standing {
   standing.of(@originals.map(original => original.to_count()), @answer, @trip.has_settled_part)
-}
-
-// ## Showing
-
-pub data TreatedReport is Json { report: Flat<ReportView>, treatment: Treatment }
-
-pub data TripView {
-  trip: Flat<Trip>,
-  day: Date,
-  ground_id: GroundId,
-  count: Int,
-  reported_count: Int,
-  lines: List<LineView>,
-  disagreements: List<Disagreement>,
-  doubts: List<Doubt>,
-  reports: List<TreatedReport>,
-  settlements: List<SettlementView>,
-}
-
-pub TripView is Json { lines as "catch" }
-
-fn Loaded.view(self, take history: List<SettlementView>) -> TripView {
-  stands = @standing()
-  counted = stands.tally
-  TripView {
-    trip: Flat(@trip),
-    day: counted.day,
-    ground_id: counted.ground_id,
-    count: catches.total(counted.lines),
-    reported_count: stands.reported_count,
-    lines: reports.view_of(counted.lines),
-    disagreements: counted.disagreements,
-    doubts: stands.doubts,
-    reports: @originals.map(original => TreatedReport {
-      report: Flat(original.view()),
-      treatment: stands.treatment_of(original.heading.id),
-    }),
-    settlements: history,
-  }
-}
-
-fn views_of(edit tx: Tx, recorder: Recorder, shown: [Trip]) -> List<TripView> {
-  loaded = load(edit tx, recorder.caller, shown)
-  histories = settlements.histories(edit tx, recorder, shown.map(trip => trip.id))
-  List.filled_by(shown.size, at => loaded[at].view(histories[at]))
-}
-
-pub fn show_trip(recorder: Recorder, edit tx: Tx, id: TripId) -> TripView {
-  trip = find(edit tx, recorder, id)
-  views_of(edit tx, recorder, [trip])[0]
-}
-
-data Filter is http.Query {
-  state: State = :current,
-  flagged: Bool? = none,
-  doubtful: Bool? = none,
-  boat_id: Int? = none,
-  report_id: Int? = none,
-}
-
-fn list_trips(
-  recorder: Recorder,
-  edit tx: Tx,
-  request: http.Request,
-  filter: Filter,
-  paging: owned.Wanted<50>,
-) -> Page<TripView> {
-  wanted = queries.page(request, paging, queries.names_of<Filter>)
-  var rows = access.trips(recorder).where("state = {filter.state}")
-  if filter.flagged is some(flagged) {
-    rows = rows.where("(is_flagged and not is_settled) = {flagged}")
-  }
-
-  if filter.doubtful is some(doubtful) {
-    // This has to agree with `standing.of`.
-    rows = rows.where("""
-      {doubtful} = (not is_settled and (is_flagged or has_settled_part or not exists (
-        select 1 from {access.members(recorder)}
-          join {access.reports(recorder)} on report.id = member.report_id
-        where member.trip_id = trip.id and report.scope = 'boat_total')))
-      """)
-  }
-
-  if filter.boat_id is some(boat_id) { rows = rows.where("boat_id = {boat_id}") }
-  if filter.report_id is some(report_id) {
-    rows = rows.where(
-      "id in (select trip_id from {access.members(recorder)} where report_id = {report_id})"
-    )
-  }
-
-  page = tx.page<Trip>(rows, "id desc", wanted)
-  Page { items: views_of(edit tx, recorder, page.items), next: page.next }
 }
