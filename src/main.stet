@@ -20,6 +20,7 @@ import ./suggestions
 import ./totals
 import ./trip_views
 import ./trips
+import ./withdrawing
 
 // Only a new report or a recorder's merge makes a trip, and it always gets its flag from
 // `trips.add`.
@@ -33,6 +34,7 @@ fn add_routes(edit router: http.Router<Text>) {
   reports.add_routes(edit router)
   trip_views.add_routes(edit router)
   merging.add_routes(edit router)
+  withdrawing.add_routes(edit router)
   settling.add_routes(edit router)
   suggestions.add_routes(edit router)
   totals.add_routes(edit router)

@@ -6,16 +6,14 @@ import server/db { Tx }
 import server/http { Created }
 import server/verbs { Verbs }
 import ./access { Recorder }
-import ./ids { ReportId, TripId }
+import ./ids { TripId }
 import ./suggestions
 import ./trip_views { TripView }
-import ./trips { Trip }
-import ./wording { Reason }
+import ./trips
 
 pub fn add_routes(edit router: http.Router<Text>) {
   router.change("POST /merges", merge)
   router.change("POST /trips/:id/separate", separate)
-  router.change("POST /trips/:id/withdraw", withdraw)
 }
 
 const max_reports = 40
@@ -37,7 +35,7 @@ fn merge(recorder: Recorder, edit tx: Tx, new: NewMerge) -> Created<TripView> {
     fail error.conflict("These are trips of different boats.", code: "different_boats")
   }
 
-  report_ids = report_ids_of(edit tx, recorder, part_ids)
+  report_ids = trips.report_ids_of(edit tx, recorder, part_ids)
   if report_ids.size > max_reports {
     fail error.conflict(
       "A trip can't have more than {max_reports} reports.",
@@ -59,54 +57,19 @@ data Restored is Json { trip_ids: List<TripId> }
 // Undoes one merge. A part that had been merged before comes back as it was then, still merged.
 fn separate(recorder: Recorder, edit tx: Tx, id: TripId) -> Restored {
   trip = trips.find_current(edit tx, recorder, id)
-  part_ids = tx.execute_all<TripId>("""
-    update {access.trips(recorder)} set state = 'current', merged_into = null
-    where merged_into = {trip.id} returning id
-    """)
+  part_ids =
+    tx.all<TripId>("select id from {access.trips(recorder)} where merged_into = {trip.id}").sorted()
   if part_ids.is_empty() {
     fail error.conflict("That trip has only one report.", code: "not_merged")
   }
 
-  end_trip(edit tx, recorder, trip, :separated)
-  suggestions.forget_dismissals(edit tx, recorder, trip.id)
-  Restored { trip_ids: part_ids.sorted() }
-}
-
-// The report is named too, since its number is easily taken for its trip's.
-data Withdrawal is Json { reason: Reason, report_id: ReportId }
-
-// Takes a mistaken report out of the counts, and keeps it. A merged trip has to be separated first,
-// so that nobody else's report goes with it.
-fn withdraw(recorder: Recorder, edit tx: Tx, id: TripId, withdrawal: Withdrawal) {
-  trip = trips.find_current(edit tx, recorder, id)
-  report_ids = report_ids_of(edit tx, recorder, [trip.id])
-  if report_ids.size > 1 {
-    fail error.conflict("That trip has several reports, so separate it first.", code: "merged")
-  }
-
-  if report_ids != [withdrawal.report_id] {
-    fail error.conflict("That report isn't in that trip.", code: "wrong_report")
-  }
-
-  end_trip(edit tx, recorder, trip, :withdrawn, withdrawal.reason)
-}
-
-fn report_ids_of(edit tx: Tx, recorder: Recorder, trip_ids: [TripId]) -> List<ReportId> {
-  tx.all<ReportId>(
-    "select report_id from {access.members(recorder)} where trip_id = any({trip_ids})"
-  )
-}
-
-fn end_trip(edit tx: Tx, recorder: Recorder, trip: Trip, state: trips.State, reason: Str? = none) {
-  // Its settlement would stop being counted, and leave no doubt behind.
-  if trip.is_settled {
-    fail error.conflict("That trip is settled, so reopen it first.", code: "settled")
-  }
+  trips.check_unsettled(trip)
 
   tx.must_change("""
-    update {access.trips(recorder)}
-    set state = {state}, withdrawn_because = {reason},
-      ended_by = {access.account_id(recorder)}, ended_at = now()
-    where id = {trip.id}
+    update {access.trips(recorder)} set state = 'current', merged_into = null
+    where merged_into = {trip.id}
     """)
+  trips.end(edit tx, recorder, trip, :separated)
+  suggestions.forget_dismissals(edit tx, recorder, trip.id)
+  Restored { trip_ids: part_ids }
 }

@@ -76,6 +76,26 @@ fn insert(
   trip
 }
 
+// Refuses to end a settled trip, whose settlement would stop being counted and leave no doubt
+// behind. Call it before writing anything, so that the refusal has nothing to undo.
+pub fn check_unsettled(trip: Trip) {
+  if trip.is_settled {
+    fail error.conflict("That trip is settled, so reopen it first.", code: "settled")
+  }
+}
+
+// Marks a trip as separated or withdrawn.
+pub fn end(edit tx: Tx, recorder: Recorder, trip: Trip, state: State, reason: Str? = none) {
+  require not trip.is_settled
+
+  tx.must_change("""
+    update {access.trips(recorder)}
+    set state = {state}, withdrawn_because = {reason},
+      ended_by = {access.account_id(recorder)}, ended_at = now()
+    where id = {trip.id}
+    """)
+}
+
 // ## Loading
 
 pub fn find(edit tx: Tx, recorder: Recorder, id: TripId) -> Trip {
@@ -90,6 +110,12 @@ pub fn find_current(edit tx: Tx, recorder: Recorder, id: TripId) -> Trip {
   }
 
   trip
+}
+
+pub fn report_ids_of(edit tx: Tx, recorder: Recorder, trip_ids: [TripId]) -> List<ReportId> {
+  tx.all<ReportId>(
+    "select report_id from {access.members(recorder)} where trip_id = any({trip_ids})"
+  )
 }
 
 // When and where a report says that its trip went.
