@@ -11,6 +11,7 @@ import server/http
 import ./access { Role }
 import ./accounts
 import ./database
+import ./dismissals
 import ./entering
 import ./merging
 import ./registers
@@ -37,6 +38,7 @@ fn add_routes(edit router: http.Router<Text>) {
   withdrawing.add_routes(edit router)
   settling.add_routes(edit router)
   suggestions.add_routes(edit router)
+  dismissals.add_routes(edit router)
   totals.add_routes(edit router)
   router.health("/healthz", () => true)
 }

@@ -6,8 +6,8 @@ import server/db { Tx }
 import server/http { Created }
 import server/verbs { Verbs }
 import ./access { Recorder }
+import ./dismissals
 import ./ids { TripId }
-import ./suggestions
 import ./trip_views { TripView }
 import ./trips
 
@@ -70,6 +70,6 @@ fn separate(recorder: Recorder, edit tx: Tx, id: TripId) -> Restored {
     where merged_into = {trip.id}
     """)
   trips.end(edit tx, recorder, trip, :separated)
-  suggestions.forget_dismissals(edit tx, recorder, trip.id)
+  dismissals.forget(edit tx, recorder, trip.id)
   Restored { trip_ids: part_ids }
 }

@@ -11,14 +11,12 @@ import server/verbs { Verbs }
 import ./access { Reader, Recorder }
 import ./catches { total }
 import ./counting { Disagreement }
-import ./ids { BoatId, ReportId, TripId }
+import ./ids { BoatId, TripId }
 import ./queries
 import ./trips { Trip }
 
 pub fn add_routes(edit router: http.Router<Text>) {
   router.query("GET /suggestions", list_suggestions)
-  router.change("POST /dismissals", dismiss)
-  router.change("POST /dismissals/undo", undo_dismissal)
 }
 
 // Likeliest first. A night's fishing may be told under either of its dates, hence `next_day`.
@@ -134,54 +132,4 @@ fn preview(edit tx: Tx, recorder: Recorder, pair: Pair, named: [Trip]) -> Sugges
     count_if_merged: total(merged.lines),
     disagreements_if_merged: merged.disagreements,
   }
-}
-
-type TwoTrips = List<TripId> where it.size == 2 and it[0] != it[1], "must be two different trips"
-data Dismissal is Json { trip_ids: TwoTrips }
-
-// Records that two trips were different outings. That's found by a report of each, so that it still
-// holds after either trip is merged with a third.
-fn dismiss(recorder: Recorder, edit tx: Tx, dismissal: Dismissal) {
-  sides = dismissal.trip_ids.map(id => (id, first_report(edit tx, recorder, id)))
-  for at, (trip_id, report_id) in sides {
-    (other_trip_id, other_report_id) = sides[1 - at]
-
-    // A row that's there already is about these trips or parts of them, so it lasts at least as
-    // long.
-    tx.execute("""
-      insert into {access.dismissals(recorder)} (trip_id, report_id, other_trip_id, other_report_id)
-      values ({trip_id}, {report_id}, {other_trip_id}, {other_report_id})
-      on conflict do nothing
-      """)
-  }
-}
-
-// Ends every dismissal between a report of one trip and a report of the other, so also those that
-// were about their parts.
-fn undo_dismissal(recorder: Recorder, edit tx: Tx, dismissal: Dismissal) {
-  sides = dismissal.trip_ids.map(id => trips.find_current(edit tx, recorder, id))
-  members = access.members(recorder)
-  for at, trip in sides {
-    tx.execute("""
-      delete from {access.dismissals(recorder)}
-      where report_id in (select one.report_id from {members} one where one.trip_id = {trip.id})
-        and other_report_id in (
-          select other.report_id from {members} other where other.trip_id = {sides[1 - at].id})
-      """)
-  }
-}
-
-// A trip that's separated wasn't one outing, so its dismissals say nothing about any of its parts.
-pub fn forget_dismissals(edit tx: Tx, recorder: Recorder, id: TripId) {
-  tx.execute(
-    "delete from {access.dismissals(recorder)} where trip_id = {id} or other_trip_id = {id}"
-  )
-}
-
-fn first_report(edit tx: Tx, recorder: Recorder, id: TripId) -> ReportId {
-  trip = trips.find_current(edit tx, recorder, id)
-  row.required(tx.one<ReportId>("""
-    select report_id from {access.members(recorder)} where trip_id = {trip.id}
-    order by report_id limit 1
-    """))
 }

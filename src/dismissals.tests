@@ -1,0 +1,232 @@
+import keys
+import sql
+import tasks
+import server/db { Schema }
+import server/scenarios { TestClient }
+import server/test_db
+import ./database
+import ./main
+import ./village { Told, boat_total, enter, set_up, share, suggested, with_server }
+
+with scenarios
+with Keys, keys.KeyChecks = village.fake_keys()
+
+test "a dismissal outlasts a merge with a third trip, but doesn't forbid merging" {
+  with_server(() => {
+    recorder = set_up()
+    for fisher in 1..=3 { _ = enter(recorder, share(fisher, [])) }
+    expect village.dismiss(recorder, [1, 1]).status() == 400
+    for _ in 0..2 { expect village.dismiss(recorder, [3, 1]).status() == 204 }
+    expect suggested(recorder) == ["[1,2] same_day_and_ground", "[2,3] same_day_and_ground"]
+
+    merged = village.merge(recorder, [1, 2]).int_at("id")
+    expect suggested(recorder).is_empty()
+    expect village.merge(recorder, [merged, 3]).status() == 201
+  })
+}
+
+test "trips of different boats can be dismissed, which changes nothing that's shown" {
+  with_server(() => {
+    recorder = set_up()
+    for boat in [1, 1, 2] { _ = enter(recorder, Told { ..share(1, [(2, :tuna)]), boat }) }
+    totals = recorder.get("/totals/2027-02").body
+    expect village.dismiss(recorder, [2, 3]).status() == 204
+    expect recorder.get("/totals/2027-02").body == totals
+    expect suggested(recorder, "dismissed=true").is_empty()
+  })
+}
+
+test "a share that was merged with the wrong outing is suggested for the right one again" {
+  with_server(() => {
+    recorder = set_up()
+    morning_share = enter(recorder, share(1, [(4, :tuna)]))
+    evening = enter(recorder, boat_total(2, [(30, :reef_fish)]))
+    morning = enter(recorder, boat_total(3, [(10, :tuna)]))
+
+    mistake = village.merge(recorder, [morning_share, evening]).int_at("id")
+    _ = village.dismiss(recorder, [mistake, morning])
+    _ = village.separate(recorder, mistake)
+    for outing in [morning_share, morning] { _ = village.dismiss(recorder, [outing, evening]) }
+
+    expect suggested(recorder) == ["[{morning_share},{morning}] same_day_and_ground"]
+    expect recorder.get("/totals/2027-02").int_at("open_suggestions") == 1
+  })
+}
+
+// ## Taking a dismissal back
+
+fn pairs_in(recorder: TestClient, query: Str) -> List<List<Int>> {
+  reply = recorder.get("/suggestions?{query}")
+  List.filled_by(reply.int_at("items.size"), at => {
+    [0, 1].map(side => reply.int_at("items.{at}.trip_ids.{side}"))
+  })
+}
+
+fn open_pairs(recorder: TestClient) -> List<List<Int>> { pairs_in(recorder, "") }
+fn dismissed_pairs(recorder: TestClient) -> List<List<Int>> { pairs_in(recorder, "dismissed=true") }
+
+fn enter_in_december(recorder: TestClient, told: Told) -> Int {
+  enter(recorder, Told { ..told, day: "2026-12-05" })
+}
+
+// Returns its count, and how many suggestions are open.
+fn december(recorder: TestClient) -> (Int, Int) {
+  totals = recorder.get("/totals/2026-12")
+  (totals.int_at("count"), totals.int_at("open_suggestions"))
+}
+
+test "a dismissed pair is listed just as it was suggested" {
+  with_server(() => {
+    recorder = set_up()
+    a = enter_in_december(recorder, boat_total(1, [(10, :fish)]))
+    b = enter_in_december(recorder, share(2, [(4, :fish)]))
+    as_suggested = recorder.get("/suggestions").body
+    expect recorder.get("/suggestions?dismissed=false").body == as_suggested
+    _ = village.dismiss(recorder, [a, b])
+
+    expect december(recorder) == (14, 0)
+    expect suggested(recorder, "dismissed=true") == ["[{a},{b}] same_day_and_ground"]
+    listed = recorder.get("/suggestions?dismissed=true")
+    expect listed.body == as_suggested
+    expect listed.int_at("items.0.count_apart") == 14
+      and listed.int_at("items.0.count_if_merged") == 10
+    expect pairs_in(recorder, "dismissed=true&month=2026-12") == [[a, b]]
+    expect pairs_in(recorder, "dismissed=true&month=2026-11").is_empty()
+    expect pairs_in(recorder, "dismissed=false").is_empty()
+  })
+}
+
+test "a recorder takes back a mistaken dismissal, and the pair is suggested again" {
+  with_server(() => {
+    (recorder, council) = (set_up(), village.add_account("elder", "council"))
+    a = enter_in_december(recorder, boat_total(1, [(10, :fish)]))
+    b = enter_in_december(recorder, share(2, [(4, :fish)]))
+    _ = village.dismiss(recorder, [a, b])
+    expect village.undo_dismissal(council, [b, a]).status() == 403
+    expect december(recorder) == (14, 0)
+
+    for _ in 0..2 {
+      expect village.undo_dismissal(recorder, [b, a]).status() == 204
+      expect dismissed_pairs(recorder).is_empty() and open_pairs(recorder) == [[a, b]]
+      expect december(recorder) == (14, 1)
+    }
+  })
+}
+
+test "an undo ends the dismissals of two trips and their parts for good, and no others" {
+  with_server(() => {
+    recorder = set_up()
+    a = enter_in_december(recorder, boat_total(1, [(10, :fish)]))
+    b = enter_in_december(recorder, share(2, [(4, :fish)]))
+    c = enter_in_december(recorder, share(3, [(3, :fish)]))
+    for other in [b, c] { _ = village.dismiss(recorder, [a, other]) }
+    expect village.undo_dismissal(recorder, [a, c]).status() == 204
+    expect open_pairs(recorder) == [[a, c], [b, c]] and dismissed_pairs(recorder) == [[a, b]]
+    _ = village.dismiss(recorder, [a, c])
+    expect dismissed_pairs(recorder) == [[a, b], [a, c]]
+
+    merged = village.merge(recorder, [b, c]).int_at("id")
+    expect open_pairs(recorder).is_empty() and dismissed_pairs(recorder) == [[a, merged]]
+    listed = recorder.get("/suggestions?dismissed=true")
+    expect listed.int_at("items.0.count_apart") == 17
+      and listed.int_at("items.0.count_if_merged") == 10
+
+    expect village.undo_dismissal(recorder, [a, merged]).status() == 204
+    _ = village.separate(recorder, merged)
+    expect open_pairs(recorder) == [[a, b], [a, c], [b, c]] and dismissed_pairs(recorder).is_empty()
+    expect december(recorder) == (17, 3)
+  })
+}
+
+test "an undo is refused just as a dismissal is" {
+  with_server(() => {
+    recorder = set_up()
+    for _ in 1..=4 { _ = enter(recorder, share(1, [])) }
+    _ = village.merge(recorder, [2, 3])
+    _ = village.withdraw(recorder, 4)
+
+    refused: List<(List<Int>, Int)> = [
+      ([1, 2], 409),
+      ([4, 1], 409),
+      ([1, 1], 400),
+      ([1], 400),
+      ([1, 5, 2], 400),
+      ([1, 99], 404),
+    ]
+    for (trip_ids, status) in refused {
+      reply = village.undo_dismissal(recorder, trip_ids)
+      expect reply.status() == status and reply.body == village.dismiss(recorder, trip_ids).body
+      if status == 409 { expect reply.text_at("code") == "not_current" }
+    }
+  })
+}
+
+test "an undo that races a merge is made whole or refused, in any order of tasks" {
+  set_time_limit(5m)
+  with_server(() => {
+    recorder = set_up()
+    for fisher in 1..=3 { _ = enter(recorder, share(fisher, [])) }
+    _ = village.dismiss(recorder, [1, 2])
+    replies = simulate(only: [], () => tasks.map_index(2, at => {
+      if at == 0 {
+        village.undo_dismissal(recorder, [1, 2])
+      } else {
+        village.merge(recorder, [1, 3])
+      }
+    }))
+
+    pair: List<Int> = [2, replies[1].int_at("id")]
+    outcome = (replies[0].status(), open_pairs(recorder), dismissed_pairs(recorder))
+    expect outcome == (204, [pair], []) or outcome == (409, [], [pair])
+  })
+}
+
+// ## Older dismissals
+
+// Reports 1 to 4 are of one boat and day. Trip 5 was made of 1 and 2, and has been separated. Trip
+// 6 is made of 3 and 4. Reports 1 and 2 have each been dismissed against it.
+const older_rows: List<Sql> = [
+  "insert into ground values (1, 'a', 'a')",
+  "insert into boat values (1, 'a', 'a')",
+  "insert into fisher values (1, 'a', 'a')",
+  """
+    with reports as (
+        insert into report (fisher_id, boat_id, ground_id, day, scope, total, note, recorded_by)
+        select 1, 1, 1, '2027-02-10', 'share', 0, '', 1 from generate_series(1, 4) returning id),
+      trips as (
+        insert into trip (id, boat_id, size, is_flagged, added_by)
+        select id, 1, 1, false, 1 from reports)
+    insert into member select id, id from reports
+    """,
+  """
+    with wholes as (
+        insert into trip (id, boat_id, size, is_flagged, added_by)
+        values (5, 1, 2, false, 1), (6, 1, 2, false, 1)),
+      parts as (update trip set state = 'merged', merged_into = case when id <= 2 then 5 else 6 end)
+    insert into member values (5, 1), (5, 2), (6, 3), (6, 4)
+    """,
+  """
+    with parts as (update trip set state = 'current', merged_into = null where merged_into = 5)
+    update trip set state = 'separated' where id = 5
+    """,
+  "insert into dismissal values (1, 3), (3, 1), (2, 3), (3, 2)",
+]
+
+test "a dismissal that doesn't name its trips is kept, unless one of them may have been separated" {
+  older_steps = database.Migrations.steps[..41]  // up to `fish_is_in_its_group`
+  test_db.run(main.main, older_steps, inserts: older_rows, () => {
+    recorder = village.admin()
+    expect suggested(recorder) == ["[1,2] same_day_and_ground", "[1,6] same_day_and_ground"]
+    _ = village.separate(recorder, 6)
+    expect suggested(recorder).size == 6
+  })
+}
+
+test "a dismissal from an older build is listed, and can be taken back" {
+  test_db.run(main.main, database.Migrations.steps[..41], inserts: older_rows, () => {
+    recorder = village.admin()
+    expect dismissed_pairs(recorder) == [[2, 6]]
+    expect village.undo_dismissal(recorder, [2, 6]).status() == 204
+    expect dismissed_pairs(recorder).is_empty() and open_pairs(recorder) == [[1, 2], [1, 6], [2, 6]]
+  })
+}
