@@ -1,11 +1,8 @@
 import keys
 import sql
 import tasks
-import server/db { Schema }
 import server/scenarios { TestClient }
-import server/test_db
-import ./database
-import ./main
+import ./older
 import ./village { Told, boat_total, enter, set_up, share, suggested, with_server }
 
 with scenarios
@@ -185,36 +182,15 @@ test "an undo that races a merge is made whole or refused, in any order of tasks
 
 // Reports 1 to 4 are of one boat and day. Trip 5 was made of 1 and 2, and has been separated. Trip
 // 6 is made of 3 and 4. Reports 1 and 2 have each been dismissed against it.
-const older_rows: List<Sql> = [
-  "insert into ground values (1, 'a', 'a')",
-  "insert into boat values (1, 'a', 'a')",
-  "insert into fisher values (1, 'a', 'a')",
-  """
-    with reports as (
-        insert into report (fisher_id, boat_id, ground_id, day, scope, total, note, recorded_by)
-        select 1, 1, 1, '2027-02-10', 'share', 0, '', 1 from generate_series(1, 4) returning id),
-      trips as (
-        insert into trip (id, boat_id, size, is_flagged, added_by)
-        select id, 1, 1, false, 1 from reports)
-    insert into member select id, id from reports
-    """,
-  """
-    with wholes as (
-        insert into trip (id, boat_id, size, is_flagged, added_by)
-        values (5, 1, 2, false, 1), (6, 1, 2, false, 1)),
-      parts as (update trip set state = 'merged', merged_into = case when id <= 2 then 5 else 6 end)
-    insert into member values (5, 1), (5, 2), (6, 3), (6, 4)
-    """,
-  """
-    with parts as (update trip set state = 'current', merged_into = null where merged_into = 5)
-    update trip set state = 'separated' where id = 5
-    """,
-  "insert into dismissal values (1, 3), (3, 1), (2, 3), (3, 2)",
-]
+fn older_dismissals() -> List<Sql> {
+  dismissed: Sql = "insert into dismissal values (1, 3), (3, 1), (2, 3), (3, 2)"
+  older.registers
+    + List.filled(4, older.report("2027-02-10", :share, []))
+    + [older.merge([1, 2]), older.merge([3, 4]), older.separate(5), dismissed]
+}
 
 test "a dismissal that doesn't name its trips is kept, unless one of them may have been separated" {
-  older_steps = database.Migrations.steps[..41]  // up to `fish_is_in_its_group`
-  test_db.run(main.main, older_steps, inserts: older_rows, () => {
+  older.with_server(:before_dismissals_named_trips, older_dismissals(), () => {
     recorder = village.admin()
     expect suggested(recorder) == ["[1,2] same_day_and_ground", "[1,6] same_day_and_ground"]
     _ = village.separate(recorder, 6)
@@ -223,7 +199,7 @@ test "a dismissal that doesn't name its trips is kept, unless one of them may ha
 }
 
 test "a dismissal from an older build is listed, and can be taken back" {
-  test_db.run(main.main, database.Migrations.steps[..41], inserts: older_rows, () => {
+  older.with_server(:before_dismissals_named_trips, older_dismissals(), () => {
     recorder = village.admin()
     expect dismissed_pairs(recorder) == [[2, 6]]
     expect village.undo_dismissal(recorder, [2, 6]).status() == 204

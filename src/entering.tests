@@ -1,9 +1,7 @@
 import keys
-import server/db { Schema }
 import server/scenarios { kill, start }
 import server/test_db
-import ./database
-import ./main
+import ./older
 import ./village { Told, boat_total, set_up, share, with_server }
 import ./samples
 
@@ -101,26 +99,9 @@ test "a report is counted in its month if it's from 1950 to today, and is otherw
   })
 }
 
-// Trips 1 and 2 each have a report for 0026-12-05.
-const older_rows: List<Sql> = [
-  "insert into ground values (1, 'a', 'a')",
-  "insert into boat values (1, 'a', 'a')",
-  "insert into fisher values (1, 'a', 'a')",
-  """
-    with reports as (
-        insert into report (fisher_id, boat_id, ground_id, day, scope, total, note, recorded_by)
-        select 1, 1, 1, '0026-12-05', 'share', 3, '', 1 from generate_series(1, 2) returning id),
-      lines as (insert into report_line select id, 0, 1, 3 from reports),
-      trips as (
-        insert into trip (boat_id, size, is_flagged, added_by)
-        select 1, 1, false, 1 from reports)
-    insert into member select id, id from reports
-    """,
-]
-
 test "a report from before 1950 that's already stored can be read, merged and withdrawn" {
-  older_steps = database.Migrations.steps[..44]  // up to `first_admin_has_no_stored_token`
-  test_db.run(main.main, older_steps, inserts: older_rows, () => {
+  rows = older.registers + List.filled(2, older.report("0026-12-05", :share, [3]))
+  older.with_server(:before_name_and_day_checks, rows, () => {
     recorder = village.admin()
     expect recorder.get("/reports/1").text_at("day") == "0026-12-05"
     expect recorder.get("/totals/0026-12").int_at("count") == 6

@@ -2,9 +2,7 @@ import keys
 import sql
 import tasks
 import server/scenarios { Reply, TestClient }
-import server/test_db
-import ./database
-import ./main
+import ./older
 import ./village {
   Ruling, Told, boat_total, enter, refusal, reopen, ruling, set_up, settle, share, with_server,
 }
@@ -349,32 +347,17 @@ test "a settlement is recorded whole and once, whatever fails" {
 // ## Older trips
 
 // Trip 4 is made of a boat total of 10 and a share of 12. Trip 3 is a lone share of 2.
-const older_rows: List<Sql> = [
-  "insert into ground values (1, 'a', 'a')",
-  "insert into boat values (1, 'a', 'a')",
-  "insert into fisher values (1, 'a', 'a')",
-  """
-    with reports as (
-        insert into report (fisher_id, boat_id, ground_id, day, scope, total, note, recorded_by)
-        select 1, 1, 1, '2026-12-05', scope, total, '', 1
-        from (values ('boat_total', 10), ('share', 12), ('share', 2)) told (scope, total)
-        returning id, total),
-      lines as (insert into report_line select id, 0, 1, total from reports),
-      trips as (
-        insert into trip (id, boat_id, size, is_flagged, added_by)
-        select id, 1, 1, false, 1 from reports)
-    insert into member select id, id from reports
-    """,
-  """
-    with whole as (insert into trip (id, boat_id, size, is_flagged, added_by) values (4, 1, 2, true, 1)),
-      parts as (update trip set state = 'merged', merged_into = 4 where id <= 2)
-    insert into member values (4, 1), (4, 2)
-    """,
-]
+fn older_trips() -> List<Sql> {
+  older.registers + [
+    older.report("2026-12-05", :boat_total, [10]),
+    older.report("2026-12-05", :share, [12]),
+    older.report("2026-12-05", :share, [2]),
+    older.merge([1, 2], is_flagged: true),
+  ]
+}
 
 test "trips from an older build count as before, show their doubts, and can be settled" {
-  older_steps = database.Migrations.steps[..46]  // up to `report_is_not_too_old`
-  test_db.run(main.main, older_steps, inserts: older_rows, () => {
+  older.with_server(:before_settlements, older_trips(), () => {
     recorder = village.admin()
     totals = recorder.get("/totals/2026-12")
     expect totals.int_at("count") == 12 and totals.json_at("grounds.0.settled") == "[]"
@@ -395,22 +378,14 @@ test "trips from an older build count as before, show their doubts, and can be s
   })
 }
 
-const up_to_settled_parts = 57  // The last of these steps is `trip_remembers_settled_parts`.
-
 test "a trip that an older build separated or withdrew while it was settled still reads as it did" {
   ended: List<Sql> = [
-    """
-      with settled as (update trip set is_settled = true where id >= 3 returning id)
-      insert into settlement select id, 1, '2026-12-05', 1, array[1], array[31], 'asked', 1 from settled
-      """,
+    older.settle(3, "2026-12-05", [31], "asked"),
+    older.settle(4, "2026-12-05", [31], "asked"),
     "update trip set state = 'withdrawn', withdrawn_because = ' ' where id = 3",
-    """
-      with parts as (update trip set state = 'current', merged_into = null where id <= 2)
-      update trip set state = 'separated' where id = 4
-      """,
+    older.separate(4),
   ]
-  older_steps = database.Migrations.steps[..up_to_settled_parts]
-  test_db.run(main.main, older_steps, inserts: older_rows + ended, () => {
+  older.with_server(:before_checks_on_slips, older_trips() + ended, () => {
     recorder = village.admin()
     for id in [3, 4] { expect recorder.get("/trips/{id}").int_at("count") == 31 }
     expect recorder.get("/totals/2026-12").int_at("count") == 22

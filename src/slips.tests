@@ -1,11 +1,8 @@
 // A recorder's small slips, each of which is refused or leaves the count right.
 import keys
-import sql
-import server/db { Schema }
 import server/scenarios { Reply, TestClient, anonymous }
 import server/test_db
-import ./database
-import ./main
+import ./older
 import ./samples { Name }
 import ./village {
   Ruling, Told, boat_total, enter, refusal, reopen, ruling, set_up, settle, share, with_server,
@@ -194,28 +191,12 @@ test "a caller who may not ask is refused for that, whatever else the query name
 
 // ## A line entered twice
 
-// Trip 1 has a report of 20 fish on each of two lines, and is settled at 7 on each of two.
-const older_rows: List<Sql> = [
-  "insert into ground values (1, 'a', 'a')",
-  "insert into boat values (1, 'a', 'a')",
-  "insert into fisher values (1, 'a', 'a')",
-  """
-    with reports as (
-        insert into report (fisher_id, boat_id, ground_id, day, scope, total, note, recorded_by)
-        values (1, 1, 1, '2026-09-09', 'boat_total', 40, '', 1)),
-      lines as (insert into report_line values (1, 0, 1, 20), (1, 1, 1, 20)),
-      trips as (insert into trip (boat_id, size, is_flagged, added_by) values (1, 1, false, 1))
-    insert into member values (1, 1)
-    """,
-  """
-    with settled as (update trip set is_settled = true)
-    insert into settlement values (1, 1, '2026-09-09', 1, array[1, 1], array[7, 7], ' ', 1)
-    """,
-]
-
 test "lines that an older build stored twice count as before, and can be left out of a settlement" {
-  older_steps = database.Migrations.steps[..57]  // up to `trip_remembers_settled_parts`
-  test_db.run(main.main, older_steps, inserts: older_rows, () => {
+  rows = older.registers + [
+    older.report("2026-09-09", :boat_total, [20, 20]),
+    older.settle(1, "2026-09-09", [7, 7], reason: " "),
+  ]
+  older.with_server(:before_checks_on_slips, rows, () => {
     recorder = village.admin()
     expect count_in(recorder, "2026-09") == 14
     expect recorder.get("/reports/1").json_at("catch")

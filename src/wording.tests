@@ -3,11 +3,8 @@ import keys
 import sim
 import sql
 import tasks
-import server/db { Schema }
 import server/scenarios { Reply }
-import server/test_db
-import ./database
-import ./main
+import ./older
 import ./village { admin, with_server }
 
 with scenarios
@@ -37,14 +34,12 @@ test "a name is one name, whichever keyboard typed it" {
   })
 }
 
-// Up to `first_admin_has_no_stored_token`, a name's key was just its `unicode.name_key`.
-const older_steps = 44
-
+// In that build, a name's key was just its `unicode.name_key`.
 test "names that an older build registered are kept, and a new one that matches is refused" {
   inserts: List<Sql> = [
     "insert into boat (name, name_key) values ('Ta''a', 'ta''a'), ('Ta’a', 'ta’a'), ('Ho’e', 'ho’e')",
   ]
-  test_db.run(main.main, database.Migrations.steps[..older_steps], inserts: inserts, () => {
+  older.with_server(:before_name_and_day_checks, inserts, () => {
     for name in ["Taʻa", "Ta’a", "Ho'e", "Ho’e"] { expect is_taken(register("/boats", name)) }
     expect admin().get("/boats").json_at("items")
       == `[{"id":1,"name":"Ta'a"},{"id":2,"name":"Ta’a"},{"id":3,"name":"Ho’e"}]`
@@ -115,13 +110,13 @@ fn older_entry(name: Str) -> Sql {
 const paths: List<Text> = ["/grounds", "/boats", "/fishers", "/fish"]
 
 test "a name is accepted just if it says something new, however it and the others were typed" (
-  older: [Sound; 3],
+  stored: [Sound; 3],
   newer: [[Sound; 3]; 4],
 ) {
   set_time_limit(120s)
-  older_name = after_a(older)
+  older_name = after_a(stored)
   inserts = [older_entry(type_somehow(older_name))]
-  test_db.run(main.main, database.Migrations.steps[..older_steps], inserts: inserts, () => {
+  older.with_server(:before_name_and_day_checks, inserts, () => {
     for path in paths {
       var said = Set.of([words_of(older_name)])
       for sounds in newer.flat_map(each => [copy each[..], after_a(each)]) + [older_name] {
@@ -152,7 +147,7 @@ test "every mark, space and invisible character is seen through, in an older nam
     + (spaces() + ["  "]).map(space => (space, copy " "))
     + each_char(invisibles).map(invisible => (invisible, copy ""))
   inserts = List.filled_by(alike.size, at => older_entry("old{alike[at].0}{at}"))
-  test_db.run(main.main, database.Migrations.steps[..older_steps], inserts: inserts, () => {
+  older.with_server(:before_name_and_day_checks, inserts, () => {
     for path in paths {
       for at, (typed, plain) in alike {
         expect register(path, "new{typed}{at}").status() == 201
