@@ -3,7 +3,8 @@ import sql
 import tasks
 import server/scenarios { TestClient }
 import ./older
-import ./village { Told, boat_total, enter, set_up, share, suggested, with_server }
+import ./replies { suggested, totals }
+import ./village { Told, boat_total, enter, set_up, share, with_server }
 
 with scenarios
 with Keys, keys.KeyChecks = village.fake_keys()
@@ -26,9 +27,9 @@ test "trips of different boats can be dismissed, which changes nothing that's sh
   with_server(() => {
     recorder = set_up()
     for boat in [1, 1, 2] { _ = enter(recorder, Told { ..share(1, [(2, :tuna)]), boat }) }
-    totals = recorder.get("/totals/2027-02").body
+    before = recorder.get("/totals/2027-02").body
     expect village.dismiss(recorder, [2, 3]).status() == 204
-    expect recorder.get("/totals/2027-02").body == totals
+    expect recorder.get("/totals/2027-02").body == before
     expect suggested(recorder, "dismissed=true").is_empty()
   })
 }
@@ -52,24 +53,16 @@ test "a share that was merged with the wrong outing is suggested for the right o
 
 // ## Taking a dismissal back
 
-fn pairs_in(recorder: TestClient, query: Str) -> List<List<Int>> {
-  reply = recorder.get("/suggestions?{query}")
-  List.filled_by(reply.int_at("items.size"), at => {
-    [0, 1].map(side => reply.int_at("items.{at}.trip_ids.{side}"))
-  })
+fn open_pairs(recorder: TestClient) -> List<List<Int>> {
+  replies.suggestions(recorder).map(each => each.trip_ids)
 }
 
-fn open_pairs(recorder: TestClient) -> List<List<Int>> { pairs_in(recorder, "") }
-fn dismissed_pairs(recorder: TestClient) -> List<List<Int>> { pairs_in(recorder, "dismissed=true") }
+fn dismissed_pairs(recorder: TestClient) -> List<List<Int>> {
+  replies.suggestions(recorder, "dismissed=true").map(each => each.trip_ids)
+}
 
 fn enter_in_december(recorder: TestClient, told: Told) -> Int {
   enter(recorder, Told { ..told, day: "2026-12-05" })
-}
-
-// Returns its count, and how many suggestions are open.
-fn december(recorder: TestClient) -> (Int, Int) {
-  totals = recorder.get("/totals/2026-12")
-  (totals.int_at("count"), totals.int_at("open_suggestions"))
 }
 
 test "a dismissed pair is listed just as it was suggested" {
@@ -81,15 +74,15 @@ test "a dismissed pair is listed just as it was suggested" {
     expect recorder.get("/suggestions?dismissed=false").body == as_suggested
     _ = village.dismiss(recorder, [a, b])
 
-    expect december(recorder) == (14, 0)
+    expect totals(recorder, "2026-12").summary() == "14 fish, 0 open"
     expect suggested(recorder, "dismissed=true") == ["[{a},{b}] same_day_and_ground"]
     listed = recorder.get("/suggestions?dismissed=true")
     expect listed.body == as_suggested
     expect listed.int_at("items.0.count_apart") == 14
       and listed.int_at("items.0.count_if_merged") == 10
-    expect pairs_in(recorder, "dismissed=true&month=2026-12") == [[a, b]]
-    expect pairs_in(recorder, "dismissed=true&month=2026-11").is_empty()
-    expect pairs_in(recorder, "dismissed=false").is_empty()
+    expect suggested(recorder, "dismissed=true&month=2026-12") == ["[{a},{b}] same_day_and_ground"]
+    expect suggested(recorder, "dismissed=true&month=2026-11").is_empty()
+    expect suggested(recorder, "dismissed=false").is_empty()
   })
 }
 
@@ -100,12 +93,12 @@ test "a recorder takes back a mistaken dismissal, and the pair is suggested agai
     b = enter_in_december(recorder, share(2, [(4, :fish)]))
     _ = village.dismiss(recorder, [a, b])
     expect village.undo_dismissal(council, [b, a]).status() == 403
-    expect december(recorder) == (14, 0)
+    expect totals(recorder, "2026-12").summary() == "14 fish, 0 open"
 
     for _ in 0..2 {
       expect village.undo_dismissal(recorder, [b, a]).status() == 204
       expect dismissed_pairs(recorder).is_empty() and open_pairs(recorder) == [[a, b]]
-      expect december(recorder) == (14, 1)
+      expect totals(recorder, "2026-12").summary() == "14 fish, 1 open"
     }
   })
 }
@@ -131,7 +124,7 @@ test "an undo ends the dismissals of two trips and their parts for good, and no 
     expect village.undo_dismissal(recorder, [a, merged]).status() == 204
     _ = village.separate(recorder, merged)
     expect open_pairs(recorder) == [[a, b], [a, c], [b, c]] and dismissed_pairs(recorder).is_empty()
-    expect december(recorder) == (17, 3)
+    expect totals(recorder, "2026-12").summary() == "17 fish, 3 open"
   })
 }
 
@@ -164,7 +157,7 @@ test "an undo that races a merge is made whole or refused, in any order of tasks
     recorder = set_up()
     for fisher in 1..=3 { _ = enter(recorder, share(fisher, [])) }
     _ = village.dismiss(recorder, [1, 2])
-    replies = simulate(only: [], () => tasks.map_index(2, at => {
+    raced = simulate(only: [], () => tasks.map_index(2, at => {
       if at == 0 {
         village.undo_dismissal(recorder, [1, 2])
       } else {
@@ -172,8 +165,8 @@ test "an undo that races a merge is made whole or refused, in any order of tasks
       }
     }))
 
-    pair: List<Int> = [2, replies[1].int_at("id")]
-    outcome = (replies[0].status(), open_pairs(recorder), dismissed_pairs(recorder))
+    pair: List<Int> = [2, raced[1].int_at("id")]
+    outcome = (raced[0].status(), open_pairs(recorder), dismissed_pairs(recorder))
     expect outcome == (204, [pair], []) or outcome == (409, [], [pair])
   })
 }

@@ -1,8 +1,8 @@
 // Runs the service beside a plain model, and compares what they show after every action.
-import json { Json }
 import keys
 import server/scenarios { TestClient }
-import ./plain_count { Flag, PlainCount, PlainReport, described }
+import ./plain_count { PlainCount, PlainReport, described }
+import ./replies { ShownDoubtful, ShownLine, ShownMonth, ShownSettlement }
 import ./samples { Name }
 import ./village { Ruling, Told, refusal, with_server }
 
@@ -292,46 +292,12 @@ fn Model.act(edit self, recorder: TestClient, action: Action) {
 
 // ## Comparing
 
-data Listed<T> { items: List<T>, next: Text? }
-Listed<T: Json> is Json
-
-fn get_all<T: Json + Owned + Copy>(recorder: TestClient, query: Str) -> List<T> {
-  var items = List<T>(), after = ""
-  loop {
-    page = json.decode<Listed<T>>(recorder.get("{query}&limit=10&after={after}").body)
-    items += page.items
-    after = page.next else return items
-  }
-}
-
-data ShownLine is Json { fish_id: Int, count: Int }
-data ShownReport is Json { id: Int, treatment: Text }
-data ShownSettlement { lines: List<ShownLine>, day: Text, ground_id: Int, reason: Text }
-ShownSettlement is Json { lines as "catch" }
-
-data ShownTrip {
-  id: Int,
-  boat_id: Int,
-  day: Text,
-  ground_id: Int,
-  count: Int,
-  lines: List<ShownLine>,
-  disagreements: List<Flag>,
-  reports: List<ShownReport>,
-  doubts: List<Text>,
-  is_settled: Bool,
-  reported_count: Int,
-  settlements: List<ShownSettlement>,
-}
-
-ShownTrip is Json { lines as "catch" }
-
 fn lines_of(fish: [Name]) -> List<ShownLine> {
   plain_count.figures(fish).map(((count, name)) => ShownLine { fish_id: name.id, count })
 }
 
 fn Model.expect_trips(self, recorder: TestClient, flagged: Bool) {
-  listed = get_all<ShownTrip>(recorder, "/trips?flagged={flagged}")
+  listed = replies.trips(recorder, "flagged={flagged}")
   expected = @trips.filter(trip => trip.is_disputed() == flagged).sorted_by(trip => -trip.id)
   expect listed.map(trip => trip.id) == expected.map(trip => trip.id)
   for at, trip in expected {
@@ -359,16 +325,8 @@ fn Model.expect_doubtful(self, recorder: TestClient, doubtful: Bool) {
   expect village.listed(recorder, "doubtful={doubtful}") == expected.sorted().reversed()
 }
 
-data ShownSuggestion is Json {
-  trip_ids: List<Int>,
-  likeness: Text,
-  count_apart: Int,
-  count_if_merged: Int,
-  disagreements_if_merged: List<Flag>,
-}
-
 fn Model.expect_suggestions(self, recorder: TestClient, month: Str, is_dismissed: Bool) {
-  listed = get_all<ShownSuggestion>(recorder, "/suggestions?month={month}&dismissed={is_dismissed}")
+  listed = replies.suggestions(recorder, "month={month}&dismissed={is_dismissed}")
   expected = @matches(month, is_dismissed)
   expect listed.map(each => "{each.trip_ids} {each.likeness}")
     == expected.map(each => "{[each.a.id, each.b.id]} {likenesses[each.rank]}")
@@ -380,41 +338,6 @@ fn Model.expect_suggestions(self, recorder: TestClient, month: Str, is_dismissed
     expect shown.count_if_merged == merged.fish.size
     expect described(shown.disagreements_if_merged) == described(merged.flags)
   }
-}
-
-data ShownMark is Json { trip_id: Int, count: Int, disagreements: List<Flag> }
-data ShownDoubtful is Json { trip_id: Int, count: Int, doubts: List<Text> }
-
-data ShownSettled is Json {
-  trip_id: Int,
-  count: Int,
-  reported_count: Int,
-  disagreements: List<Flag>,
-}
-
-data ShownGround {
-  ground_id: Int,
-  trips: Int,
-  count: Int,
-  lines: List<ShownLine>,
-  has_disagreements: Bool,
-  disputed: List<ShownMark>,
-  doubtful: List<ShownDoubtful>,
-  settled: List<ShownSettled>,
-  counted_elsewhere: List<Int>,
-}
-
-ShownGround is Json { lines as "catch" }
-
-data ShownMonth is Json {
-  boat_id: Int?,
-  count: Int,
-  open_suggestions: Int,
-  grounds: List<ShownGround>,
-}
-
-fn get_totals(reader: TestClient, query: Str) -> ShownMonth {
-  json.decode<ShownMonth>(reader.get("/totals/{query}").body)
 }
 
 fn ModelTrip.is_at(self, month: Str, ground: Int) -> Bool {
@@ -477,7 +400,7 @@ fn Model.expect_all(self, recorder: TestClient, council: TestClient) {
     for is_dismissed in [false, true] { @expect_suggestions(recorder, month, is_dismissed) }
   }
 
-  for month in months { @expect_totals(get_totals(council, month), month) }
+  for month in months { @expect_totals(replies.totals(council, month), month) }
 }
 
 test "trips, suggestions and totals agree with a plain model" (
@@ -541,25 +464,23 @@ fn Model.of_boat(self, boat: Int) -> Model {
   Model { trips: @trips.filter(trip => trip.boat == boat), dismissed: @dismissed }
 }
 
-// Has a ground and a fish's id for each fish in these totals.
-fn landed(totals: [ShownMonth]) -> List<(Int, Int)> {
-  grounds = totals.flat_map(each => each.grounds)
-  fish = grounds.flat_map(ground => {
-    ground.lines.flat_map(line => List.filled(line.count, (ground.ground_id, line.fish_id)))
-  })
-
-  fish.sorted()
+// Has a ground and a name for each fish in these totals.
+fn each_fish(totals: [ShownMonth]) -> List<(Int, Int)> {
+  totals
+    .flat_map(each => each.landed())
+    .flat_map(((ground, count, name)) => List.filled(count, (ground, name.id)))
+    .sorted()
 }
 
 fn Model.expect_boats(self, recorder: TestClient, month: Str) {
-  whole = get_totals(recorder, month)
-  boats = [1, 2].map(boat => get_totals(recorder, "{month}?boat_id={boat}"))
+  whole = replies.totals(recorder, month)
+  boats = [1, 2].map(boat => replies.totals(recorder, "{month}?boat_id={boat}"))
   for at, totals in boats {
     expect totals.boat_id == at + 1
     @of_boat(at + 1).expect_totals(totals, month)
   }
 
-  expect landed(boats) == landed([whole])
+  expect each_fish(boats) == each_fish([whole])
   expect boats.sum(totals => totals.count) == whole.count
   expect boats.sum(totals => totals.open_suggestions) == whole.open_suggestions
 }
@@ -619,9 +540,8 @@ test "each matching pair is in just one list, and moving it changes no count" (s
       if step is :dismiss(_, _) | :undo(_, _) { expect counts_shown_to(recorder) == earlier }
 
       ids = model.trips.map(trip => trip.id).sorted()
-      listed = [false, true].flat_map(
-        dismissed => get_all<ShownSuggestion>(recorder, "/suggestions?dismissed={dismissed}")
-      )
+      listed =
+        [false, true].flat_map(dismissed => replies.suggestions(recorder, "dismissed={dismissed}"))
       expect listed.map(each => (each.trip_ids[0], each.trip_ids[1])).sorted()
         == ids.flat_map(a => ids.filter(b => a < b).map(b => (a, b)))
       model.expect_suggestions(recorder, "", is_dismissed: true)

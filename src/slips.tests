@@ -3,6 +3,7 @@ import keys
 import server/scenarios { Reply, TestClient, anonymous }
 import server/test_db
 import ./older
+import ./replies { totals }
 import ./samples { Name }
 import ./village {
   Ruling, Told, boat_total, enter, refusal, reopen, ruling, set_up, settle, share, with_server,
@@ -10,10 +11,6 @@ import ./village {
 
 with scenarios
 with Keys, keys.KeyChecks = village.fake_keys()
-
-fn count_in(recorder: TestClient, month: Str) -> Int {
-  recorder.get("/totals/{month}").int_at("count")
-}
 
 // Trip 3 is made of a boat total of 20 and a share of 5. Trip 4 has report 3, of 15 fish, and trip
 // 5 has report 4, a mistaken 70. Returns trips 1 and 2 as they read before their merge.
@@ -37,34 +34,34 @@ test "a settled trip has to be reopened before it's separated or withdrawn, but 
     _ = village.withdraw(recorder, 5)
 
     settled = settle(recorder, 3, ruling([(30, :reef_fish)])).body
-    expect count_in(recorder, "2026-12") == 45
+    expect totals(recorder, "2026-12").count == 45
     refused = village.separate(recorder, 3)
     expect refused.status() == 409 and refused.text_at("code") == "settled"
     expect refused.text_at("error").contains("reopen it first")
     expect refusal(village.withdraw(recorder, 3)) == "409 merged"
     expect recorder.get("/trips/3").body == settled
     _ = reopen(recorder, 3)
-    expect count_in(recorder, "2026-12") == 35
+    expect totals(recorder, "2026-12").count == 35
     _ = village.separate(recorder, 3)
     expect [1, 2].map(id => recorder.get("/trips/{id}").body) == unmerged
-    expect count_in(recorder, "2026-12") == 40
+    expect totals(recorder, "2026-12").count == 40
 
     history = settle(recorder, 4, ruling([(18, :reef_fish)])).json_at("settlements")
     expect refusal(village.separate(recorder, 4)) == "409 not_merged"
     expect refusal(village.withdraw(recorder, 4)) == "409 settled"
-    expect count_in(recorder, "2026-12") == 43
+    expect totals(recorder, "2026-12").count == 43
     _ = reopen(recorder, 4)
     expect village.withdraw(recorder, 4).status() == 204
-    expect count_in(recorder, "2026-12") == 25
+    expect totals(recorder, "2026-12").count == 25
     expect recorder.get("/trips/4").json_at("settlements") == history
 
     _ = settle(recorder, 2, ruling([(25, :reef_fish)]))
-    expect count_in(recorder, "2026-12") == 45
+    expect totals(recorder, "2026-12").count == 45
     merged = village.merge(recorder, [1, 2])
     expect merged.int_at("count") == 20 and merged.json_at("doubts") == `["settled_part"]`
     expect refusal(village.withdraw(recorder, 2)) == "409 not_current"
     expect village.separate(recorder, merged.int_at("id")).status() == 200
-    expect count_in(recorder, "2026-12") == 45
+    expect totals(recorder, "2026-12").count == 45
   })
 }
 
@@ -75,16 +72,16 @@ test "a report's number, sent as a trip's, withdraws nothing" {
     recorder = set_up()
     _ = enter_december(recorder)
     unnamed = recorder.post("/trips/4/withdraw", `{"reason":"misheard"}`)
-    expect count_in(recorder, "2026-12") == 105
+    expect totals(recorder, "2026-12").count == 105
     expect unnamed.status() == 400 and unnamed.text_at("field") == "report_id"
     for report_id in [4, 999] {
       expect refusal(village.withdraw_report(recorder, 4, report_id)) == "409 wrong_report"
     }
 
     expect refusal(village.withdraw_report(recorder, 3, report_id: 1)) == "409 merged"
-    expect count_in(recorder, "2026-12") == 105
+    expect totals(recorder, "2026-12").count == 105
     expect village.withdraw_report(recorder, 5, report_id: 4).status() == 204
-    expect count_in(recorder, "2026-12") == 35
+    expect totals(recorder, "2026-12").count == 35
 
     _ = settle(recorder, 4, ruling([(18, :reef_fish)]))
     expect refusal(village.withdraw_report(recorder, 4, report_id: 4)) == "409 wrong_report"
@@ -93,15 +90,6 @@ test "a report's number, sent as a trip's, withdraws nothing" {
 }
 
 // ## Settling again
-
-// Describes each ground that has fish in this month.
-fn landed(recorder: TestClient, month: Str) -> List<Text> {
-  totals = recorder.get("/totals/{month}")
-  List
-    .filled_by(totals.int_at("grounds.size"), at => "grounds.{at}")
-    .filter(ground => totals.int_at("{ground}.count") > 0)
-    .map(ground => "{totals.json_at("{ground}.catch")} at {totals.int_at("{ground}.ground_id")}")
-}
 
 // Its reports differ on the month and the ground.
 fn enter_overnight(recorder: TestClient) -> Int {
@@ -115,21 +103,21 @@ test "settling again keeps whatever is left out, until the trip is reopened" {
   with_server(() => {
     recorder = set_up()
     id = enter_overnight(recorder)
-    thirty = `[{"fish_id":4,"count":27},{"fish_id":5,"count":3}]`
     _ = settle(recorder, id, Ruling { ..ruling([(30, :reef_fish)]), day: "2026-11-01" })
-    expect landed(recorder, "2026-11") == ["{thirty} at 1"]
+    expect totals(recorder, "2026-11").landed() == [(1, 27, :reef_fish), (1, 3, :parrotfish)]
 
     moved = settle(recorder, id, Ruling { ground: 2 })
     expect moved.int_at("count") == 30
-    expect landed(recorder, "2026-11") == ["{thirty} at 2"] and count_in(recorder, "2026-10") == 0
+    expect totals(recorder, "2026-11").landed() == [(2, 27, :reef_fish), (2, 3, :parrotfish)]
+    expect totals(recorder, "2026-10").count == 0
     expect moved.json_at("settlements.1.catch") == `[{"fish_id":4,"count":30}]`
     expect moved.text_at("settlements.1.day") == "2026-11-01"
     expect moved.int_at("settlements.1.ground_id") == 2
 
     _ = reopen(recorder, id)
     _ = settle(recorder, id, Ruling {})
-    expect landed(recorder, "2026-10") == [`[{"fish_id":4,"count":9},{"fish_id":5,"count":3}] at 1`]
-    expect count_in(recorder, "2026-11") == 0
+    expect totals(recorder, "2026-10").landed() == [(1, 9, :reef_fish), (1, 3, :parrotfish)]
+    expect totals(recorder, "2026-11").count == 0
   })
 }
 
@@ -140,11 +128,11 @@ test "settling again doesn't keep the overruling or the reason" {
     _ = settle(recorder, id, Ruling { ..ruling([(10, :tuna)]), overrule: true })
     expect refusal(settle(recorder, id, Ruling { day: "2026-11-01" })) == "409 shares_dont_fit"
     expect recorder.post("/trips/{id}/settle", `{"overrule":true}`).text_at("field") == "reason"
-    expect count_in(recorder, "2026-10") == 10
+    expect totals(recorder, "2026-10").count == 10
 
     _ = settle(recorder, id, Ruling { day: "2026-11-01", overrule: true })
-    expect landed(recorder, "2026-11") == [`[{"fish_id":2,"count":10}] at 1`]
-    expect count_in(recorder, "2026-10") == 0
+    expect totals(recorder, "2026-11").landed() == [(1, 10, :tuna)]
+    expect totals(recorder, "2026-10").count == 0
   })
 }
 
@@ -168,7 +156,7 @@ test "a query name that the route doesn't take is refused, as in a body" {
 
     expect recorder.get("/trips?month=2026-11").body
       == recorder.post("/merges", `{"trip_ids":[4,5],"month":"2026-11"}`).body
-    expect count_in(recorder, "2026-12?boat_id=1") == 105
+    expect totals(recorder, "2026-12?boat_id=1").count == 105
     expect village.listed(recorder, "doubtful=false&limit=1") == [5]
     next = recorder.get("/trips?doubtful=false&limit=1").text_at("next")
     expect village.listed(recorder, "doubtful=false&limit=1&after={next}") == [4]
@@ -198,16 +186,16 @@ test "lines that an older build stored twice count as before, and can be left ou
   ]
   older.with_server(:before_checks_on_slips, rows, () => {
     recorder = village.admin()
-    expect count_in(recorder, "2026-09") == 14
+    expect totals(recorder, "2026-09").count == 14
     expect recorder.get("/reports/1").json_at("catch")
       == `[{"fish_id":1,"count":20},{"fish_id":1,"count":20}]`
     expect settle(recorder, 1, Ruling {}).json_at("settlements.1.catch")
       == `[{"fish_id":1,"count":7},{"fish_id":1,"count":7}]`
-    expect count_in(recorder, "2026-09") == 14
+    expect totals(recorder, "2026-09").count == 14
     expect refusal(settle(recorder, 1, ruling([(7, :fish), (7, :fish)]))) == "400 repeated_fish"
 
     _ = reopen(recorder, 1)
-    expect count_in(recorder, "2026-09") == 40
+    expect totals(recorder, "2026-09").count == 40
     expect settle(recorder, 1, Ruling {}).json_at("catch") == `[{"fish_id":1,"count":40}]`
   })
 }

@@ -1,6 +1,7 @@
 import keys
 import server/scenarios
-import ./village { Told, boat_total, enter, set_up, share, suggested, with_server }
+import ./replies { suggested }
+import ./village { Told, boat_total, enter, set_up, share, with_server }
 
 with scenarios
 with Keys, keys.KeyChecks = village.fake_keys()
@@ -20,8 +21,8 @@ test "trips of one boat are suggested by their days and grounds, likeliest first
       == ["[3,4] same_day_and_ground", "[2,3] same_day", "[2,4] same_day", "[1,2] next_day"]
     expect suggested(recorder, "month=2027-02") == all
     expect suggested(recorder, "month=2027-01") == ["[1,2] next_day"]
-    expect suggested(recorder, "after={recorder.get("/suggestions?limit=2").text_at("next")}")
-      == all[2..]
+    rest = recorder.get("/suggestions?after={recorder.get("/suggestions?limit=2").text_at("next")}")
+    expect rest.json_at("items") == json.encode(replies.suggestions(recorder)[2..])
   })
 }
 

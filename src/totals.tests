@@ -1,6 +1,7 @@
 import keys
 import server/scenarios { Reply, TestClient, anonymous }
 import server/two_worlds
+import ./replies
 import ./village {
   Ruling, Told, add_account, boat_total, enter, ruling, set_up, settle, share, with_server,
 }
@@ -136,47 +137,21 @@ test "a settled trip is counted in its settled month and ground, and named in th
 
     trip = settle(recorder, id, Ruling { day: "2026-11-01", ground: 2 })
     expect trip.text_at("day") == "2026-11-01" and trip.int_at("ground_id") == 2
-    expect lines_in(recorder, "2026-11") == ["ground 2: 12 fish, 1 settled, [] elsewhere"]
-    expect lines_in(recorder, "2026-10") == ["ground 1: 0 fish, 0 settled, [{id}] elsewhere"]
+    expect replies.totals(recorder, "2026-11").outline()
+      == ["12 fish, 0 open", "ground 2: 12 in 1, 1 settled"]
+    expect replies.totals(recorder, "2026-10").outline()
+      == ["0 fish, 0 open", "ground 1: 0 in 0, [{id}] elsewhere"]
 
     // The day stays, though no report has this ground on it.
     _ = settle(recorder, id, Ruling { ground: 1 })
-    expect lines_in(recorder, "2026-11") == [
-      "ground 1: 12 fish, 1 settled, [] elsewhere",
-      "ground 2: 0 fish, 0 settled, [{id}] elsewhere",
-    ]
-    expect lines_in(recorder, "2026-10") == ["ground 1: 0 fish, 0 settled, [{id}] elsewhere"]
-  })
-}
-
-// Describes each ground of a month that should have no disagreements.
-fn lines_in(reader: TestClient, month: Str) -> List<Text> {
-  totals = reader.get("/totals/{month}")
-  List.filled_by(totals.int_at("grounds.size"), at => {
-    ground = "grounds.{at}"
-    expect totals.json_at("{ground}.has_disagreements") == "false"
-    (id, count) = (totals.int_at("{ground}.ground_id"), totals.int_at("{ground}.count"))
-    settled = totals.int_at("{ground}.settled.size")
-    elsewhere = totals.json_at("{ground}.counted_elsewhere")
-    "ground {id}: {count} fish, {settled} settled, {elsewhere} elsewhere"
+    expect replies.totals(recorder, "2026-11").outline()
+      == ["12 fish, 0 open", "ground 1: 12 in 1, 1 settled", "ground 2: 0 in 0, [{id}] elsewhere"]
+    expect replies.totals(recorder, "2026-10").outline()
+      == ["0 fish, 0 open", "ground 1: 0 in 0, [{id}] elsewhere"]
   })
 }
 
 // ## One boat
-
-// Describes a month's count and open suggestions, and then each of its grounds.
-fn outline(reader: TestClient, query: Str) -> List<Text> {
-  totals = reader.get("/totals/{query}")
-  grounds = List.filled_by(totals.int_at("grounds.size"), at => {
-    ground = "grounds.{at}"
-    (id, count) = (totals.int_at("{ground}.ground_id"), totals.int_at("{ground}.count"))
-    trips = totals.int_at("{ground}.trips")
-    "ground {id}: {count} in {trips}"
-  })
-
-  (count, open) = (totals.int_at("count"), totals.int_at("open_suggestions"))
-  ["{count} fish, {open} open"] + grounds
-}
 
 fn reef_total(fisher: Int, count: Int, boat: Int, day: Str) -> Told {
   Told { ..boat_total(fisher, [(count, :reef_fish)]), boat, day }
@@ -189,16 +164,16 @@ test "a boat's month follows its own trips as they're merged, settled and withdr
     teinas = enter(recorder, reef_total(1, 20, boat: 1, day: "2026-12-05"))
     matas = enter(recorder, Told { ..share(2, [(5, :parrotfish)]), day: "2026-12-05" })
     _ = enter(recorder, reef_total(3, 12, boat: 2, day: "2026-12-05"))
-    expect outline(recorder, "2026-12") == ["37 fish, 1 open", "ground 1: 37 in 3"]
-    expect outline(recorder, vaka_ura) == ["25 fish, 1 open", "ground 1: 25 in 2"]
+    expect replies.totals(recorder, "2026-12").outline() == ["37 fish, 1 open", "ground 1: 37 in 3"]
+    expect replies.totals(recorder, vaka_ura).outline() == ["25 fish, 1 open", "ground 1: 25 in 2"]
     expect recorder.get("/totals/{vaka_ura}").json_at("grounds.0.doubtful")
       == `[{"trip_id":2,"count":5,"doubts":["shares_only"]}]`
     moanas_first = recorder.get("/totals/{moana}")
-    expect outline(recorder, moana) == ["12 fish, 0 open", "ground 1: 12 in 1"]
+    expect replies.totals(recorder, moana).outline() == ["12 fish, 0 open", "ground 1: 12 in 1"]
     expect moanas_first.json_at("grounds.0.doubtful") == "[]"
 
     _ = village.merge(recorder, [teinas, matas])
-    expect outline(recorder, vaka_ura) == ["20 fish, 0 open", "ground 1: 20 in 1"]
+    expect replies.totals(recorder, vaka_ura).outline() == ["20 fish, 0 open", "ground 1: 20 in 1"]
     expect recorder.get("/totals/{vaka_ura}").json_at("grounds.0.catch")
       == `[{"fish_id":4,"count":15},{"fish_id":5,"count":5}]`
     expect recorder.get("/totals/{moana}").body == moanas_first.body
@@ -211,13 +186,15 @@ test "a boat's month follows its own trips as they're merged, settled and withdr
       day: "2026-12-10",
     })
 
-    expect outline(recorder, moana) == ["16 fish, 0 open", "ground 1: 12 in 1", "ground 2: 4 in 1"]
+    expect replies.totals(recorder, moana).outline()
+      == ["16 fish, 0 open", "ground 1: 12 in 1", "ground 2: 4 in 1"]
     expect recorder.get("/totals/{moana}").int_at("grounds.1.doubtful.0.trip_id") == b
     _ = settle(recorder, b, ruling([(9, :reef_fish)]))
-    expect outline(recorder, moana) == ["21 fish, 0 open", "ground 1: 12 in 1", "ground 2: 9 in 1"]
+    expect replies.totals(recorder, moana).outline()
+      == ["21 fish, 0 open", "ground 1: 12 in 1", "ground 2: 9 in 1, 1 settled"]
     expect recorder.get("/totals/{moana}").json_at("grounds.1.settled")
       == `[{"trip_id":5,"count":9,"reported_count":4,"disagreements":[]}]`
-    expect outline(recorder, vaka_ura) == ["20 fish, 0 open", "ground 1: 20 in 1"]
+    expect replies.totals(recorder, vaka_ura).outline() == ["20 fish, 0 open", "ground 1: 20 in 1"]
     expect recorder.get("/totals/2026-12").int_at("count") == 41
 
     c = village.enter_trip(recorder, [
@@ -231,11 +208,11 @@ test "a boat's month follows its own trips as they're merged, settled and withdr
     expect own.json_at("grounds.0.has_disagreements") == "true"
     expect other.json_at("grounds.0.counted_elsewhere") == "[]"
     expect other.json_at("grounds.0.has_disagreements") == "false"
-    expect outline(recorder, "2026-11?boat_id=2") == ["0 fish, 0 open"]
+    expect replies.totals(recorder, "2026-11?boat_id=2").outline() == ["0 fish, 0 open"]
 
     _ = village.reopen(recorder, b)
     _ = village.withdraw(recorder, b)
-    expect outline(recorder, moana) == ["12 fish, 0 open", "ground 1: 12 in 1"]
+    expect replies.totals(recorder, moana).outline() == ["12 fish, 0 open", "ground 1: 12 in 1"]
     expect recorder.get("/totals/2026-12?boat_id=3").body
       == `{"month":"2026-12","boat_id":3,"count":0,"open_suggestions":0,"grounds":[]}`
     whole = recorder.get("/totals/2026-12")
@@ -257,8 +234,8 @@ test "the council can't ask for one boat's month, or find out which boats are re
   with_server(() => {
     (recorder, council) = (set_up(), add_account("elder", "council"))
     _ = enter(recorder, boat_total(1, [(10, :tuna)]))
-    replies = [1, 2, 999].map(id => council.get("/totals/2027-02?boat_id={id}"))
-    expect replies.all(reply => reply.status() == 403 and reply.body == replies[0].body)
+    refused = [1, 2, 999].map(id => council.get("/totals/2027-02?boat_id={id}"))
+    expect refused.all(reply => reply.status() == 403 and reply.body == refused[0].body)
     expect village.admin().get("/totals/2027-02?boat_id=1").int_at("count") == 10
   })
 }
@@ -271,8 +248,8 @@ test "a boat's month lists the ground where a trip is settled, though it's told 
       Told { ..share(2, [(3, :reef_fish)]), day: "2026-11-01", ground: 2 },
     ])
     _ = settle(recorder, id, Ruling { day: "2026-11-01", ground: 1 })
-    expect outline(recorder, "2026-11?boat_id=1")
-      == ["12 fish, 0 open", "ground 1: 12 in 1", "ground 2: 0 in 0"]
+    expect replies.totals(recorder, "2026-11?boat_id=1").outline()
+      == ["12 fish, 0 open", "ground 1: 12 in 1, 1 settled", "ground 2: 0 in 0, [{id}] elsewhere"]
   })
 }
 

@@ -169,11 +169,3 @@ pub fn dismiss(recorder: TestClient, trip_ids: [Int]) -> Reply {
 pub fn undo_dismissal(recorder: TestClient, trip_ids: [Int]) -> Reply {
   recorder.post("/dismissals/undo", json.object().put("trip_ids", trip_ids).finish())
 }
-
-// The pairs on the first page of suggestions, each with its likeness.
-pub fn suggested(recorder: TestClient, query: Str = "") -> List<Text> {
-  reply = recorder.get("/suggestions?{query}")
-  List.filled_by(reply.int_at("items.size"), at => {
-    "{reply.json_at("items.{at}.trip_ids")} {reply.text_at("items.{at}.likeness")}"
-  })
-}
