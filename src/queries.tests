@@ -1,5 +1,6 @@
 import keys
-import server/scenarios { Reply }
+import server/scenarios { Reply, anonymous }
+import ./replies
 import ./village { set_up, with_server }
 
 with scenarios
@@ -28,6 +29,46 @@ fn is_unknown(reply: Reply, name: Str) -> Bool {
   reply.status() == 400
     and reply.text_at("code") == "unknown_name"
     and reply.text_at("field") == name
+}
+
+test "a query name that the route doesn't take is refused, as in a body" {
+  with_server(() => {
+    recorder = set_up()
+    for count in [15, 70] {
+      _ = village.enter(recorder, village.boat_total(1, [(count, :tuna)]))
+    }
+
+    for (path, name) in [
+      ("/totals/2027-02?boat=1", "boat"),
+      ("/totals/2027-02?boat_id=1&limit=5", "limit"),
+      ("/trips?month=2026-11", "month"),
+      ("/suggestions?boat_id=1", "boat_id"),
+      ("/fish?name=tuna", "name"),
+    ] {
+      expect is_unknown(recorder.get(path), name)
+    }
+
+    expect recorder.get("/trips?month=2026-11").body
+      == recorder.post("/merges", `{"trip_ids":[1,2],"month":"2026-11"}`).body
+    expect replies.totals(recorder, "2027-02?boat_id=1").count == 85
+    expect village.listed(recorder, "doubtful=false&limit=1") == [2]
+    next = recorder.get("/trips?doubtful=false&limit=1").text_at("next")
+    expect village.listed(recorder, "doubtful=false&limit=1&after={next}") == [1]
+  })
+}
+
+test "a caller who may not ask is refused for that, whatever else the query names" {
+  with_server(() => {
+    _ = set_up()
+    council = village.add_account("elder", "council")
+    for path in [
+      "/totals/2027-02?boat_id=1", "/totals/2027-02?boat_id=1&limit=5", "/trips?month=1",
+    ] {
+      expect council.get(path).status() == 403 and anonymous().get(path).status() == 401
+    }
+
+    expect council.get("/totals/2027-02?boat=1").status() == 400
+  })
 }
 
 type Letter = u8 where 'a' <= it <= 'z'

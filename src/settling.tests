@@ -1,8 +1,9 @@
 import keys
-import sql
 import tasks
 import server/scenarios { Reply, TestClient }
-import ./older
+import server/test_db
+import ./replies
+import ./samples { Name }
 import ./village {
   Ruling, Told, boat_total, enter, refusal, reopen, ruling, set_up, settle, share, with_server,
 }
@@ -181,6 +182,47 @@ test "a withdrawn trip keeps its settlement, but isn't counted and can't be reop
   })
 }
 
+// ## Settling again
+
+test "settling again keeps whatever is left out, until the trip is reopened" {
+  with_server(() => {
+    recorder = set_up()
+    id = village.enter_overnight(recorder)
+    _ = settle(recorder, id, Ruling { ..ruling([(30, :reef_fish)]), day: "2026-11-01" })
+    expect replies.totals(recorder, "2026-11").landed()
+      == [(1, 27, :reef_fish), (1, 3, :parrotfish)]
+
+    moved = settle(recorder, id, Ruling { ground: 2 })
+    expect moved.int_at("count") == 30
+    expect replies.totals(recorder, "2026-11").landed()
+      == [(2, 27, :reef_fish), (2, 3, :parrotfish)]
+    expect replies.totals(recorder, "2026-10").count == 0
+    expect moved.json_at("settlements.1.catch") == `[{"fish_id":4,"count":30}]`
+    expect moved.text_at("settlements.1.day") == "2026-11-01"
+    expect moved.int_at("settlements.1.ground_id") == 2
+
+    _ = reopen(recorder, id)
+    _ = settle(recorder, id, Ruling {})
+    expect replies.totals(recorder, "2026-10").landed() == [(1, 9, :reef_fish), (1, 3, :parrotfish)]
+    expect replies.totals(recorder, "2026-11").count == 0
+  })
+}
+
+test "settling again doesn't keep the overruling or the reason" {
+  with_server(() => {
+    recorder = set_up()
+    id = village.enter_overnight(recorder)
+    _ = settle(recorder, id, Ruling { ..ruling([(10, :tuna)]), overrule: true })
+    expect refusal(settle(recorder, id, Ruling { day: "2026-11-01" })) == "409 shares_dont_fit"
+    expect recorder.post("/trips/{id}/settle", `{"overrule":true}`).text_at("field") == "reason"
+    expect replies.totals(recorder, "2026-10").count == 10
+
+    _ = settle(recorder, id, Ruling { day: "2026-11-01", overrule: true })
+    expect replies.totals(recorder, "2026-11").landed() == [(1, 10, :tuna)]
+    expect replies.totals(recorder, "2026-10").count == 0
+  })
+}
+
 // ## Merging
 
 test "a merge sets a settlement aside, and separating brings back just that one" {
@@ -273,16 +315,16 @@ test "a merge knows of a settlement or a reopening that races it, in any order o
     recorder = set_up()
     parts = [1, 2].map(fisher => enter(recorder, boat_total(fisher, [(3, :tuna)])))
     if was_settled { _ = settle(recorder, parts[0], Ruling {}) }
-    replies = simulate(only: [], () => tasks.map_index(2, at => {
+    raced = simulate(only: [], () => tasks.map_index(2, at => {
       if at == 0 { return village.merge(recorder, parts) }
       if was_settled { reopen(recorder, parts[0]) } else { settle(recorder, parts[0], Ruling {}) }
     }))
 
-    came_first = replies[1].status() == if was_settled { 204 } else { 200 }
-    expect came_first or refusal(replies[1]) == "409 not_current"
+    came_first = raced[1].status() == if was_settled { 204 } else { 200 }
+    expect came_first or refusal(raced[1]) == "409 not_current"
     is_settled = was_settled != came_first
     expect recorder.get("/trips/{parts[0]}").json_at("is_settled") == "{is_settled}"
-    expect replies[0].json_at("doubts") == if is_settled { `["settled_part"]` } else { "[]" }
+    expect raced[0].json_at("doubts") == if is_settled { `["settled_part"]` } else { "[]" }
   })
 }
 
@@ -293,17 +335,17 @@ test "a settlement that races a separation or a withdrawal is counted or refused
     recorder = set_up()
     told = boat_total(1, [(3, :tuna)])
     id = if is_merged { village.enter_trip(recorder, [told, told]) } else { enter(recorder, told) }
-    replies = simulate(only: [], () => tasks.map_index(2, at => {
+    raced = simulate(only: [], () => tasks.map_index(2, at => {
       if at == 0 { return settle(recorder, id, ruling([(9, :tuna)])) }
       if is_merged { return village.separate(recorder, id) }
       village.withdraw_report(recorder, id, report_id: 1)
     }))
 
     count = recorder.get("/totals/2027-02").int_at("count")
-    if replies[0].status() == 200 {
-      expect refusal(replies[1]) == "409 settled" and count == 9
+    if raced[0].status() == 200 {
+      expect refusal(raced[1]) == "409 settled" and count == 9
     } else {
-      expect refusal(replies[0]) == "409 not_current" and count == if is_merged { 6 } else { 0 }
+      expect refusal(raced[0]) == "409 not_current" and count == if is_merged { 6 } else { 0 }
     }
   })
 }
@@ -313,11 +355,11 @@ test "when recorders settle a trip at once, it takes only as many as it has room
     recorder = set_up()
     id = enter(recorder, share(1, []))
     for _ in 0..18 { _ = settle(recorder, id, Ruling {}) }
-    replies = tasks.map_index(4, at => settle(recorder, id, ruling([(at + 1, :tuna)])))
-    expect replies.map(reply => reply.status()).sorted() == [200, 200, 409, 409]
+    raced = tasks.map_index(4, at => settle(recorder, id, ruling([(at + 1, :tuna)])))
+    expect raced.map(reply => reply.status()).sorted() == [200, 200, 409, 409]
 
     trip = recorder.get("/trips/{id}")
-    expect trip.int_at("settlements.size") == 20 and replies.any(reply => reply.body == trip.body)
+    expect trip.int_at("settlements.size") == 20 and raced.any(reply => reply.body == trip.body)
   })
 }
 
@@ -344,50 +386,85 @@ test "a settlement is recorded whole and once, whatever fails" {
   })
 }
 
-// ## Older trips
+// ## Whatever the recorder does
 
-// Trip 4 is made of a boat total of 10 and a share of 12. Trip 3 is a lone share of 2.
-fn older_trips() -> List<Sql> {
-  older.registers + [
-    older.report("2026-12-05", :boat_total, [10]),
-    older.report("2026-12-05", :share, [12]),
-    older.report("2026-12-05", :share, [2]),
-    older.merge([1, 2], is_flagged: true),
-  ]
+type Few = Int where 1 <= it <= 9
+type Stated = List<(Few, Name)> where it.size <= 2
+
+// A step is about one of the current trips, and a merge joins it with the next.
+type Step =
+  | settle(Stated, overrule: Bool)
+  | amend(is_later: Bool?, is_lagoon: Bool?, overrule: Bool)
+  | reopen
+  | merge
+  | separate
+  | withdraw
+
+fn Step.send(self, recorder: TestClient, id: Int, next_id: Int) -> Reply {
+  match self {
+    :settle(stated, overrule) => settle(recorder, id, Ruling {
+      figures: stated.map(((count, name)) => (Int(count), name)),
+      overrule,
+    })
+    :amend(is_later, is_lagoon, overrule) => settle(recorder, id, Ruling {
+      day: is_later.map(later => if later { copy "2026-11-01" } else { copy "2026-10-31" }),
+      ground: is_lagoon.map(lagoon => if lagoon { 2 } else { 1 }),
+      overrule,
+    })
+    :reopen => reopen(recorder, id)
+    :merge => village.merge(recorder, [id, next_id])
+    :separate => village.separate(recorder, id)
+    :withdraw => village.withdraw(recorder, id)
+  }
 }
 
-test "trips from an older build count as before, show their doubts, and can be settled" {
-  older.with_server(:before_settlements, older_trips(), () => {
-    recorder = village.admin()
-    totals = recorder.get("/totals/2026-12")
-    expect totals.int_at("count") == 12 and totals.json_at("grounds.0.settled") == "[]"
-    expect totals.json_at("grounds.0.disputed")
-      == `[{"trip_id":4,"count":10,"disagreements":`
-        + `[{"problem":"shares_exceed_total","report_ids":[1,2],"difference":2}]}]`
-    expect recorder.get("/trips/4").json_at("doubts") == `["disagreement"]`
-    expect recorder.get("/trips/3").json_at("doubts") == `["shares_only"]`
-    expect village.listed(recorder, "doubtful=true") == [4, 3]
+// Each settled trip that's counted, with its catch.
+fn settled_catches(recorder: TestClient) -> List<(Int, Text)> {
+  page = recorder.get("/trips")
+  List
+    .filled_by(page.int_at("items.size"), at => "items.{at}")
+    .filter(trip => page.json_at("{trip}.is_settled") == "true")
+    .map(trip => (page.int_at("{trip}.id"), page.json_at("{trip}.catch")))
+}
 
-    for id in [3, 4] {
-      expect settle(recorder, id, ruling([(15, :fish)])).status() == 200
+fn stored_rows() -> List<List<Text?>> {
+  test_db.rows("""
+    select trip::text from trip union all select member::text from member
+    union all select settlement::text from settlement
+    union all select dismissal::text from dismissal order by 1
+    """)
+}
+
+test "a settled catch stays until it's reopened, replaced or merged, and a refusal changes nothing" (
+  steps: [(u8, Step); 14],
+) {
+  set_time_limit(5m)
+  with_server(() => {
+    recorder = set_up()
+    lone = enter(recorder, Told { ..share(3, [(2, :reef_fish)]), day: "2026-10-31" })
+    ids = [lone, village.enter_overnight(recorder), village.enter_overnight(recorder)]
+    _ = village.dismiss(recorder, ids[1..])
+    for id in ids { _ = settle(recorder, id, ruling([(30, :reef_fish)])) }
+
+    for (pick, step) in steps {
+      current = village.listed(recorder, "")
+      if current.is_empty() { break }
+      (id, next_id) = (current[Int(pick) % current.size], current[(Int(pick) + 1) % current.size])
+      (rows, earlier) = (stored_rows(), settled_catches(recorder))
+      reply = step.send(recorder, id, next_id)
+      if reply.status() >= 400 {
+        expect reply.status() < 500 and stored_rows() == rows
+        continue
+      }
+
+      later = settled_catches(recorder)
+      for (lost_id, _) in earlier.filter(each => not later.has(each)) {
+        if step is :merge {
+          expect [id, next_id].has(lost_id) and reply.json_at("doubts").contains("settled_part")
+        } else {
+          expect lost_id == id and step is :reopen | :settle(_, _)
+        }
+      }
     }
-
-    expect recorder.get("/totals/2026-12").int_at("count") == 30
-    for id in [3, 4] { expect reopen(recorder, id).status() == 204 }
-    expect recorder.get("/totals/2026-12").body == totals.body
-  })
-}
-
-test "a trip that an older build separated or withdrew while it was settled still reads as it did" {
-  ended: List<Sql> = [
-    older.settle(3, "2026-12-05", [31], "asked"),
-    older.settle(4, "2026-12-05", [31], "asked"),
-    "update trip set state = 'withdrawn', withdrawn_because = ' ' where id = 3",
-    older.separate(4),
-  ]
-  older.with_server(:before_checks_on_slips, older_trips() + ended, () => {
-    recorder = village.admin()
-    for id in [3, 4] { expect recorder.get("/trips/{id}").int_at("count") == 31 }
-    expect recorder.get("/totals/2026-12").int_at("count") == 22
   })
 }

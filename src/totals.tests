@@ -128,10 +128,7 @@ test "the council is told of each settled trip, and of what its reports alone co
 test "a settled trip is counted in its settled month and ground, and named in the others" {
   with_server(() => {
     recorder = set_up()
-    id = village.enter_trip(recorder, [
-      Told { ..boat_total(1, [(12, :reef_fish)]), day: "2026-10-31" },
-      Told { ..share(2, [(3, :reef_fish)]), day: "2026-11-01", ground: 2 },
-    ])
+    id = village.enter_overnight(recorder)
     expect recorder.get("/totals/2026-10").int_at("count") == 12
     expect settle(recorder, id, Ruling { day: "2026-11-02" }).text_at("code") == "not_told"
 
@@ -243,10 +240,7 @@ test "the council can't ask for one boat's month, or find out which boats are re
 test "a boat's month lists the ground where a trip is settled, though it's told in another month" {
   with_server(() => {
     recorder = set_up()
-    id = village.enter_trip(recorder, [
-      reef_total(1, 12, boat: 1, day: "2026-10-31"),
-      Told { ..share(2, [(3, :reef_fish)]), day: "2026-11-01", ground: 2 },
-    ])
+    id = village.enter_overnight(recorder)
     _ = settle(recorder, id, Ruling { day: "2026-11-01", ground: 1 })
     expect replies.totals(recorder, "2026-11?boat_id=1").outline()
       == ["12 fish, 0 open", "ground 1: 12 in 1, 1 settled", "ground 2: 0 in 0, [{id}] elsewhere"]

@@ -119,6 +119,15 @@ pub fn enter_rounded_up(recorder: TestClient) -> Int {
   enter_trip(recorder, tellings.map(told => Told { ..told, day: "2026-12-05" }))
 }
 
+// A trip whose boat total of 12 reef fish is told on ground 1 for 2026-10-31, and whose share of 3
+// parrotfish is told on ground 2 for the next day.
+pub fn enter_overnight(recorder: TestClient) -> Int {
+  enter_trip(recorder, [
+    Told { ..boat_total(1, [(12, :reef_fish)]), day: "2026-10-31" },
+    Told { ..share(2, [(3, :parrotfish)]), day: "2026-11-01", ground: 2 },
+  ])
+}
+
 // What a recorder settles a trip at. Whatever is none is left out of the request.
 pub data Ruling {
   figures: List<(Int, Name)>? = none,

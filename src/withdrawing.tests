@@ -1,7 +1,10 @@
 import keys
 import tasks
 import server/scenarios { TestClient }
-import ./village { enter, set_up, share, with_server }
+import ./replies { totals }
+import ./village {
+  Told, boat_total, enter, refusal, reopen, ruling, set_up, settle, share, with_server,
+}
 
 with scenarios
 with Keys, keys.KeyChecks = village.fake_keys()
@@ -24,14 +27,82 @@ test "a withdrawn report is kept, but its trip is no longer current" {
   })
 }
 
+// Trip 3 is made of a boat total of 20 and a share of 5. Trip 4 has report 3, of 15 fish, and trip
+// 5 has report 4, a mistaken 70. Returns trips 1 and 2 as they read before their merge.
+fn enter_december(recorder: TestClient) -> List<Text> {
+  parts = [boat_total(1, [(20, :reef_fish)]), share(2, [(5, :reef_fish)])].map(
+    told => enter(recorder, Told { ..told, day: "2026-12-05" })
+  )
+  unmerged = parts.map(id => recorder.get("/trips/{id}").body)
+  _ = village.merge(recorder, parts)
+  _ = enter(recorder, Told { ..boat_total(1, [(15, :reef_fish)]), day: "2026-12-10" })
+  _ = enter(recorder, Told { ..boat_total(1, [(70, :reef_fish)]), day: "2026-12-20" })
+  unmerged
+}
+
+test "a settled trip has to be reopened before it's separated or withdrawn, but its parts needn't" {
+  with_server(() => {
+    recorder = set_up()
+    unmerged = enter_december(recorder)
+    _ = village.withdraw(recorder, 5)
+
+    settled = settle(recorder, 3, ruling([(30, :reef_fish)])).body
+    expect totals(recorder, "2026-12").count == 45
+    refused = village.separate(recorder, 3)
+    expect refused.status() == 409 and refused.text_at("code") == "settled"
+    expect refused.text_at("error").contains("reopen it first")
+    expect refusal(village.withdraw(recorder, 3)) == "409 merged"
+    expect recorder.get("/trips/3").body == settled
+    _ = reopen(recorder, 3)
+    expect totals(recorder, "2026-12").count == 35
+    _ = village.separate(recorder, 3)
+    expect [1, 2].map(id => recorder.get("/trips/{id}").body) == unmerged
+    expect totals(recorder, "2026-12").count == 40
+
+    history = settle(recorder, 4, ruling([(18, :reef_fish)])).json_at("settlements")
+    expect refusal(village.separate(recorder, 4)) == "409 not_merged"
+    expect refusal(village.withdraw(recorder, 4)) == "409 settled"
+    expect totals(recorder, "2026-12").count == 43
+    _ = reopen(recorder, 4)
+    expect village.withdraw(recorder, 4).status() == 204
+    expect totals(recorder, "2026-12").count == 25
+    expect recorder.get("/trips/4").json_at("settlements") == history
+
+    _ = settle(recorder, 2, ruling([(25, :reef_fish)]))
+    expect totals(recorder, "2026-12").count == 45
+    merged = village.merge(recorder, [1, 2])
+    expect merged.int_at("count") == 20 and merged.json_at("doubts") == `["settled_part"]`
+    expect refusal(village.withdraw(recorder, 2)) == "409 not_current"
+    expect village.separate(recorder, merged.int_at("id")).status() == 200
+    expect totals(recorder, "2026-12").count == 45
+  })
+}
+
+test "a report's number, sent as a trip's, withdraws nothing" {
+  with_server(() => {
+    recorder = set_up()
+    _ = enter_december(recorder)
+    unnamed = recorder.post("/trips/4/withdraw", `{"reason":"misheard"}`)
+    expect totals(recorder, "2026-12").count == 105
+    expect unnamed.status() == 400 and unnamed.text_at("field") == "report_id"
+    for report_id in [4, 999] {
+      expect refusal(village.withdraw_report(recorder, 4, report_id)) == "409 wrong_report"
+    }
+
+    expect refusal(village.withdraw_report(recorder, 3, report_id: 1)) == "409 merged"
+    expect totals(recorder, "2026-12").count == 105
+    expect village.withdraw_report(recorder, 5, report_id: 4).status() == 204
+    expect totals(recorder, "2026-12").count == 35
+
+    _ = settle(recorder, 4, ruling([(18, :reef_fish)]))
+    expect refusal(village.withdraw_report(recorder, 4, report_id: 4)) == "409 wrong_report"
+    expect refusal(village.withdraw_report(recorder, 4, report_id: 3)) == "409 settled"
+  })
+}
+
 // Returns each current trip, with the ids of its reports.
 fn counted(recorder: TestClient) -> List<(Int, List<Int>)> {
-  page = recorder.get("/trips")
-  List.filled_by(page.int_at("items.size"), at => {
-    size = page.int_at("items.{at}.reports.size")
-    ids = List.filled_by(size, each => page.int_at("items.{at}.reports.{each}.id"))
-    (page.int_at("items.{at}.id"), ids)
-  })
+  replies.trips(recorder).map(trip => (trip.id, trip.reports.map(report => report.id)))
 }
 
 type Number = Int where 1 <= it <= 7
