@@ -4,7 +4,7 @@ import tasks
 import server/scenarios { TestClient }
 import ./older
 import ./replies { suggested, totals }
-import ./village { Told, boat_total, enter, set_up, share, with_server }
+import ./village { Told, boat_total, enter, refusal, set_up, share, with_server }
 
 with scenarios
 with Keys, keys.KeyChecks = village.fake_keys()
@@ -146,7 +146,7 @@ test "an undo is refused just as a dismissal is" {
     for (trip_ids, status) in refused {
       reply = village.undo_dismissal(recorder, trip_ids)
       expect reply.status() == status and reply.body == village.dismiss(recorder, trip_ids).body
-      if status == 409 { expect reply.text_at("code") == "not_current" }
+      if status == 409 { expect refusal(reply) == "409 not_current" }
     }
   })
 }

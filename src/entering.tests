@@ -2,7 +2,8 @@ import keys
 import server/scenarios { kill, start }
 import server/test_db
 import ./older
-import ./village { Told, boat_total, set_up, share, with_server }
+import ./replies
+import ./village { Told, boat_total, refusal, set_up, share, with_server }
 import ./samples
 
 with scenarios
@@ -63,12 +64,12 @@ test "a day before 1950 is refused, and nothing is stored" {
     (recorder, told) = (set_up(), share(1, [(2, :fish)]))
     for day in ["0026-12-05", "1949-12-31", "0000-01-01"] {
       reply = recorder.post("/reports", Told { ..told, day }.body())
-      expect reply.status() == 400 and reply.text_at("code") == "too_old"
+      expect refusal(reply) == "400 too_old"
     }
 
     expect test_db.rows("select id from report union all select id from trip").is_empty()
     expect recorder.post("/reports", Told { ..told, day: "1950-01-01" }.body()).status() == 201
-    expect recorder.get("/totals/1950-01").int_at("count") == 2
+    expect replies.totals(recorder, "1950-01").count == 2
   })
 }
 
@@ -87,11 +88,10 @@ test "a report is counted in its month if it's from 1950 to today, and is otherw
       if "1950-01-01" <= day <= "2027-03-01" {
         stored.push(day)
         expect reply.status() == 201
-        expect recorder.get("/totals/{day[..7]}").int_at("count")
+        expect replies.totals(recorder, "{day[..7]}").count
           == stored.count(other => other[..7] == day[..7])
       } else {
-        expect reply.status() == 400
-          and reply.text_at("code") == if day < "1950" { "too_old" } else { "future_day" }
+        expect refusal(reply) == if day < "1950" { "400 too_old" } else { "400 future_day" }
       }
     }
 
@@ -104,12 +104,12 @@ test "a report from before 1950 that's already stored can be read, merged and wi
   older.with_server(:before_name_and_day_checks, rows, () => {
     recorder = village.admin()
     expect recorder.get("/reports/1").text_at("day") == "0026-12-05"
-    expect recorder.get("/totals/0026-12").int_at("count") == 6
+    expect replies.totals(recorder, "0026-12").count == 6
     merged = village.merge(recorder, [1, 2])
     expect merged.text_at("day") == "0026-12-05" and merged.int_at("count") == 3
     expect village.separate(recorder, merged.int_at("id")).status() == 200
     expect village.withdraw(recorder, 1).status() == 204
-    expect recorder.get("/totals/0026-12").int_at("count") == 3
+    expect replies.totals(recorder, "0026-12").count == 3
   })
 }
 

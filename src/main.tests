@@ -3,7 +3,7 @@ import json
 import server/access_test { Customer }
 import server/request_search
 import server/scenarios { TestClient, anonymous }
-import ./village { Told, add_account, admin, enter, with_server }
+import ./village { Told, add_account, admin, enter, refusal, with_server }
 
 with scenarios
 with Keys, KeyChecks = village.fake_keys()
@@ -22,7 +22,7 @@ test "only the admin hands out tokens, and a new token ends the last one" {
 test "the first admin's token can't be replaced by a call, since it's a setting" {
   with_server(() => {
     reply = admin().post("/accounts/1/token", "")
-    expect reply.status() == 409 and reply.text_at("code") == "set_by_setting"
+    expect refusal(reply) == "409 set_by_setting"
   })
 }
 

@@ -1,7 +1,7 @@
 import keys
 import tasks
 import server/scenarios { TestClient }
-import ./village { Told, boat_total, enter, set_up, share, with_server }
+import ./village { Told, boat_total, enter, refusal, set_up, share, with_server }
 
 with scenarios
 with Keys, keys.KeyChecks = village.fake_keys()
@@ -70,13 +70,13 @@ test "separating undoes one merge at a time, and restores every byte" {
     in_between = recorder.get("/trips").body
     outer = village.merge(recorder, [inner, parts[2]]).int_at("id")
 
-    expect village.separate(recorder, inner).text_at("code") == "not_current"
+    expect refusal(village.separate(recorder, inner)) == "409 not_current"
     expect village.separate(recorder, outer).json_at("trip_ids") == "[{parts[2]},{inner}]"
     expect recorder.get("/trips").body == in_between
-    expect village.separate(recorder, outer).text_at("code") == "not_current"
+    expect refusal(village.separate(recorder, outer)) == "409 not_current"
     expect village.separate(recorder, inner).status() == 200
     expect recorder.get("/trips").body == at_first
-    expect village.separate(recorder, parts[0]).text_at("code") == "not_merged"
+    expect refusal(village.separate(recorder, parts[0])) == "409 not_merged"
   })
 }
 
@@ -85,9 +85,9 @@ test "only different current trips of one boat can be merged" {
     recorder = set_up()
     for boat in [1, 1, 1, 2] { _ = enter(recorder, Told { ..share(1, []), boat }) }
     expect village.merge(recorder, [1]).status() == 400
-    expect village.merge(recorder, [1, 1]).text_at("code") == "repeated_trip"
+    expect refusal(village.merge(recorder, [1, 1])) == "400 repeated_trip"
     expect village.merge(recorder, [1, 99]).status() == 404
-    expect village.merge(recorder, [1, 4]).text_at("code") == "different_boats"
+    expect refusal(village.merge(recorder, [1, 4])) == "409 different_boats"
     expect village.merge(recorder, [1, 2]).status() == 201
     expect village.merge(recorder, [2, 3]).text_at("error") == "Trip 2 has been merged."
   })
@@ -109,7 +109,7 @@ test "a trip can have 40 reports, and no more" {
     recorder = set_up()
     parts = List.filled_by(41, _ => enter(recorder, share(1, [])))
     full = village.merge(recorder, parts[..40]).int_at("id")
-    expect village.merge(recorder, [full, parts[40]]).text_at("code") == "too_many_reports"
+    expect refusal(village.merge(recorder, [full, parts[40]])) == "409 too_many_reports"
   })
 }
 

@@ -166,7 +166,7 @@ fn Model.merge(edit self, recorder: TestClient, picks: [u8]) {
   reply = village.merge(recorder, parts.map(part => part.id))
   boat = parts[0].boat
   if parts.any(part => part.boat != boat) {
-    expect reply.text_at("code") == "different_boats"
+    expect refusal(reply) == "409 different_boats"
     @trips += parts
   } else {
     reports = parts.flat_map(part => part.reports)
@@ -200,9 +200,9 @@ fn ModelTrip.settle(edit self, recorder: TestClient, proposal: Proposal) {
   shares_fit = plain_count.count_settled(@reports, fish_of(settlement.figures)).1
   reply = village.settle(recorder, @id, ruled)
   if not is_told {
-    expect reply.status() == 400 and reply.text_at("code") == "not_told"
+    expect refusal(reply) == "400 not_told"
   } else if not shares_fit and not ruled.overrule {
-    expect reply.status() == 409 and reply.text_at("code") == "shares_dont_fit"
+    expect refusal(reply) == "409 shares_dont_fit"
   } else {
     expect reply.status() == 200
     @settlements.push(settlement)

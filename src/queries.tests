@@ -1,7 +1,7 @@
 import keys
 import server/scenarios { Reply, anonymous }
 import ./replies
-import ./village { set_up, with_server }
+import ./village { refusal, set_up, with_server }
 
 with scenarios
 with Keys, keys.KeyChecks = village.fake_keys()
@@ -26,9 +26,7 @@ table good_value(name: Str) -> Str {
 }
 
 fn is_unknown(reply: Reply, name: Str) -> Bool {
-  reply.status() == 400
-    and reply.text_at("code") == "unknown_name"
-    and reply.text_at("field") == name
+  refusal(reply) == "400 unknown_name" and reply.text_at("field") == name
 }
 
 test "a query name that the route doesn't take is refused, as in a body" {
@@ -116,7 +114,7 @@ test "a filter is either applied or refused, however it's spelt" {
     }
 
     for query in ["=1", "%ff=1", "%zz=1", "%00=1"] {
-      expect recorder.get("/totals/2027-02?{query}").text_at("code") == "unknown_name"
+      expect refusal(recorder.get("/totals/2027-02?{query}")) == "400 unknown_name"
     }
   })
 }

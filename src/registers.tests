@@ -1,6 +1,6 @@
 import keys
 import server/scenarios
-import ./village { add_account, admin, with_server }
+import ./village { add_account, admin, refusal, with_server }
 
 with scenarios
 with Keys, keys.KeyChecks = village.fake_keys()
@@ -9,7 +9,7 @@ test "a name is registered once, however it's typed" {
   path = each("/grounds", "/boats", "/fishers")
   with_server(() => {
     expect admin().post(path, `{"name":" Tūranga "}`).int_at("id") == 1
-    expect admin().post(path, `{"name":"TŪRANGA"}`).text_at("code") == "name_taken"
+    expect refusal(admin().post(path, `{"name":"TŪRANGA"}`)) == "409 name_taken"
     expect admin().post(path, `{"name":" "}`).status() == 400
     expect admin().get(path).json_at("items") == `[{"id":1,"name":"Tūranga"}]`
     for (letters, status) in [(100, 201), (101, 400)] {
@@ -32,7 +32,7 @@ test "a fish is in its group, and in every group above that" {
   with_server(() => {
     expect admin().post("/fish", `{"name":"tuna"}`).int_at("id") == 2
     expect admin().post("/fish", `{"name":"skipjack","group_id":2}`).int_at("id") == 3
-    expect admin().post("/fish", `{"name":"Tuna","group_id":3}`).text_at("code") == "name_taken"
+    expect refusal(admin().post("/fish", `{"name":"Tuna","group_id":3}`)) == "409 name_taken"
     expect admin().post("/fish", `{"name":"wahoo","group_id":99}`).text_at("field") == "group_id"
 
     listed = admin().get("/fish")

@@ -1,5 +1,6 @@
 import keys
 import server/scenarios
+import ./replies
 import ./village { Told, boat_total, enter, refusal, ruling, set_up, settle, share, with_server }
 
 with scenarios
@@ -21,12 +22,11 @@ test "a catch can't have one fish on two lines, but may have a group beside its 
     recorder = set_up()
     told = Told { ..boat_total(1, [(20, :reef_fish), (20, :reef_fish)]), day: "2026-09-09" }
     twice = recorder.post("/reports", told.body())
-    expect recorder.get("/totals/2026-09").int_at("count") == 0
-      and refusal(twice) == "400 repeated_fish"
+    expect replies.totals(recorder, "2026-09").count == 0 and refusal(twice) == "400 repeated_fish"
 
     id = enter(recorder, Told { ..told, figures: [(20, :reef_fish), (20, :parrotfish)] })
     expect refusal(settle(recorder, id, ruling([(7, :tuna), (8, :tuna)]))) == "400 repeated_fish"
-    expect recorder.get("/totals/2026-09").int_at("count") == 40
+    expect replies.totals(recorder, "2026-09").count == 40
   })
 }
 

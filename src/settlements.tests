@@ -35,7 +35,7 @@ test "trips from an older build count as before, show their doubts, and can be s
       expect settle(recorder, id, ruling([(15, :fish)])).status() == 200
     }
 
-    expect recorder.get("/totals/2026-12").int_at("count") == 30
+    expect totals(recorder, "2026-12").count == 30
     for id in [3, 4] { expect reopen(recorder, id).status() == 204 }
     expect recorder.get("/totals/2026-12").body == before.body
   })
@@ -51,7 +51,7 @@ test "a trip that an older build separated or withdrew while it was settled stil
   older.with_server(:before_checks_on_slips, older_trips() + ended, () => {
     recorder = village.admin()
     for id in [3, 4] { expect recorder.get("/trips/{id}").int_at("count") == 31 }
-    expect recorder.get("/totals/2026-12").int_at("count") == 22
+    expect totals(recorder, "2026-12").count == 22
   })
 }
 

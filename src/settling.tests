@@ -137,7 +137,7 @@ test "a settlement is refused for its lines, then the limit, then its day, and t
     expect refusal(settle(recorder, id, untold_and_unfit)) == "409 too_many_settlements"
     repeated = ruling([(1, :tuna), (2, :reef_fish), (3, :tuna)])
     expect refusal(settle(recorder, id, repeated)) == "400 repeated_fish"
-    expect recorder.get("/totals/2027-02").int_at("count") == 20
+    expect replies.totals(recorder, "2027-02").count == 20
   })
 }
 
@@ -170,7 +170,7 @@ test "a withdrawn trip keeps its settlement, but isn't counted and can't be reop
     (recorder, council) = (set_up(), village.add_account("elder", "council"))
     id = enter(recorder, Told { ..share(2, [(2, :reef_fish)]), day: "2026-09-09" })
     history = settle(recorder, id, ruling([(9, :reef_fish)])).json_at("settlements")
-    expect council.get("/totals/2026-09").int_at("count") == 9
+    expect replies.totals(council, "2026-09").count == 9
     expect reopen(council, id).status() == 403 and reopen(recorder, 99).status() == 404
 
     expect reopen(recorder, id).status() == 204
@@ -249,12 +249,12 @@ test "a merge sets a settlement aside, and separating brings back just that one"
     d = merged.int_at("id")
     expect merged.int_at("count") == 17 and merged.json_at("settlements") == "[]"
     expect merged.json_at("doubts") == `["shares_only","settled_part"]`
-    expect recorder.get("/totals/2026-12").int_at("count") == 42
+    expect replies.totals(recorder, "2026-12").count == 42
     expect refusal(settle(recorder, b, Ruling {})) == "409 not_current"
     expect refusal(reopen(recorder, b)) == "409 not_current"
 
     _ = settle(recorder, d, ruling([(31, :reef_fish)]))
-    expect recorder.get("/totals/2026-12").int_at("count") == 56
+    expect replies.totals(recorder, "2026-12").count == 56
     expect reopen(recorder, d).status() == 204
     expect village.separate(recorder, d).status() == 200
     expect recorder.get("/trips/{b}").body == settled
@@ -294,9 +294,9 @@ test "a separated trip keeps its doubt about a settled part, even once that part
     _ = settle(recorder, parts[1], ruling([(12, :reef_fish)]))
     id = village.merge(recorder, parts).int_at("id")
     _ = village.separate(recorder, id)
-    expect recorder.get("/totals/2027-02").int_at("count") == 22
+    expect replies.totals(recorder, "2027-02").count == 22
     _ = reopen(recorder, parts[1])
-    expect recorder.get("/totals/2027-02").int_at("count") == 14
+    expect replies.totals(recorder, "2027-02").count == 14
 
     trip = recorder.get("/trips/{id}")
     expect trip.text_at("state") == "separated" and trip.int_at("count") == 10
@@ -341,7 +341,7 @@ test "a settlement that races a separation or a withdrawal is counted or refused
       village.withdraw_report(recorder, id, report_id: 1)
     }))
 
-    count = recorder.get("/totals/2027-02").int_at("count")
+    count = replies.totals(recorder, "2027-02").count
     if raced[0].status() == 200 {
       expect refusal(raced[1]) == "409 settled" and count == 9
     } else {

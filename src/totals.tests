@@ -3,7 +3,7 @@ import server/scenarios { Reply, TestClient, anonymous }
 import server/two_worlds
 import ./replies
 import ./village {
-  Ruling, Told, add_account, boat_total, enter, ruling, set_up, settle, share, with_server,
+  Ruling, Told, add_account, boat_total, enter, refusal, ruling, set_up, settle, share, with_server,
 }
 
 with scenarios
@@ -129,8 +129,8 @@ test "a settled trip is counted in its settled month and ground, and named in th
   with_server(() => {
     recorder = set_up()
     id = village.enter_overnight(recorder)
-    expect recorder.get("/totals/2026-10").int_at("count") == 12
-    expect settle(recorder, id, Ruling { day: "2026-11-02" }).text_at("code") == "not_told"
+    expect replies.totals(recorder, "2026-10").count == 12
+    expect refusal(settle(recorder, id, Ruling { day: "2026-11-02" })) == "400 not_told"
 
     trip = settle(recorder, id, Ruling { day: "2026-11-01", ground: 2 })
     expect trip.text_at("day") == "2026-11-01" and trip.int_at("ground_id") == 2
@@ -174,7 +174,7 @@ test "a boat's month follows its own trips as they're merged, settled and withdr
     expect recorder.get("/totals/{vaka_ura}").json_at("grounds.0.catch")
       == `[{"fish_id":4,"count":15},{"fish_id":5,"count":5}]`
     expect recorder.get("/totals/{moana}").body == moanas_first.body
-    expect recorder.get("/totals/2026-12").int_at("count") == 32
+    expect replies.totals(recorder, "2026-12").count == 32
 
     b = enter(recorder, Told {
       ..share(3, [(4, :reef_fish)]),
@@ -192,7 +192,7 @@ test "a boat's month follows its own trips as they're merged, settled and withdr
     expect recorder.get("/totals/{moana}").json_at("grounds.1.settled")
       == `[{"trip_id":5,"count":9,"reported_count":4,"disagreements":[]}]`
     expect replies.totals(recorder, vaka_ura).outline() == ["20 fish, 0 open", "ground 1: 20 in 1"]
-    expect recorder.get("/totals/2026-12").int_at("count") == 41
+    expect replies.totals(recorder, "2026-12").count == 41
 
     c = village.enter_trip(recorder, [
       reef_total(1, 10, boat: 1, day: "2026-11-30"),
@@ -233,7 +233,7 @@ test "the council can't ask for one boat's month, or find out which boats are re
     _ = enter(recorder, boat_total(1, [(10, :tuna)]))
     refused = [1, 2, 999].map(id => council.get("/totals/2027-02?boat_id={id}"))
     expect refused.all(reply => reply.status() == 403 and reply.body == refused[0].body)
-    expect village.admin().get("/totals/2027-02?boat_id=1").int_at("count") == 10
+    expect replies.totals(village.admin(), "2027-02?boat_id=1").count == 10
   })
 }
 

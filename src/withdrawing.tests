@@ -15,15 +15,15 @@ test "a withdrawn report is kept, but its trip is no longer current" {
     parts = [1, 2].map(fisher => enter(recorder, share(fisher, [(3, :tuna)])))
     original = recorder.get("/reports/1").body
     merged = village.merge(recorder, parts).int_at("id")
-    expect village.withdraw(recorder, merged).text_at("code") == "merged"
-    expect village.withdraw(recorder, parts[0]).text_at("code") == "not_current"
+    expect refusal(village.withdraw(recorder, merged)) == "409 merged"
+    expect refusal(village.withdraw(recorder, parts[0])) == "409 not_current"
 
     _ = village.separate(recorder, merged)
     expect village.withdraw(recorder, parts[0]).status() == 204
     expect recorder.get("/trips").int_at("items.size") == 1
     expect recorder.get("/trips?state=withdrawn").text_at("items.0.withdrawn_because") == "misheard"
     expect recorder.get("/reports/1").body == original
-    expect village.merge(recorder, parts).text_at("code") == "not_current"
+    expect refusal(village.merge(recorder, parts)) == "409 not_current"
   })
 }
 
@@ -49,7 +49,7 @@ test "a settled trip has to be reopened before it's separated or withdrawn, but 
     settled = settle(recorder, 3, ruling([(30, :reef_fish)])).body
     expect totals(recorder, "2026-12").count == 45
     refused = village.separate(recorder, 3)
-    expect refused.status() == 409 and refused.text_at("code") == "settled"
+    expect refusal(refused) == "409 settled"
     expect refused.text_at("error").contains("reopen it first")
     expect refusal(village.withdraw(recorder, 3)) == "409 merged"
     expect recorder.get("/trips/3").body == settled
@@ -150,7 +150,7 @@ test "when a trip is merged and withdrawn at once, only one happens, in any orde
       reply.status()
     }))
 
-    outcome = (statuses[0], statuses[1], recorder.get("/totals/2027-02").int_at("count"))
+    outcome = (statuses[0], statuses[1], totals(recorder, "2027-02").count)
     expect outcome == (201, 409, 6) or outcome == (409, 204, 3)
   })
 }

@@ -5,7 +5,8 @@ import sql
 import tasks
 import server/scenarios { Reply }
 import ./older
-import ./village { admin, with_server }
+import ./replies
+import ./village { admin, refusal, with_server }
 
 with scenarios
 with Keys, keys.KeyChecks = village.fake_keys()
@@ -16,9 +17,7 @@ fn register(path: Str, name: Str) -> Reply {
   admin().post(path, json.object().put("name", name).finish())
 }
 
-fn is_taken(reply: Reply) -> Bool {
-  reply.status() == 409 and reply.text_at("code") == "name_taken"
-}
+fn is_taken(reply: Reply) -> Bool { refusal(reply) == "409 name_taken" }
 
 test "a name is one name, whichever keyboard typed it" {
   with_server(() => {
@@ -199,7 +198,7 @@ test "a settlement or a withdrawal is refused if its reason is blank" {
       }
     }
 
-    expect recorder.get("/totals/2027-02").int_at("count") == 70
+    expect replies.totals(recorder, "2027-02").count == 70
   })
 }
 
