@@ -1,16 +1,14 @@
-// Runs the service beside a plain model, and compares what they show after every action.
+// Runs the service beside a plain model, and compares what they show after every move.
 import keys
 import server/scenarios { TestClient }
+import ./moves { Move, Proposal, Stated, Telling, days, months }
 import ./plain_count { PlainCount, PlainReport, described }
 import ./replies { ShownDoubtful, ShownLine, ShownMonth, ShownSettlement }
 import ./samples { Name }
-import ./village { Ruling, Told, refusal, with_server }
+import ./village { Ruling, refusal, with_server }
 
 with scenarios
 with Keys, keys.KeyChecks = village.fake_keys()
-
-const days: List<Text> = ["2027-01-30", "2027-01-31", "2027-02-01", "2027-02-02"]
-const months: List<Text> = ["2027-01", "2027-02"]
 
 // ## The model
 
@@ -103,54 +101,21 @@ fn Model.matches(self, month: Str, is_dismissed: Bool) -> List<Match> {
   found.sorted_by(each => (each.rank, each.a.id, each.b.id))
 }
 
-// ## Actions
-
-type OneOrTwo = Int where 1 <= it <= 2
-type OneToThree = Int where 1 <= it <= 3
-type Day = Int where 0 <= it <= 3
-type Figures = List<(OneToThree, Name)> where it.size <= 3
-data Telling { fisher: OneToThree, ground: OneOrTwo, day: Day, is_total: Bool, figures: Figures }
-
-type OneToNine = Int where 1 <= it <= 9
-type Stated = List<(OneToNine, Name)> where it.size <= 3
-data Proposal { figures: Stated?, day: Day?, ground: OneOrTwo?, overrule: Bool }
-
-// The numbers pick among the current trips.
-type Picks = List<u8> where 2 <= it.size <= 4
-
-type Action =
-  | enter(OneOrTwo, Telling)
-  | merge(Picks)
-  | separate(u8)
-  | withdraw(u8)
-  | dismiss(u8, u8)
-  | undo(u8, u8)
-  | settle(u8, Proposal)
-  | reopen(u8)
-
-fn Model.pick(edit self, number: u8) -> ModelTrip { @trips.remove(Int(number) % @trips.size) }
+// ## Moves
 
 fn Model.enter(edit self, recorder: TestClient, boat: Int, telling: Telling) {
-  Telling { fisher, ground, is_total, .. } = telling
-  (day, figures) = (days[telling.day], telling.figures.map(((count, name)) => (Int(count), name)))
-  var told = Told {
-    fisher,
-    scope: if is_total { :boat_total } else { :share },
-    figures,
-    boat,
-    ground,
-    day,
-  }
+  var told = telling.told(boat)
 
   // A recorder who's refused for repeating a fish adds up its lines, and tries again.
-  fish = fish_of(figures)
-  if has_repeats(figures) {
+  fish = fish_of(told.figures)
+  if has_repeats(told.figures) {
     expect refusal(recorder.post("/reports", told.body())) == "400 repeated_fish"
     told.figures = plain_count.figures(fish)
   }
 
   reply = recorder.post("/reports", told.body())
-  report = PlainReport { id: reply.int_at("id"), fisher, ground, day, is_total, fish }
+  Telling { fisher, ground, is_total, .. } = telling
+  report = PlainReport { id: reply.int_at("id"), fisher, ground, day: told.day, is_total, fish }
   id = reply.int_at("trip_id")
   @trips.push(ModelTrip {
     id,
@@ -161,8 +126,7 @@ fn Model.enter(edit self, recorder: TestClient, boat: Int, telling: Telling) {
   })
 }
 
-fn Model.merge(edit self, recorder: TestClient, picks: [u8]) {
-  parts = picks.first_items(@trips.size).map(number => @pick(number))
+fn Model.merge(edit self, recorder: TestClient, take parts: List<ModelTrip>) {
   reply = village.merge(recorder, parts.map(part => part.id))
   boat = parts[0].boat
   if parts.any(part => part.boat != boat) {
@@ -174,15 +138,8 @@ fn Model.merge(edit self, recorder: TestClient, picks: [u8]) {
   }
 }
 
-fn ModelTrip.settle(edit self, recorder: TestClient, proposal: Proposal) {
-  var ruled = Ruling {
-    figures: proposal.figures.map(stated => stated.map(((count, name)) => (Int(count), name))),
-    day: proposal.day.map(at => copy days[at]),
-    ground: proposal.ground.map(ground => Int(ground)),
-    overrule: proposal.overrule,
-    reason: "answer {@settlements.size}",
-  }
-
+fn ModelTrip.settle(edit self, recorder: TestClient, proposed: Ruling) {
+  var ruled = Ruling { ..copy proposed, reason: "answer {@settlements.size}" }
   if ruled.figures is some(figures) and has_repeats(figures) {
     expect refusal(village.settle(recorder, @id, ruled)) == "400 repeated_fish"
     ruled.figures = plain_count.figures(fish_of(figures))
@@ -219,8 +176,7 @@ fn ModelTrip.reopen(edit self, recorder: TestClient) {
   @shown = recorder.get("/trips/{@id}").body
 }
 
-fn Model.separate(edit self, recorder: TestClient, number: u8) {
-  trip = @pick(number)
+fn Model.separate(edit self, recorder: TestClient, take trip: ModelTrip) {
   reply = village.separate(recorder, trip.id)
   if trip.parts.is_empty() or trip.is_settled {
     expect refusal(reply) == if trip.parts.is_empty() { "409 not_merged" } else { "409 settled" }
@@ -235,8 +191,7 @@ fn Model.separate(edit self, recorder: TestClient, number: u8) {
   @trips += trip.parts
 }
 
-fn Model.withdraw(edit self, recorder: TestClient, number: u8) {
-  trip = @pick(number)
+fn Model.withdraw(edit self, recorder: TestClient, take trip: ModelTrip) {
   report_id = trip.reports[0].id
   expect refusal(village.withdraw_report(recorder, trip.id, report_id + 1))
     == if trip.parts.is_empty() { "409 wrong_report" } else { "409 merged" }
@@ -254,40 +209,36 @@ fn Model.withdraw(edit self, recorder: TestClient, number: u8) {
   @trips.push(trip)
 }
 
-fn Model.act(edit self, recorder: TestClient, action: Action) {
-  match action {
-    :enter(boat, telling) => @enter(recorder, boat, telling)
-    :merge(picks) => if @trips.size >= 2 { @merge(recorder, picks) }
-    :separate(number) => if not @trips.is_empty() { @separate(recorder, number) }
-    :withdraw(number) => if not @trips.is_empty() { @withdraw(recorder, number) }
-    :dismiss(one, other) => if @trips.size >= 2 {
-      a = @pick(one)
-      b = @pick(other)
-      expect village.dismiss(recorder, [a.id, b.id]).status() == 204
-      @dismissed += [(a.id, b.id), (b.id, a.id)]
-      @trips = [a, b] + @trips
-    }
-    :undo(one, other) => if @trips.size >= 2 {
-      a = @pick(one)
-      b = @pick(other)
-      expect village.undo_dismissal(recorder, [a.id, b.id]).status() == 204
-      @dismissed.retain(((x, y)) => {
-        not ((a.includes(x) and b.includes(y)) or (a.includes(y) and b.includes(x)))
-      })
+fn Model.dismiss(edit self, recorder: TestClient, a: ModelTrip, b: ModelTrip) {
+  expect village.dismiss(recorder, [a.id, b.id]).status() == 204
+  @dismissed += [(a.id, b.id), (b.id, a.id)]
+}
 
-      @trips = [a, b] + @trips
-    }
-    :settle(number, proposal) => if not @trips.is_empty() {
-      var trip = @pick(number)
-      trip.settle(recorder, proposal)
-      @trips.insert(0, trip)
-    }
-    :reopen(number) => if not @trips.is_empty() {
-      var trip = @pick(number)
-      trip.reopen(recorder)
-      @trips.insert(0, trip)
-    }
+fn Model.undo(edit self, recorder: TestClient, a: ModelTrip, b: ModelTrip) {
+  expect village.undo_dismissal(recorder, [a.id, b.id]).status() == 204
+  @dismissed.retain(((x, y)) => {
+    not ((a.includes(x) and b.includes(y)) or (a.includes(y) and b.includes(x)))
+  })
+}
+
+// Skips a move that there are too few trips for.
+fn Model.make(edit self, recorder: TestClient, move: Move) {
+  if @trips.size < min(move.picks().size, 2) { return }
+  var named = move.take_named(edit @trips)
+  match move {
+    :enter(boat, telling) => return @enter(recorder, boat, telling)
+    :merge(_, _) | :merge_several(_) => return @merge(recorder, named)
+    :separate(_) => return @separate(recorder, named[0])
+    :withdraw(_) => return @withdraw(recorder, named[0])
+    :dismiss(_, _) => @dismiss(recorder, named[0], named[1])
+    :undo(_, _) => @undo(recorder, named[0], named[1])
+    :reopen(_) => named[0].reopen(recorder)
+    :settle(_, _) | :overrule(_, _) | :amend(_, _, _, _) =>
+      named[0].settle(recorder, move.ruling() else panic("it's a settlement"))
   }
+
+  // These go first, where the next move is likely to pick them again.
+  @trips = named + @trips
 }
 
 // ## Comparing
@@ -405,7 +356,7 @@ fn Model.expect_all(self, recorder: TestClient, council: TestClient) {
 
 test "trips, suggestions and totals agree with a plain model" (
   tellings: [Telling; 7],
-  actions: [Action; 13],
+  drawn: [Move; 18],
 ) {
   set_time_limit(5m)
   with_server(() => {
@@ -414,32 +365,22 @@ test "trips, suggestions and totals agree with a plain model" (
     for telling in tellings { model.enter(recorder, 1, telling) }
 
     // Every run starts with a merge of a merge.
-    opening: List<Action> = [:merge([0, 0]), :merge([0, 0])]
-    for action in opening + actions {
-      model.act(recorder, action)
+    opening: List<Move> = [:merge(0, 0), :merge(0, 0)]
+    for move in opening + drawn {
+      model.make(recorder, move)
       model.expect_all(recorder, council)
     }
   })
 }
 
-// There are few trips, so steps often name one that's settled or has a settled part.
-type Turn = settle(u8, Proposal) | overrule(u8, Stated) | reopen(u8) | merge(u8, u8) | separate(u8)
-
-fn Turn.action(self) -> Action {
-  match self {
-    :settle(number, proposal) => :settle(number, proposal)
-    :overrule(number, figures) =>
-      :settle(number, Proposal { figures, day: none, ground: none, overrule: true })
-    :reopen(number) => :reopen(number)
-    :merge(one, other) => :merge([one, other])
-    :separate(number) => :separate(number)
-  }
-}
+// There are few trips, so moves often name one that's settled or has a settled part.
+type SettlingMove = Move
+  where it is :settle(_, _) | :overrule(_, _) | :reopen(_) | :merge(_, _) | :separate(_)
 
 test "settled trips agree with a plain model, and no report changes" (
   tellings: [Telling; 4],
   first: Stated,
-  turns: [Turn; 12],
+  drawn: [SettlingMove; 12],
 ) {
   set_time_limit(5m)
   with_server(() => {
@@ -449,9 +390,9 @@ test "settled trips agree with a plain model, and no report changes" (
     originals = List.filled_by(4, at => recorder.get("/reports/{at + 1}").body)
 
     // Every run starts with a merge of a settled merge.
-    opening: List<Turn> = [:merge(0, 0), :overrule(0, first), :merge(0, 0)]
-    for turn in opening + turns {
-      model.act(recorder, turn.action())
+    opening: List<Move> = [:merge(0, 0), :overrule(0, first), :merge(0, 0)]
+    for move in opening + drawn {
+      model.make(recorder, move)
       model.expect_all(recorder, council)
     }
 
@@ -488,7 +429,7 @@ fn Model.expect_boats(self, recorder: TestClient, month: Str) {
 test "each boat's totals agree with a plain model, and add up to the month's" (
   tellings: [Telling; 8],
   settled_at: Proposal,
-  actions: [Action; 10],
+  drawn: [Move; 14],
 ) {
   set_time_limit(5m)
   with_server(() => {
@@ -497,32 +438,26 @@ test "each boat's totals agree with a plain model, and add up to the month's" (
     for at, telling in tellings { model.enter(recorder, 1 + at / 4, telling) }
 
     // Every run starts with a merge for each boat, and an attempt to settle the second's.
-    opening: List<Action> = [:merge([0, 0]), :merge([3, 3]), :settle(0, settled_at)]
-    for action in opening + actions {
-      model.act(recorder, action)
+    opening: List<Move> = [:merge(0, 0), :merge(3, 3), :settle(0, settled_at)]
+    for move in opening + drawn {
+      model.make(recorder, move)
       for month in months { model.expect_boats(recorder, month) }
     }
   })
 }
 
-// All of these trips match, and there are few of them, so steps often name the same pair. The
-// numbers pick among the current trips.
-type Step = dismiss(u8, u8) | undo(u8, u8) | merge(u8, u8) | separate(u8)
-
-table action_of(step: Step) -> Action {
-  :dismiss(one, other) => :dismiss(one, other)
-  :undo(one, other)    => :undo(one, other)
-  :merge(one, other)   => :merge([one, other])
-  :separate(number)    => :separate(number)
-}
+// All of these trips match, and there are few of them, so moves often name the same pair.
+type DismissingMove = Move where it is :dismiss(_, _) | :undo(_, _) | :merge(_, _) | :separate(_)
 
 // Everything that's shown of the reports, the trips and their fish.
 fn counts_shown_to(recorder: TestClient) -> List<Text> {
-  totals = recorder.get("/totals/2027-01")
+  totals = recorder.get("/totals/2026-10")
   [recorder.get("/trips").body, totals.json_at("count"), totals.json_at("grounds")]
 }
 
-test "each matching pair is in just one list, and moving it changes no count" (steps: [Step; 12]) {
+test "each matching pair is in just one list, and moving it changes no count" (
+  drawn: [DismissingMove; 12],
+) {
   set_time_limit(5m)
   with_server(() => {
     recorder = village.set_up()
@@ -533,11 +468,11 @@ test "each matching pair is in just one list, and moving it changes no count" (s
     }
 
     // Every run starts with two dismissals, of which one is about a part of a merged trip.
-    opening: List<Step> = [:dismiss(0, 0), :dismiss(0, 1), :merge(1, 2)]
-    for step in opening + steps {
+    opening: List<Move> = [:dismiss(0, 0), :dismiss(0, 1), :merge(1, 2)]
+    for move in opening + drawn {
       earlier = counts_shown_to(recorder)
-      model.act(recorder, action_of(step))
-      if step is :dismiss(_, _) | :undo(_, _) { expect counts_shown_to(recorder) == earlier }
+      model.make(recorder, move)
+      if move is :dismiss(_, _) | :undo(_, _) { expect counts_shown_to(recorder) == earlier }
 
       ids = model.trips.map(trip => trip.id).sorted()
       listed =

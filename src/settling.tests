@@ -2,8 +2,8 @@ import keys
 import tasks
 import server/scenarios { Reply, TestClient }
 import server/test_db
-import ./replies
-import ./samples { Name }
+import ./moves { Move }
+import ./replies { ShownLine }
 import ./village {
   Ruling, Told, boat_total, enter, refusal, reopen, ruling, set_up, settle, share, with_server,
 }
@@ -388,43 +388,22 @@ test "a settlement is recorded whole and once, whatever fails" {
 
 // ## Whatever the recorder does
 
-type Few = Int where 1 <= it <= 9
-type Stated = List<(Few, Name)> where it.size <= 2
+type MoveOnTrips = Move
+  where it is not :enter(_, _) | :merge_several(_) | :dismiss(_, _) | :undo(_, _)
 
-// A step is about one of the current trips, and a merge joins it with the next.
-type Step =
-  | settle(Stated, overrule: Bool)
-  | amend(is_later: Bool?, is_lagoon: Bool?, overrule: Bool)
-  | reopen
-  | merge
-  | separate
-  | withdraw
-
-fn Step.send(self, recorder: TestClient, id: Int, next_id: Int) -> Reply {
-  match self {
-    :settle(stated, overrule) => settle(recorder, id, Ruling {
-      figures: stated.map(((count, name)) => (Int(count), name)),
-      overrule,
-    })
-    :amend(is_later, is_lagoon, overrule) => settle(recorder, id, Ruling {
-      day: is_later.map(later => if later { copy "2026-11-01" } else { copy "2026-10-31" }),
-      ground: is_lagoon.map(lagoon => if lagoon { 2 } else { 1 }),
-      overrule,
-    })
-    :reopen => reopen(recorder, id)
-    :merge => village.merge(recorder, [id, next_id])
-    :separate => village.separate(recorder, id)
-    :withdraw => village.withdraw(recorder, id)
+fn send(recorder: TestClient, move: MoveOnTrips, trip_ids: [Int]) -> Reply {
+  match move {
+    :merge(_, _) => village.merge(recorder, trip_ids)
+    :separate(_) => village.separate(recorder, trip_ids[0])
+    :withdraw(_) => village.withdraw(recorder, trip_ids[0])
+    :reopen(_) => reopen(recorder, trip_ids[0])
+    else => settle(recorder, trip_ids[0], move.ruling() else panic("it's a settlement"))
   }
 }
 
 // Each settled trip that's counted, with its catch.
-fn settled_catches(recorder: TestClient) -> List<(Int, Text)> {
-  page = recorder.get("/trips")
-  List
-    .filled_by(page.int_at("items.size"), at => "items.{at}")
-    .filter(trip => page.json_at("{trip}.is_settled") == "true")
-    .map(trip => (page.int_at("{trip}.id"), page.json_at("{trip}.catch")))
+fn settled_catches(recorder: TestClient) -> List<(Int, List<ShownLine>)> {
+  replies.trips(recorder).filter(trip => trip.is_settled).map(trip => (trip.id, copy trip.lines))
 }
 
 fn stored_rows() -> List<List<Text?>> {
@@ -436,7 +415,7 @@ fn stored_rows() -> List<List<Text?>> {
 }
 
 test "a settled catch stays until it's reopened, replaced or merged, and a refusal changes nothing" (
-  steps: [(u8, Step); 14],
+  drawn: [MoveOnTrips; 17],
 ) {
   set_time_limit(5m)
   with_server(() => {
@@ -446,12 +425,12 @@ test "a settled catch stays until it's reopened, replaced or merged, and a refus
     _ = village.dismiss(recorder, ids[1..])
     for id in ids { _ = settle(recorder, id, ruling([(30, :reef_fish)])) }
 
-    for (pick, step) in steps {
-      current = village.listed(recorder, "")
+    for move in drawn {
+      var current = village.listed(recorder, "")
       if current.is_empty() { break }
-      (id, next_id) = (current[Int(pick) % current.size], current[(Int(pick) + 1) % current.size])
+      named = move.take_named(edit current)
       (rows, earlier) = (stored_rows(), settled_catches(recorder))
-      reply = step.send(recorder, id, next_id)
+      reply = send(recorder, move, named)
       if reply.status() >= 400 {
         expect reply.status() < 500 and stored_rows() == rows
         continue
@@ -459,10 +438,11 @@ test "a settled catch stays until it's reopened, replaced or merged, and a refus
 
       later = settled_catches(recorder)
       for (lost_id, _) in earlier.filter(each => not later.has(each)) {
-        if step is :merge {
-          expect [id, next_id].has(lost_id) and reply.json_at("doubts").contains("settled_part")
+        expect named.has(lost_id)
+        if move is :merge(_, _) {
+          expect reply.json_at("doubts").contains("settled_part")
         } else {
-          expect lost_id == id and step is :reopen | :settle(_, _)
+          expect move is :reopen(_) or move.ruling()?.figures is not none
         }
       }
     }
