@@ -2,6 +2,10 @@ import keys
 import sql
 import tasks
 import server/scenarios { TestClient }
+import ./comparing
+import ./lockstep
+import ./model { Model }
+import ./moves { Move, Telling }
 import ./older
 import ./replies { suggested, totals }
 import ./village { Told, boat_total, enter, refusal, set_up, share, with_server }
@@ -168,6 +172,46 @@ test "an undo that races a merge is made whole or refused, in any order of tasks
     pair: List<Int> = [2, raced[1].int_at("id")]
     outcome = (raced[0].status(), open_pairs(recorder), dismissed_pairs(recorder))
     expect outcome == (204, [pair], []) or outcome == (409, [], [pair])
+  })
+}
+
+// ## Whatever the recorder does
+
+// All of these trips match, and there are few of them, so moves often name the same pair.
+type DismissingMove = Move where it is :dismiss(_, _) | :undo(_, _) | :merge(_, _) | :separate(_)
+
+// Everything that's shown of the reports, the trips and their fish.
+fn counts_shown_to(recorder: TestClient) -> List<Text> {
+  month = recorder.get("/totals/2026-10")
+  [recorder.get("/trips").body, month.json_at("count"), month.json_at("grounds")]
+}
+
+test "each matching pair is in just one list, and moving it changes no count" (
+  drawn: [DismissingMove; 12],
+) {
+  set_time_limit(5m)
+  with_server(() => {
+    recorder = set_up()
+    var model = Model {}
+    for fisher in [1, 2, 3, 1, 2] {
+      telling = Telling { fisher, ground: 1, day: 0, is_total: false, figures: [(fisher, :tuna)] }
+      lockstep.enter(edit model, recorder, 1, telling)
+    }
+
+    // Every run starts with two dismissals, of which one is about a part of a merged trip.
+    opening: List<Move> = [:dismiss(0, 0), :dismiss(0, 1), :merge(1, 2)]
+    for move in opening + drawn {
+      earlier = counts_shown_to(recorder)
+      lockstep.make(edit model, recorder, move)
+      if move is :dismiss(_, _) | :undo(_, _) { expect counts_shown_to(recorder) == earlier }
+
+      ids = model.trips.map(trip => trip.id).sorted()
+      listed =
+        [false, true].flat_map(dismissed => replies.suggestions(recorder, "dismissed={dismissed}"))
+      expect listed.map(each => (each.trip_ids[0], each.trip_ids[1])).sorted()
+        == ids.flat_map(a => ids.filter(b => a < b).map(b => (a, b)))
+      comparing.expect_suggestions(model, recorder, "", is_dismissed: true)
+    }
   })
 }
 

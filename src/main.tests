@@ -3,6 +3,10 @@ import json
 import server/access_test { Customer }
 import server/request_search
 import server/scenarios { TestClient, anonymous }
+import ./comparing
+import ./lockstep
+import ./model { Model }
+import ./moves { Move, Telling }
 import ./village { Told, add_account, admin, enter, refusal, with_server }
 
 with scenarios
@@ -47,6 +51,27 @@ test "an account's only working token is the last that it was given" (asked_for:
           expect client.get("/grounds").status() == if at == clients.size - 1 { 200 } else { 401 }
         }
       }
+    }
+  })
+}
+
+// ## Against the model
+
+test "trips, suggestions and totals agree with a plain model" (
+  tellings: [Telling; 7],
+  drawn: [Move; 18],
+) {
+  set_time_limit(5m)
+  with_server(() => {
+    (recorder, council) = (village.set_up(), add_account("elder", "council"))
+    var model = Model {}
+    for telling in tellings { lockstep.enter(edit model, recorder, 1, telling) }
+
+    // Every run starts with a merge of a merge.
+    opening: List<Move> = [:merge(0, 0), :merge(0, 0)]
+    for move in opening + drawn {
+      lockstep.make(edit model, recorder, move)
+      comparing.expect_all(model, recorder, council)
     }
   })
 }

@@ -2,7 +2,10 @@ import keys
 import tasks
 import server/scenarios { Reply, TestClient }
 import server/test_db
-import ./moves { Move }
+import ./comparing
+import ./lockstep
+import ./model { Model }
+import ./moves { Move, Stated, Telling }
 import ./replies { ShownLine }
 import ./village {
   Ruling, Told, boat_total, enter, refusal, reopen, ruling, set_up, settle, share, with_server,
@@ -387,6 +390,33 @@ test "a settlement is recorded whole and once, whatever fails" {
 }
 
 // ## Whatever the recorder does
+
+// There are few trips, so moves often name one that's settled or has a settled part.
+type SettlingMove = Move
+  where it is :settle(_, _) | :overrule(_, _) | :reopen(_) | :merge(_, _) | :separate(_)
+
+test "settled trips agree with a plain model, and no report changes" (
+  tellings: [Telling; 4],
+  first: Stated,
+  drawn: [SettlingMove; 12],
+) {
+  set_time_limit(5m)
+  with_server(() => {
+    (recorder, council) = (set_up(), village.add_account("elder", "council"))
+    var model = Model {}
+    for telling in tellings { lockstep.enter(edit model, recorder, 1, telling) }
+    originals = List.filled_by(4, at => recorder.get("/reports/{at + 1}").body)
+
+    // Every run starts with a merge of a settled merge.
+    opening: List<Move> = [:merge(0, 0), :overrule(0, first), :merge(0, 0)]
+    for move in opening + drawn {
+      lockstep.make(edit model, recorder, move)
+      comparing.expect_all(model, recorder, council)
+    }
+
+    expect List.filled_by(4, at => recorder.get("/reports/{at + 1}").body) == originals
+  })
+}
 
 type MoveOnTrips = Move
   where it is not :enter(_, _) | :merge_several(_) | :dismiss(_, _) | :undo(_, _)

@@ -1,6 +1,10 @@
 import keys
 import server/scenarios { Reply, TestClient, anonymous }
 import server/two_worlds
+import ./comparing
+import ./lockstep
+import ./model { Model }
+import ./moves { Move, Proposal, Telling, months }
 import ./replies
 import ./village {
   Ruling, Told, add_account, boat_total, enter, refusal, ruling, set_up, settle, share, with_server,
@@ -244,6 +248,26 @@ test "a boat's month lists the ground where a trip is settled, though it's told 
     _ = settle(recorder, id, Ruling { day: "2026-11-01", ground: 1 })
     expect replies.totals(recorder, "2026-11?boat_id=1").outline()
       == ["12 fish, 0 open", "ground 1: 12 in 1, 1 settled", "ground 2: 0 in 0, [{id}] elsewhere"]
+  })
+}
+
+test "each boat's totals agree with a plain model, and add up to the month's" (
+  tellings: [Telling; 8],
+  settled_at: Proposal,
+  drawn: [Move; 14],
+) {
+  set_time_limit(5m)
+  with_server(() => {
+    recorder = set_up()
+    var model = Model {}
+    for at, telling in tellings { lockstep.enter(edit model, recorder, 1 + at / 4, telling) }
+
+    // Every run starts with a merge for each boat, and an attempt to settle the second's.
+    opening: List<Move> = [:merge(0, 0), :merge(3, 3), :settle(0, settled_at)]
+    for move in opening + drawn {
+      lockstep.make(edit model, recorder, move)
+      for month in months { comparing.expect_boats(model, recorder, month) }
+    }
   })
 }
 
