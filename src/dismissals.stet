@@ -1,10 +1,11 @@
 // A dismissal records that two trips were different outings, so that they're no longer suggested.
 // It's found by a report of each, and so still holds after either trip is merged with a third.
 import json { Json }
+import sql { Row }
 import server/db { Tx }
 import server/http
 import server/verbs { Verbs }
-import ./access { Recorder }
+import ./access { Reader, Recorder }
 import ./ids { TripId }
 import ./trips
 
@@ -17,19 +18,14 @@ type TwoTrips = List<TripId> where it.size == 2 and it[0] != it[1], "must be two
 data Dismissal is Json { trip_ids: TwoTrips }
 
 fn dismiss(recorder: Recorder, edit tx: Tx, dismissal: Dismissal) {
-  sides = dismissal.trip_ids.map(id => {
-    trip = trips.find_current(edit tx, recorder, id)
-    (id, trips.report_ids_of(edit tx, recorder, [trip.id]).min() else panic("a trip has a report"))
-  })
-
-  for at, (trip_id, report_id) in sides {
-    (other_trip_id, other_report_id) = sides[1 - at]
-
+  trip_ids = dismissal.trip_ids.map(id => trips.find_current(edit tx, recorder, id).id)
+  first_reports = trips.report_ids_of(edit tx, recorder.caller, trip_ids).map(ids => ids[0])
+  for (one, other) in [(0, 1), (1, 0)] {
     // A row that's there already is about these trips or parts of them, so it lasts at least as
     // long.
     tx.execute("""
       insert into {access.dismissals(recorder)} (trip_id, report_id, other_trip_id, other_report_id)
-      values ({trip_id}, {report_id}, {other_trip_id}, {other_report_id})
+      values ({trip_ids[one]}, {first_reports[one]}, {trip_ids[other]}, {first_reports[other]})
       on conflict do nothing
       """)
   }
@@ -55,4 +51,17 @@ pub fn forget(edit tx: Tx, recorder: Recorder, id: TripId) {
   tx.execute(
     "delete from {access.dismissals(recorder)} where trip_id = {id} or other_trip_id = {id}"
   )
+}
+
+pub data Apart is Row { trip_id: TripId, other_trip_id: TripId }
+
+// The trips that a dismissal keeps apart, each way round. They're any that have its two reports.
+pub fn kept_apart(reader: Reader) -> sql.Rows<Apart> {
+  members = access.members_to_read(reader)
+  """
+    select one.trip_id, other.trip_id as other_trip_id
+    from {access.dismissals_to_read(reader)}
+      join {members} one on one.report_id = dismissal.report_id
+      join {members} other on other.report_id = dismissal.other_report_id
+    """
 }

@@ -35,7 +35,7 @@ fn merge(recorder: Recorder, edit tx: Tx, new: NewMerge) -> Created<TripView> {
     fail error.conflict("These are trips of different boats.", code: "different_boats")
   }
 
-  report_ids = trips.report_ids_of(edit tx, recorder, part_ids)
+  report_ids = trips.report_ids_of(edit tx, recorder.caller, part_ids).flatten()
   if report_ids.size > max_reports {
     fail error.conflict(
       "A trip can't have more than {max_reports} reports.",

@@ -112,10 +112,16 @@ pub fn find_current(edit tx: Tx, recorder: Recorder, id: TripId) -> Trip {
   trip
 }
 
-pub fn report_ids_of(edit tx: Tx, recorder: Recorder, trip_ids: [TripId]) -> List<ReportId> {
-  tx.all<ReportId>(
-    "select report_id from {access.members(recorder)} where trip_id = any({trip_ids})"
-  )
+// Returns the ids of each of these trips' reports, in the order they were entered.
+pub fn report_ids_of(edit tx: Tx, reader: Reader, trip_ids: [TripId]) -> List<List<ReportId>> {
+  by_trip = tx.all<Member>("""
+    select * from {access.members_to_read(reader)} where trip_id = any({trip_ids}) order by report_id
+    """)
+    .group_by(member => member.trip_id)
+  trip_ids.map(id => {
+    own = by_trip.get(id) else panic("a trip has a report")
+    own.map(member => member.report_id)
+  })
 }
 
 // When and where a report says that its trip went.
@@ -134,20 +140,12 @@ pub fn outings(reader: Reader, boat_id: BoatId?) -> sql.Rows<Outing> {
   if boat_id is some(id) { rows.where("boat_id = {id}") } else { rows }
 }
 
-// Returns the reports of each of these trips, in the order they were entered.
 fn reports_of(edit tx: Tx, reader: Reader, trip_ids: [TripId]) -> List<List<Original>> {
-  members = tx.all<Member>("""
-    select * from {access.members_to_read(reader)} where trip_id = any({trip_ids}) order by report_id
-    """)
-
-  originals = reports.load(edit tx, reader, members.map(member => member.report_id))
-  by_trip = members.group_by(member => member.trip_id)
-  trip_ids.map(id => {
-    own = by_trip.get(id) else panic("a trip has a report")
-    own.map(
-      member => copy (originals.get(member.report_id) else panic("a report is never deleted"))
-    )
-  })
+  report_ids = report_ids_of(edit tx, reader, trip_ids)
+  originals = reports.load(edit tx, reader, report_ids.flatten())
+  report_ids.map(
+    own => own.map(id => copy (originals.get(id) else panic("a report is never deleted")))
+  )
 }
 
 pub fn tally(originals: [Original]) -> Tally {

@@ -19,7 +19,7 @@ data Withdrawal is Json { reason: Reason, report_id: ReportId }
 // A merged trip has to be separated first, so that nobody else's report goes with it.
 fn withdraw(recorder: Recorder, edit tx: Tx, id: TripId, withdrawal: Withdrawal) {
   trip = trips.find_current(edit tx, recorder, id)
-  report_ids = trips.report_ids_of(edit tx, recorder, [trip.id])
+  report_ids = trips.report_ids_of(edit tx, recorder.caller, [trip.id])[0]
   if report_ids.size > 1 {
     fail error.conflict("That trip has several reports, so separate it first.", code: "merged")
   }
