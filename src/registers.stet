@@ -28,15 +28,6 @@ pub fn add_routes(edit router: http.Router<Text>) {
 
 type Paging = owned.Wanted<500>
 
-// Returns the key for a new name. The register's unique index refuses a key that's taken, but can't
-// see a name that's stored under an outdated one, so those are compared here.
-fn new_key<T: sql.Named>(edit tx: Tx, register: sql.Writable<T, sql.Everyone>, name: Str) -> Text {
-  key = key_of(name)
-  older = tx.all<Text>("select name from {register} where {database.has_outdated_key}")
-  if older.any(other => key_of(other) == key) { fail name_taken() }
-  key
-}
-
 data NewEntry is Json { name: Name }
 data Entry is Json, Row { id: Int, name: Text }
 data Added is Json, Row { id: Int }
@@ -70,12 +61,30 @@ fn add_entry<T: sql.Named>(
   register: sql.Writable<T, sql.Everyone>,
   name: Str,
 ) -> Created<Added> {
-  key = new_key(edit tx, register, name)
-  added = tx.execute_one<Added>("""
-    insert into {register} (name, name_key) values ({unicode.trim(name)}, {key})
+  add_if_new(edit tx, register, name, (shown, key) => """
+    insert into {register} (name, name_key) values ({shown}, {key})
     on conflict (name_key) do nothing returning *
     """)
-  Created(added else fail name_taken())
+}
+
+// Refuses a name that's taken. `insert` gives the statement that stores a name under its key, with
+// whatever other columns the register has. It has to return no row if that key is there already.
+fn add_if_new<T: sql.Named>(
+  edit tx: Tx,
+  register: sql.Writable<T, sql.Everyone>,
+  name: Str,
+  insert: fn(Str, Str) -> sql.Statement<sql.Returning<Added>>,
+) -> Created<Added> {
+  key = key_of(name)
+
+  // The register's unique index can't see a name that's stored under an outdated key.
+  older = tx.all<Text>("select name from {register} where {database.has_outdated_key}")
+  if older.any(other => key_of(other) == key) { fail name_taken() }
+  Created(tx.execute_one<Added>(insert(unicode.trim(name), key)) else fail name_taken())
+}
+
+fn name_taken() -> error.Error {
+  error.conflict("That name is already registered.", code: "name_taken")
 }
 
 const max_groups = 8
@@ -104,15 +113,9 @@ fn add_fish(recorder: Recorder, edit tx: Tx, new: NewFish) -> Created<Added> {
     code: "too_deep",
   )
 
-  key = new_key(edit tx, fish, new.name)
-  added = tx.execute_one<Added>("""
+  add_if_new(edit tx, fish, new.name, (shown, key) => """
     insert into {fish} (name, name_key, groups)
-    values ({unicode.trim(new.name)}, {key}, {group.groups + [group.id]}::bigint[])
+    values ({shown}, {key}, {group.groups + [group.id]}::bigint[])
     on conflict (name_key) do nothing returning *
     """)
-  Created(added else fail name_taken())
-}
-
-fn name_taken() -> error.Error {
-  error.conflict("That name is already registered.", code: "name_taken")
 }
