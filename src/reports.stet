@@ -97,7 +97,7 @@ pub fn load(edit tx: Tx, reader: Reader, wanted: [ReportId]) -> Map<ReportId, Or
   originals
 }
 
-pub data LineView is Json { fish_id: FishId, count: Int }
+pub data LineView is Json { fish_id: FishId, count: Count }
 
 pub fn view_of(lines: [Line]) -> List<LineView> {
   lines.map(line => LineView { fish_id: line.fish.id, count: line.count })

@@ -57,6 +57,10 @@ data StoredAnswer is Row {
   counts: List<Count>,
 }
 
+fn StoredAnswer.lines(self) -> List<LineView> {
+  List.filled_by(@fish_ids.size, at => LineView { fish_id: @fish_ids[at], count: @counts[at] })
+}
+
 // Returns what the last settlement of each of these trips says.
 pub fn last_answers(edit tx: Tx, reader: Reader, trip_ids: [TripId]) -> Map<TripId, Answer> {
   if trip_ids.is_empty() { return Map() }
@@ -71,9 +75,9 @@ pub fn last_answers(edit tx: Tx, reader: Reader, trip_ids: [TripId]) -> Map<Trip
 }
 
 fn StoredAnswer.answer(self, fish: Map<FishId, Fish>) -> Answer {
-  lines = List.filled_by(@fish_ids.size, at => Line {
-    fish: fish.get(@fish_ids[at]) else panic("a settlement's fish are registered"),
-    count: @counts[at],
+  lines = @lines().map(line => Line {
+    fish: fish.get(line.fish_id) else panic("a settlement's fish are registered"),
+    count: line.count,
   })
 
   Answer { day: @day, ground_id: @ground_id, lines }
@@ -96,14 +100,10 @@ pub SettlementView is Json { lines as "catch" }
 pub SettlementView is row_ids.Searchable { skip reason }
 
 fn Settlement.view(self) -> SettlementView {
-  StoredAnswer { day, ground_id, fish_ids, counts, .. } = @answer
   SettlementView {
-    lines: List.filled_by(fish_ids.size, at => LineView {
-      fish_id: fish_ids[at],
-      count: counts[at],
-    }),
-    day,
-    ground_id,
+    lines: @answer.lines(),
+    day: @answer.day,
+    ground_id: @answer.ground_id,
     reason: @reason,
     recorded_by: @recorded_by,
     recorded_at: @recorded_at,
