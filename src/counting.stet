@@ -323,13 +323,3 @@ fn sharers_in(reports: [Report]) -> List<FisherId> {
 }
 
 fn ids_of(reports: [Report]) -> List<ReportId> { reports.map(report => report.id) }
-
-// What became of a report's figures. Those that are `contained` are inside another report's.
-pub type Treatment = counted | contained | disputed | settled
-pub Treatment is Json
-
-pub fn Tally.treatment_of(self, id: ReportId) -> Treatment {
-  if @counted_ids.has(id) { return :counted }
-  is_disputed = @disagreements.any(each => each.difference is not none and each.report_ids.has(id))
-  if is_disputed { :disputed } else { :contained }
-}

@@ -1,40 +1,45 @@
 import ./plain_count { Flag, PlainReport, described }
 import ./samples { Name, boat_total, catch_of, date, figures_of, share }
+import ./standing { Treatment }
 
 fn Tally.problems(self) -> List<(Problem, Int?)> {
   @disagreements.map(each => (each.problem, each.difference))
 }
 
-fn Tally.treatments(self, ids: [Int]) -> List<Treatment> {
-  ids.map(id => @treatment_of(ReportId(id)))
+// How each report is shown in a trip of them all that isn't settled.
+fn treatments(reports: [Report]) -> List<Treatment> {
+  stands = standing.of(reports, none, has_settled_part: false)
+  reports.map(report => stands.treatment_of(report.id))
 }
 
 test "shares are contained in the boat total, and name its fish more exactly" {
-  trip = tally([
+  reports = [
     share(1, [(5, :parrotfish)]),
     boat_total(2, [(20, :reef_fish), (6, :skipjack)]),
     share(3, [(4, :snapper), (2, :tuna)]),
-  ])
-
+  ]
+  trip = tally(reports)
   expect figures_of(trip.lines)
     == [(6, :skipjack), (11, :reef_fish), (5, :parrotfish), (4, :snapper)]
-  expect trip.treatments([1, 2, 3]) == [:contained, :counted, :contained]
+  expect treatments(reports) == [:contained, :counted, :contained]
   expect trip.disagreements.is_empty()
 }
 
 test "with no boat total, equal shares of different fishers add up" {
-  trip = tally([share(1, [(5, :tuna)]), share(2, [(5, :tuna)])])
+  reports = [share(1, [(5, :tuna)]), share(2, [(5, :tuna)])]
+  trip = tally(reports)
   expect figures_of(trip.lines) == [(10, :tuna)] and trip.disagreements.is_empty()
-  expect trip.treatments([1, 2]) == [:counted, :counted]
+  expect treatments(reports) == [:counted, :counted]
 }
 
 test "shares may come to the boat total, but one fish more is flagged" {
   (boat, first) = (boat_total(1, [(10, :tuna)]), share(2, [(6, :skipjack)]))
   expect tally([boat, first, share(3, [(4, :tuna)])]).disagreements.is_empty()
 
-  trip = tally([boat, first, share(3, [(5, :tuna)])])
+  reports = [boat, first, share(3, [(5, :tuna)])]
+  trip = tally(reports)
   expect figures_of(trip.lines) == [(10, :tuna)] and trip.problems() == [(:shares_exceed_total, 1)]
-  expect trip.treatments([1, 2, 3]) == [:counted, :disputed, :disputed]
+  expect treatments(reports) == [:counted, :disputed, :disputed]
 }
 
 test "a share of fish that the boat total has no room for is flagged" {
@@ -48,9 +53,10 @@ test "a boat total of nothing is still the boat total" {
 }
 
 test "boat totals that differ only in how exact they are agree" {
-  trip = tally([boat_total(1, [(9, :fish)]), boat_total(2, [(4, :tuna), (5, :snapper)])])
+  reports = [boat_total(1, [(9, :fish)]), boat_total(2, [(4, :tuna), (5, :snapper)])]
+  trip = tally(reports)
   expect figures_of(trip.lines) == [(4, :tuna), (5, :snapper)] and trip.disagreements.is_empty()
-  expect trip.treatments([1, 2]) == [:counted, :contained]
+  expect treatments(reports) == [:counted, :contained]
 }
 
 test "of boat totals that differ, the larger is counted, or else the first" {
@@ -81,10 +87,11 @@ test "a fisher may give both the boat total and their own share" {
 
 test "the boat total says where and when, or else the largest share does" {
   other = Report { ..share(1, [(3, :tuna)]), ground_id: GroundId(2), day: date("2027-01-31") }
-  trip = tally([other, boat_total(2, [(3, :tuna)])])
+  reports = [other, boat_total(2, [(3, :tuna)])]
+  trip = tally(reports)
   expect trip.ground_id == GroundId(1) and trip.day == date("2027-02-10")
   expect trip.problems() == [(:grounds_differ, none), (:days_differ, none)]
-  expect trip.treatments([1, 2]) == [:contained, :counted]
+  expect treatments(reports) == [:contained, :counted]
   expect tally([share(0, [(2, :tuna)]), other]).ground_id == GroundId(2)
 }
 
@@ -105,9 +112,10 @@ test "the order of the reports doesn't matter" (first: Told, others: List<Told>)
   (forward, backward) = (tally(reports), tally(reports.reversed()))
   expect figures_of(forward.lines) == figures_of(backward.lines)
   expect Set.of(forward.problems()) == Set.of(backward.problems())
-  expect reports.all(report => forward.treatment_of(report.id) == backward.treatment_of(report.id))
+  treated = treatments(reports)
+  expect treated == treatments(reports.reversed()).reversed()
 
-  counted = reports.filter(report => forward.treatment_of(report.id) == :counted)
+  counted = reports.filter(report => treated[Int(report.id)] == :counted)
   expect counted.sum(report => total(report.lines)) == total(forward.lines)
 }
 
@@ -146,9 +154,10 @@ test "a tally agrees with a plain model, down to each difference" (tellings: Tel
 test "an excess names the report that told of the fish in question, even if another is as large" {
   vague = share(2, [(5, :fish)])
   exact = Report { ..share(3, [(5, :snapper)]), fisher_id: vague.fisher_id }
-  trip = tally([boat_total(1, [(10, :tuna)]), vague, exact])
+  reports = [boat_total(1, [(10, :tuna)]), vague, exact]
+  trip = tally(reports)
   expect trip.problems() == [(:shares_exceed_total, 5)]
-  expect trip.treatments([1, 2, 3]) == [:counted, :disputed, :disputed]
+  expect treatments(reports) == [:counted, :disputed, :disputed]
 
   other =
     tally([boat_total(1, [(9, :fish)]), boat_total(2, [(9, :snapper)]), share(3, [(6, :tuna)])])
@@ -169,8 +178,9 @@ fn reports_of(namings: [Naming]) -> List<Report> {
 
 test "a report that isn't shown as disputed has all of its fish in the count" (namings: Namings) {
   reports = reports_of(namings)
-  trip = tally(reports)
-  for report in reports.filter(each => trip.treatment_of(each.id) != :disputed) {
+  (trip, treated) = (tally(reports), treatments(reports))
+  for at, report in reports {
+    if treated[at] == :disputed { continue }
     expect total(catches.union([trip.lines, report.lines])) == total(trip.lines)
   }
 }

@@ -2,7 +2,7 @@
 import json { Json }
 import time { Date, YearMonth }
 import ./catches { Catch, number_of, size_of, total }
-import ./counting { Disagreement, Tally }
+import ./counting { Disagreement }
 import ./ids { FishId, GroundId, TripId }
 import ./standing { Doubt, Standing }
 
@@ -16,7 +16,7 @@ pub fn cell_of(day: Date, ground_id: GroundId) -> Cell {
 // `told` has the cell that each of the trip's reports puts it in.
 pub data CountedTrip { id: TripId, standing: Standing, told: List<Cell> }
 
-fn CountedTrip.cell(self) -> Cell { cell_of(@standing.tally.day, @standing.tally.ground_id) }
+fn CountedTrip.cell(self) -> Cell { cell_of(@standing.day, @standing.ground_id) }
 
 pub data Mark is Json { trip_id: TripId, count: Int, disagreements: List<Disagreement> }
 pub data DoubtfulMark is Json { trip_id: TripId, count: Int, doubts: List<Doubt> }
@@ -44,23 +44,23 @@ pub data GroundTotal {
 }
 
 spec fn belongs(trip: CountedTrip, month: YearMonth, ground_id: GroundId) -> Bool {
-  trip.standing.tally.ground_id == ground_id
-    and trip.standing.tally.day.year == month.year
-    and trip.standing.tally.day.month == month.month
+  trip.standing.ground_id == ground_id
+    and trip.standing.day.year == month.year
+    and trip.standing.day.month == month.month
 }
 
 // The ground has each of its trips once and no others, and marks those whose reports disagree:
 // as disputed, or else as settled.
 spec fn is_right(ground: GroundTotal, month: YearMonth, trips: [CountedTrip]) -> Bool {
   count = trips.sum(trip => {
-    if belongs(trip, month, ground.ground_id) { size_of(trip.standing.tally.lines) } else { 0 }
+    if belongs(trip, month, ground.ground_id) { size_of(trip.standing.lines) } else { 0 }
   })
 
   size_of(ground.lines) == count
     and ground.trips == trips.count(trip => belongs(trip, month, ground.ground_id))
     and every trip in trips {
-      if belongs(trip, month, ground.ground_id) and trip.standing.tally.disagreements.size > 0 {
-        if trip.standing.is_settled {
+      if belongs(trip, month, ground.ground_id) and trip.standing.disagreements.size > 0 {
+        if trip.standing.is_settled() {
           any mark in ground.settled { mark.trip_id == trip.id }
         } else {
           any mark in ground.disputed { mark.trip_id == trip.id }
@@ -72,11 +72,7 @@ spec fn is_right(ground: GroundTotal, month: YearMonth, trips: [CountedTrip]) ->
 spec fn has_right_kinds(ground: GroundTotal, month: YearMonth, trips: [CountedTrip]) -> Bool {
   every kind: FishId {
     number_of(kind, ground.lines) == trips.sum(trip => {
-      if belongs(trip, month, ground.ground_id) {
-        number_of(kind, trip.standing.tally.lines)
-      } else {
-        0
-      }
+      if belongs(trip, month, ground.ground_id) { number_of(kind, trip.standing.lines) } else { 0 }
     })
   }
 }
@@ -86,10 +82,10 @@ spec fn has_true_marks(ground: GroundTotal, month: YearMonth, trips: [CountedTri
   every mark in ground.disputed {
     mark.disagreements.size > 0 and any trip in trips {
       belongs(trip, month, ground.ground_id)
-        and not trip.standing.is_settled
+        and not trip.standing.is_settled()
         and mark.trip_id == trip.id
-        and mark.count == size_of(trip.standing.tally.lines)
-        and identical(mark.disagreements, trip.standing.tally.disagreements)
+        and mark.count == size_of(trip.standing.lines)
+        and identical(mark.disagreements, trip.standing.disagreements)
     }
   }
 }
@@ -107,16 +103,16 @@ spec fn names_those_elsewhere(ground: GroundTotal, month: YearMonth, trips: [Cou
 // `settled` has the ground's settled trips and no others, in order, each with both of its counts.
 spec fn tells_of_settled(ground: GroundTotal, month: YearMonth, trips: [CountedTrip]) -> Bool {
   settled =
-    trips.filter(trip => belongs(trip, month, ground.ground_id) and trip.standing.is_settled)
+    trips.filter(trip => belongs(trip, month, ground.ground_id) and trip.standing.is_settled())
   ground.settled.size == settled.size
     and every at in 0..settled.size { ground.settled[at].is_of(settled[at]) }
 }
 
 spec fn SettledMark.is_of(self, trip: CountedTrip) -> Bool {
   @trip_id == trip.id
-    and @count == size_of(trip.standing.tally.lines)
+    and @count == size_of(trip.standing.lines)
     and @reported_count == trip.standing.reported_count
-    and identical(@disagreements, trip.standing.tally.disagreements)
+    and identical(@disagreements, trip.standing.disagreements)
 }
 
 // `doubtful` has the ground's trips that have doubts and no others, in order.
@@ -129,16 +125,16 @@ spec fn tells_of_doubts(ground: GroundTotal, month: YearMonth, trips: [CountedTr
 
 spec fn DoubtfulMark.is_of(self, trip: CountedTrip) -> Bool {
   @trip_id == trip.id
-    and @count == size_of(trip.standing.tally.lines)
+    and @count == size_of(trip.standing.lines)
     and identical(@doubts, trip.standing.doubts)
 }
 
 // Only an unsettled trip marks a ground, by being disputed there or by being counted elsewhere.
 spec fn is_marked_rightly(ground: GroundTotal, month: YearMonth, trips: [CountedTrip]) -> Bool {
   ground.has_disagreements == trips.any(trip => {
-    not trip.standing.is_settled
+    not trip.standing.is_settled()
       and if belongs(trip, month, ground.ground_id) {
-        trip.standing.tally.disagreements.size > 0
+        trip.standing.disagreements.size > 0
       } else {
         trip.told.has(Cell { month, ground_id: ground.ground_id })
       }
@@ -166,8 +162,8 @@ pub fn totals(month: YearMonth, trips: [CountedTrip]) -> List<GroundTotal> {
 
   // No trip of the month is left out, and no ground is listed twice.
   claim every trip in trips {
-    if belongs(trip, month, trip.standing.tally.ground_id) {
-      any ground in result { ground.ground_id == trip.standing.tally.ground_id }
+    if belongs(trip, month, trip.standing.ground_id) {
+      any ground in result { ground.ground_id == trip.standing.ground_id }
     }
   }
 
@@ -180,9 +176,7 @@ pub fn totals(month: YearMonth, trips: [CountedTrip]) -> List<GroundTotal> {
 
 fn grounds_in(month: YearMonth, trips: [CountedTrip]) -> List<GroundId> {
   claim every trip in trips {
-    if belongs(trip, month, trip.standing.tally.ground_id) {
-      result.has(trip.standing.tally.ground_id)
-    }
+    if belongs(trip, month, trip.standing.ground_id) { result.has(trip.standing.ground_id) }
   }
 
   claim every trip in trips {
@@ -224,7 +218,7 @@ fn total_of(cell: Cell, trips: [CountedTrip]) -> GroundTotal {
       ground.add(trip)
     } else if trip.told.has(cell) {
       ground.counted_elsewhere.push(trip.id)
-      if not trip.standing.is_settled { ground.has_disagreements = true }
+      if not trip.standing.is_settled() { ground.has_disagreements = true }
     }
   }
 
@@ -233,12 +227,11 @@ fn total_of(cell: Cell, trips: [CountedTrip]) -> GroundTotal {
 }
 
 fn GroundTotal.add(edit self, trip: CountedTrip) {
-  Standing { tally, is_settled, reported_count, doubts } = trip.standing
-  Tally { lines, disagreements, .. } = tally
+  Standing { lines, reported_count, disagreements, doubts, .. } = trip.standing
   count = total(lines)
   @trips += 1
   @lines += lines
-  if is_settled {
+  if trip.standing.is_settled() {
     @settled.push(SettledMark { trip_id: trip.id, count, reported_count, disagreements })
   } else if not disagreements.is_empty() {
     @disputed.push(Mark { trip_id: trip.id, count, disagreements })

@@ -146,7 +146,7 @@ fn preview(edit tx: Tx, recorder: Recorder, pair: Pair, named: [Trip]) -> Sugges
   Suggestion {
     trip_ids,
     likeness: pair.likeness(),
-    count_apart: parts.sum(part => total(part.standing().tally.lines)),
+    count_apart: parts.sum(part => total(part.standing().lines)),
     count_if_merged: total(merged.lines),
     disagreements_if_merged: merged.disagreements,
   }

@@ -8,12 +8,12 @@ import server/owned
 import server/verbs { Verbs }
 import ./access { Recorder }
 import ./catches
-import ./counting { Disagreement, Treatment }
+import ./counting { Disagreement }
 import ./ids { GroundId, TripId }
 import ./queries
 import ./reports { LineView, ReportView }
 import ./settlements { SettlementView }
-import ./standing { Doubt }
+import ./standing { Doubt, Treatment }
 import ./trips { Loaded, State, Trip }
 
 pub fn add_routes(edit router: http.Router<Text>) {
@@ -41,15 +41,14 @@ pub TripView is Json { lines as "catch" }
 
 fn view_of(loaded: Loaded, take history: List<SettlementView>) -> TripView {
   stands = loaded.standing()
-  counted = stands.tally
   TripView {
     trip: Flat(loaded.trip),
-    day: counted.day,
-    ground_id: counted.ground_id,
-    count: catches.total(counted.lines),
+    day: stands.day,
+    ground_id: stands.ground_id,
+    count: catches.total(stands.lines),
     reported_count: stands.reported_count,
-    lines: reports.view_of(counted.lines),
-    disagreements: counted.disagreements,
+    lines: reports.view_of(stands.lines),
+    disagreements: stands.disagreements,
     doubts: stands.doubts,
     reports: loaded.originals.map(original => TreatedReport {
       report: Flat(original.view()),
