@@ -18,7 +18,7 @@ pub data CountedTrip { id: TripId, standing: Standing, told: List<Cell> }
 
 fn CountedTrip.cell(self) -> Cell { cell_of(@standing.day, @standing.ground_id) }
 
-pub data Mark is Json { trip_id: TripId, count: Int, disagreements: List<Disagreement> }
+pub data DisputedMark is Json { trip_id: TripId, count: Int, disagreements: List<Disagreement> }
 pub data DoubtfulMark is Json { trip_id: TripId, count: Int, doubts: List<Doubt> }
 
 pub data SettledMark is Json {
@@ -32,7 +32,7 @@ pub data GroundTotal {
   ground_id: GroundId,
   trips: Int = 0,
   lines: Catch = [],
-  disputed: List<Mark> = [],
+  disputed: List<DisputedMark> = [],
   doubtful: List<DoubtfulMark> = [],
   settled: List<SettledMark> = [],
 
@@ -49,24 +49,14 @@ spec fn belongs(trip: CountedTrip, month: YearMonth, ground_id: GroundId) -> Boo
     and trip.standing.day.month == month.month
 }
 
-// The ground has each of its trips once and no others, and marks those whose reports disagree:
-// as disputed, or else as settled.
-spec fn is_right(ground: GroundTotal, month: YearMonth, trips: [CountedTrip]) -> Bool {
+// The ground has each of its trips once, and no others.
+spec fn has_right_count(ground: GroundTotal, month: YearMonth, trips: [CountedTrip]) -> Bool {
   count = trips.sum(trip => {
     if belongs(trip, month, ground.ground_id) { size_of(trip.standing.lines) } else { 0 }
   })
 
   size_of(ground.lines) == count
     and ground.trips == trips.count(trip => belongs(trip, month, ground.ground_id))
-    and every trip in trips {
-      if belongs(trip, month, ground.ground_id) and trip.standing.disagreements.size > 0 {
-        if trip.standing.is_settled() {
-          any mark in ground.settled { mark.trip_id == trip.id }
-        } else {
-          any mark in ground.disputed { mark.trip_id == trip.id }
-        }
-      }
-    }
 }
 
 spec fn has_right_kinds(ground: GroundTotal, month: YearMonth, trips: [CountedTrip]) -> Bool {
@@ -74,19 +64,6 @@ spec fn has_right_kinds(ground: GroundTotal, month: YearMonth, trips: [CountedTr
     number_of(kind, ground.lines) == trips.sum(trip => {
       if belongs(trip, month, ground.ground_id) { number_of(kind, trip.standing.lines) } else { 0 }
     })
-  }
-}
-
-// Each mark is a disputed trip of this ground's, with that trip's count and disagreements.
-spec fn has_true_marks(ground: GroundTotal, month: YearMonth, trips: [CountedTrip]) -> Bool {
-  every mark in ground.disputed {
-    mark.disagreements.size > 0 and any trip in trips {
-      belongs(trip, month, ground.ground_id)
-        and not trip.standing.is_settled()
-        and mark.trip_id == trip.id
-        and mark.count == size_of(trip.standing.lines)
-        and identical(mark.disagreements, trip.standing.disagreements)
-    }
   }
 }
 
@@ -98,6 +75,24 @@ spec fn names_those_elsewhere(ground: GroundTotal, month: YearMonth, trips: [Cou
           and not belongs(trip, month, ground.ground_id)
       )
       .map(trip => trip.id)
+}
+
+// `disputed` has the ground's unsettled trips whose reports disagree and no others, in order.
+spec fn tells_of_disputed(ground: GroundTotal, month: YearMonth, trips: [CountedTrip]) -> Bool {
+  disputed = trips.filter(trip => {
+    belongs(trip, month, ground.ground_id)
+      and not trip.standing.is_settled()
+      and trip.standing.disagreements.size > 0
+  })
+
+  ground.disputed.size == disputed.size
+    and every at in 0..disputed.size { ground.disputed[at].is_of(disputed[at]) }
+}
+
+spec fn DisputedMark.is_of(self, trip: CountedTrip) -> Bool {
+  @trip_id == trip.id
+    and @count == size_of(trip.standing.lines)
+    and identical(@disagreements, trip.standing.disagreements)
 }
 
 // `settled` has the ground's settled trips and no others, in order, each with both of its counts.
@@ -143,10 +138,10 @@ spec fn is_marked_rightly(ground: GroundTotal, month: YearMonth, trips: [Counted
 
 // Returns a total for each ground that a report names in this month.
 pub fn totals(month: YearMonth, trips: [CountedTrip]) -> List<GroundTotal> {
-  claim every ground in result { is_right(ground, month, trips) }
+  claim every ground in result { has_right_count(ground, month, trips) }
   claim every ground in result { has_right_kinds(ground, month, trips) }
-  claim every ground in result { has_true_marks(ground, month, trips) }
   claim every ground in result { names_those_elsewhere(ground, month, trips) }
+  claim every ground in result { tells_of_disputed(ground, month, trips) }
   claim every ground in result { tells_of_settled(ground, month, trips) }
   claim every ground in result { tells_of_doubts(ground, month, trips) }
   claim every ground in result { is_marked_rightly(ground, month, trips) }
@@ -204,15 +199,16 @@ fn grounds_in(month: YearMonth, trips: [CountedTrip]) -> List<GroundId> {
 }
 
 fn total_of(cell: Cell, trips: [CountedTrip]) -> GroundTotal {
-  claim result.ground_id == cell.ground_id and is_right(result, cell.month, trips)
-  claim has_right_kinds(result, cell.month, trips) and has_true_marks(result, cell.month, trips)
+  claim result.ground_id == cell.ground_id and has_right_count(result, cell.month, trips)
+  claim has_right_kinds(result, cell.month, trips) and tells_of_disputed(result, cell.month, trips)
   claim names_those_elsewhere(result, cell.month, trips)
     and is_marked_rightly(result, cell.month, trips)
   claim tells_of_settled(result, cell.month, trips) and tells_of_doubts(result, cell.month, trips)
 
   var ground = GroundTotal { ground_id: cell.ground_id }
   for at, trip in trips {
-    invariant ground.ground_id == cell.ground_id and is_right(ground, cell.month, trips[..at])
+    invariant ground.ground_id == cell.ground_id
+      and has_right_count(ground, cell.month, trips[..at])
 
     if trip.cell() == cell {
       ground.add(trip)
@@ -234,7 +230,7 @@ fn GroundTotal.add(edit self, trip: CountedTrip) {
   if trip.standing.is_settled() {
     @settled.push(SettledMark { trip_id: trip.id, count, reported_count, disagreements })
   } else if not disagreements.is_empty() {
-    @disputed.push(Mark { trip_id: trip.id, count, disagreements })
+    @disputed.push(DisputedMark { trip_id: trip.id, count, disagreements })
     @has_disagreements = true
   }
 

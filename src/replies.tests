@@ -68,7 +68,7 @@ pub fn suggested(recorder: TestClient, query: Str = "") -> List<Text> {
 
 // ## A month's totals
 
-pub data ShownMark is Json { trip_id: Int, count: Int, disagreements: List<Flag> }
+pub data ShownDisputed is Json { trip_id: Int, count: Int, disagreements: List<Flag> }
 pub data ShownDoubtful is Json { trip_id: Int, count: Int, doubts: List<Text> }
 
 pub data ShownSettled is Json {
@@ -84,7 +84,7 @@ pub data ShownGround {
   count: Int,
   lines: List<ShownLine>,
   has_disagreements: Bool,
-  disputed: List<ShownMark>,
+  disputed: List<ShownDisputed>,
   doubtful: List<ShownDoubtful>,
   settled: List<ShownSettled>,
   counted_elsewhere: List<Int>,

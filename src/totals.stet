@@ -10,7 +10,7 @@ import server/verbs { Verbs }
 import ./access { Reader, Role }
 import ./catches
 import ./ids { BoatId, GroundId, TripId }
-import ./monthly { CountedTrip, DoubtfulMark, GroundTotal, Mark, SettledMark }
+import ./monthly { CountedTrip, DisputedMark, DoubtfulMark, GroundTotal, SettledMark }
 import ./queries
 import ./reports { Heading, LineView, Original }
 import ./suggestions
@@ -28,7 +28,7 @@ data GroundView {
   count: Int,
   lines: List<LineView>,
   has_disagreements: Bool,
-  disputed: List<Mark>,
+  disputed: List<DisputedMark>,
   doubtful: List<DoubtfulMark>,
   settled: List<SettledMark>,
   counted_elsewhere: List<TripId>,
