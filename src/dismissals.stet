@@ -18,14 +18,18 @@ type TwoTrips = List<TripId> where it.size == 2 and it[0] != it[1], "must be two
 data Dismissal is Json { trip_ids: TwoTrips }
 
 fn dismiss(recorder: Recorder, edit tx: Tx, dismissal: Dismissal) {
-  trip_ids = dismissal.trip_ids.map(id => trips.find_current(edit tx, recorder, id).id)
-  first_reports = trips.report_ids_of(edit tx, recorder.caller, trip_ids).map(ids => ids[0])
-  for (one, other) in [(0, 1), (1, 0)] {
+  sides = dismissal.trip_ids.map(id => trips.find_current(edit tx, recorder, id))
+  members = access.members(recorder)
+  for at, trip in sides {
+    other_id = sides[1 - at].id
+
     // A row that's there already is about these trips or parts of them, so it lasts at least as
     // long.
     tx.execute("""
       insert into {access.dismissals(recorder)} (trip_id, report_id, other_trip_id, other_report_id)
-      values ({trip_ids[one]}, {first_reports[one]}, {trip_ids[other]}, {first_reports[other]})
+      values (
+        {trip.id}, (select min(one.report_id) from {members} one where one.trip_id = {trip.id}),
+        {other_id}, (select min(other.report_id) from {members} other where other.trip_id = {other_id}))
       on conflict do nothing
       """)
   }
